@@ -1,0 +1,2 @@
+# mlfq
+A multilevel feedback queue for a runner of cooperative tasks.
