@@ -1,0 +1,73 @@
+// The levels, and the rules that turn the time a task has used into its level and its next slice.
+
+// Zero is ruled out because a turn of no length lets nothing run.
+pub type Span = Duration where it > 0s
+
+pub data Level {
+  slice: Span,      // The longest turn that a task is offered here.
+  allowance: Span,  // How long a task may run here, over all of its turns, before it sinks.
+}
+
+// Levels are numbered from 0, which is the highest. The bottom one follows the upper ones, and has
+// no allowance, since there's nowhere to sink to.
+pub data Policy {
+  upper_levels: List<Level> = [
+    Level { slice: 10ms, allowance: 20ms },
+    Level { slice: 20ms, allowance: 80ms },
+  ],
+  bottom_slice: Span = 80ms,
+}
+
+pub fn Policy.level_count(self) -> Int { @upper_levels.size + 1 }
+
+// Returns the length of a full turn at a level.
+pub fn Policy.slice_at(self, level: Size) -> Span {
+  require level < @level_count()
+
+  if level < @upper_levels.size { @upper_levels[level].slice } else { @bottom_slice }
+}
+
+// A task's own level, and the length of its next turn there.
+pub data Standing { level: Size, slice: Span }
+
+// A standing depends only on the total that was used. So time beyond one allowance counts against
+// the next, and it can't matter how the runs were split.
+pub fn Policy.standing(self, used: Duration) -> Standing {
+  require used >= 0s
+
+  claim result.level < @level_count() and @is_level_for(used.micros(), result.level)
+  claim result.slice <= @slice_at(result.level)
+
+  // The turn ends where the allowance does, or a task could stop just short of it and be given
+  // another full slice.
+  claim if result.level < @upper_levels.size {
+    used.micros() + result.slice.micros() <= @time_to_reach(result.level + 1)
+  }
+
+  claim result.slice == @slice_at(result.level)
+    or used.micros() + result.slice.micros() == @time_to_reach(result.level + 1)
+
+  var left = used
+  for level, limits in @upper_levels {
+    invariant left >= 0s and left.micros() == used.micros() - @time_to_reach(level)
+
+    if left < limits.allowance {
+      return Standing { level, slice: min(limits.slice, limits.allowance - left) }
+    }
+
+    left -= limits.allowance
+  }
+
+  Standing { level: @upper_levels.size, slice: @bottom_slice }
+}
+
+// The microseconds that a task has to use before it sinks to a level.
+pub spec fn Policy.time_to_reach(self, level: Size) -> Int {
+  @upper_levels[..min(level, @upper_levels.size)].sum(above => above.allowance.micros())
+}
+
+// Whether these microseconds use up every allowance above a level, and not the level's own.
+pub spec fn Policy.is_level_for(self, used: Int, level: Size) -> Bool {
+  @time_to_reach(level) <= used
+    and (level == @upper_levels.size or used < @time_to_reach(level + 1))
+}
