@@ -1,3 +1,102 @@
 // A multilevel feedback queue, which finds the short jobs by watching how long each one runs.
+//
+// The queue runs nothing itself. A runner asks it for the next turn, runs that task, and reports
+// how long it ran and how the run ended.
 
 pub module
+
+import ./src/lines { Lines, Task }
+import ./src/policy
+
+pub type Span = policy.Span
+
+pub type Standing = policy.Standing
+
+pub type Policy = policy.Policy
+pub type Level = policy.Level
+pub type TaskId = lines.TaskId
+pub type State = lines.State
+
+// Says which task to run, and for how long at most.
+pub data Turn { task: TaskId, level: Size, slice: Duration }
+
+// How a run ended.
+pub type Outcome = finished | yielded
+
+pub data Status { state: State, level: Size, used: Duration }
+
+// A call that's refused changes nothing.
+pub type Refusal = turn_in_progress | no_turn_in_progress | negative_time
+
+Refusal is Shown {
+  fn text(self) -> Text {
+    match self {
+      :turn_in_progress => "the last turn hasn't been reported yet"
+      :no_turn_in_progress => "there's no turn to report"
+      :negative_time => "a length of time can't be negative"
+    }
+  }
+}
+
+pub type Queue {
+  pub readonly policy: Policy,
+  lines: Lines = Lines.new(),
+  used: Map<TaskId, Duration> = Map(),  // A task that hasn't run has no entry.
+  running: TaskId? = none,
+  next_id: TaskId = 0,
+  next_ticket: Int = 0,
+}
+
+pub fn Queue.new(take policy: Policy = Policy {}) -> Queue { Queue { policy } }
+
+// Returns the number of tasks, in any state.
+pub fn Queue.size(self) -> Size { @lines.tasks.size }
+
+// Returns none if the task has finished.
+pub fn Queue.status(self, id: TaskId) -> Status? {
+  task = try @lines.tasks.get(id)
+  Status { state: task.state, level: task.level, used: @used_by(id) }
+}
+
+// Adds a task, at the back of the top level.
+pub fn Queue.add(edit self) -> TaskId {
+  id = @next_id
+  @next_id += 1
+  @make_ready(id, 0)
+  id
+}
+
+// Starts a turn, or returns none if no task is ready. Each turn has to be reported before the next.
+pub fn Queue.next(edit self) -> Turn? fails Refusal {
+  if @running is not none { fail :turn_in_progress }
+  id = try @lines.first_ready()
+  task = @lines.tasks[id]
+  @lines.put(id, Task { ..task, state: :running })
+  @running = id
+  Turn { task: id, level: task.level, slice: @policy.standing(@used_by(id)).slice }
+}
+
+// Ends the turn. The task is charged for the whole length, even if that's more than its slice.
+pub fn Queue.report(edit self, length: Duration, outcome: Outcome) fails Refusal {
+  id = @running else fail :no_turn_in_progress
+  if length < 0s { fail :negative_time }
+
+  @running = none
+  match outcome {
+    :finished => {
+      @lines.remove(id)
+      @used.swap_remove(id)
+    }
+    :yielded => {
+      @used[id] = @used_by(id) + length
+      @make_ready(id, @policy.standing(@used_by(id)).level)
+    }
+  }
+}
+
+fn Queue.used_by(self, id: TaskId) -> Duration { @used.get(id) else 0s }
+
+fn Queue.make_ready(edit self, id: TaskId, level: Size) {
+  @lines.put(id, Task { state: :ready, level, ticket: @next_ticket })
+  @next_ticket += 1
+}

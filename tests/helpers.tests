@@ -1,0 +1,11 @@
+import mlfq { Outcome, Queue, TaskId, Turn }
+
+// Takes the next turn, which has to be this task's, and reports it.
+pub fn run(edit queue: Queue, task: TaskId, length: Duration, outcome: Outcome) -> ignorable Turn {
+  turn = queue.next() else panic("no task is ready")
+  expect turn.task == task
+  queue.report(length, outcome)
+  turn
+}
+
+pub fn level_of(queue: Queue, task: TaskId) -> Size? { queue.status(task)?.level }

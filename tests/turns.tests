@@ -1,0 +1,72 @@
+// The default policy has slices of 10, 20 and 80 ms, and a task sinks after 20 and 100 ms in all.
+import mlfq { Queue, Turn }
+import ./helpers { level_of, run }
+
+test "an empty queue has no turn to give" {
+  var queue = Queue()
+  expect queue.next() is none
+}
+
+test "tasks at one level take turns" {
+  var queue = Queue()
+  tasks = [queue.add(), queue.add(), queue.add()]
+  for _ in 0..3 {
+    for task in tasks { run(edit queue, task, 1ms, :yielded) }
+  }
+}
+
+test "a long job sinks to longer turns, and a new one goes ahead of it" {
+  var queue = Queue()
+  long = queue.add()
+  for (level, slice) in [
+    (0, 10ms),
+    (0, 10ms),
+    (1, 20ms),
+    (1, 20ms),
+    (1, 20ms),
+    (1, 20ms),
+    (2, 80ms),
+  ] {
+    expect run(edit queue, long, slice, :yielded) == Turn { task: long, level, slice }
+  }
+
+  short = queue.add()
+  run(edit queue, short, 3ms, :finished)
+  expect queue.status(short) is none and queue.size() == 1
+  run(edit queue, long, 1ms, :yielded)
+}
+
+test "yielding just before the slice ends doesn't keep a task at the top" {
+  var queue = Queue()
+  task = queue.add()
+  run(edit queue, task, 10ms - 1us, :yielded)
+  run(edit queue, task, 10ms - 1us, :yielded)
+  expect run(edit queue, task, 2us, :yielded) == Turn { task, level: 0, slice: 2us }
+  expect level_of(queue, task) == 1
+}
+
+test "an overrun is charged in full, and can drop a task by several levels" {
+  var queue = Queue()
+  task = queue.add()
+  run(edit queue, task, 100ms, :yielded)
+  expect level_of(queue, task) == 2 and queue.status(task)?.used == 100ms
+}
+
+test "a finished task's id isn't given out again" {
+  var queue = Queue()
+  first = queue.add()
+  run(edit queue, first, 1ms, :finished)
+  expect queue.add() != first
+}
+
+test "calls out of order and negative lengths are refused, and the turn goes on" {
+  var queue = Queue()
+  task = queue.add()
+  expect queue.report(1ms, :yielded) fails :no_turn_in_progress
+  _ = queue.next()
+  expect queue.next() fails :turn_in_progress
+  expect queue.report(-1us, :yielded) fails :negative_time
+  expect queue.status(task)?.state == :running
+  queue.report(0s, :finished)
+  expect queue.size() == 0
+}
