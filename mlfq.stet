@@ -21,12 +21,15 @@ pub type State = lines.State
 pub data Turn { task: TaskId, level: Size, slice: Duration }
 
 // How a run ended.
-pub type Outcome = finished | yielded
+pub type Outcome =
+  | finished
+  | yielded
+  | blocked  // Until it's woken.
 
 pub data Status { state: State, level: Size, used: Duration }
 
 // A call that's refused changes nothing.
-pub type Refusal = turn_in_progress | no_turn_in_progress | negative_time
+pub type Refusal = turn_in_progress | no_turn_in_progress | negative_time | task_is_running
 
 Refusal is Shown {
   fn text(self) -> Text {
@@ -34,15 +37,18 @@ Refusal is Shown {
       :turn_in_progress => "the last turn hasn't been reported yet"
       :no_turn_in_progress => "there's no turn to report"
       :negative_time => "a length of time can't be negative"
+      :task_is_running => "a running task can't be canceled, so report it as finished"
     }
   }
 }
+
+type Run { task: TaskId, is_woken: Bool = false }
 
 pub type Queue {
   pub readonly policy: Policy,
   lines: Lines = Lines.new(),
   used: Map<TaskId, Duration> = Map(),  // A task that hasn't run has no entry.
-  running: TaskId? = none,
+  run: Run? = none,
   next_id: TaskId = 0,
   next_ticket: Int = 0,
 }
@@ -52,7 +58,7 @@ pub fn Queue.new(take policy: Policy = Policy {}) -> Queue { Queue { policy } }
 // Returns the number of tasks, in any state.
 pub fn Queue.size(self) -> Size { @lines.tasks.size }
 
-// Returns none if the task has finished.
+// Returns none if the task has finished or was canceled.
 pub fn Queue.status(self, id: TaskId) -> Status? {
   task = try @lines.tasks.get(id)
   Status { state: task.state, level: task.level, used: @used_by(id) }
@@ -68,30 +74,54 @@ pub fn Queue.add(edit self) -> TaskId {
 
 // Starts a turn, or returns none if no task is ready. Each turn has to be reported before the next.
 pub fn Queue.next(edit self) -> Turn? fails Refusal {
-  if @running is not none { fail :turn_in_progress }
+  if @run is not none { fail :turn_in_progress }
   id = try @lines.first_ready()
   task = @lines.tasks[id]
   @lines.put(id, Task { ..task, state: :running })
-  @running = id
+  @run = Run { task: id }
   Turn { task: id, level: task.level, slice: @policy.standing(@used_by(id)).slice }
 }
 
 // Ends the turn. The task is charged for the whole length, even if that's more than its slice.
 pub fn Queue.report(edit self, length: Duration, outcome: Outcome) fails Refusal {
-  id = @running else fail :no_turn_in_progress
+  run = @run else fail :no_turn_in_progress
   if length < 0s { fail :negative_time }
 
-  @running = none
+  id = run.task
+  @run = none
+  @used[id] = @used_by(id) + length
+  level = @policy.standing(@used_by(id)).level
   match outcome {
-    :finished => {
-      @lines.remove(id)
-      @used.swap_remove(id)
-    }
-    :yielded => {
-      @used[id] = @used_by(id) + length
-      @make_ready(id, @policy.standing(@used_by(id)).level)
-    }
+    :finished => @remove(id)
+    :blocked if not run.is_woken =>
+      @lines.put(id, Task { ..@lines.tasks[id], state: :blocked, level })
+    :blocked | :yielded => @make_ready(id, level)
   }
+}
+
+// Ends a task's wait, and puts it at the back of its level. This does nothing to a task that's
+// ready or gone. A running task won't block at the end of this turn, since what it's about to wait
+// for may be what has just happened.
+pub fn Queue.wake(edit self, id: TaskId) {
+  task = @lines.tasks.get(id) else return
+  match task.state {
+    :ready => {}
+    :running => if edit @run is some(run) { run.is_woken = true }
+    :blocked => @make_ready(id, task.level)
+  }
+}
+
+// Removes a task that isn't running. Returns false if it was already gone.
+pub fn Queue.cancel(edit self, id: TaskId) -> ignorable Bool fails Refusal {
+  task = @lines.tasks.get(id) else return false
+  if task.state is :running { fail :task_is_running }
+  @remove(id)
+  true
+}
+
+fn Queue.remove(edit self, id: TaskId) {
+  @lines.remove(id)
+  @used.swap_remove(id)
 }
 
 fn Queue.used_by(self, id: TaskId) -> Duration { @used.get(id) else 0s }

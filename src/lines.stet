@@ -4,7 +4,7 @@ import sorted { SortedMap }
 // A queue numbers its tasks from 0, and never uses a number twice.
 pub type TaskId = distinct Int
 
-pub type State = ready | running
+pub type State = ready | running | blocked
 
 pub data Task {
   state: State,
