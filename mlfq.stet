@@ -26,10 +26,19 @@ pub type Outcome =
   | yielded
   | blocked  // Until it's woken.
 
-pub data Status { state: State, level: Size, used: Duration }
+pub data Status {
+  state: State,
+  level: Size,
+  used: Duration,  // Since the last boost.
+}
 
 // A call that's refused changes nothing.
-pub type Refusal = turn_in_progress | no_turn_in_progress | negative_time | task_is_running
+pub type Refusal =
+  | turn_in_progress
+  | no_turn_in_progress
+  | negative_time
+  | clock_overflow
+  | task_is_running
 
 Refusal is Shown {
   fn text(self) -> Text {
@@ -37,17 +46,20 @@ Refusal is Shown {
       :turn_in_progress => "the last turn hasn't been reported yet"
       :no_turn_in_progress => "there's no turn to report"
       :negative_time => "a length of time can't be negative"
+      :clock_overflow => "the queue's clock can't run for more than 36,000 years"
       :task_is_running => "a running task can't be canceled, so report it as finished"
     }
   }
 }
 
-type Run { task: TaskId, is_woken: Bool = false }
+type Run { task: TaskId, started: Duration, is_woken: Bool = false }
 
 pub type Queue {
   pub readonly policy: Policy,
+  pub readonly now: Duration = 0s,  // The time since the queue was made, as it's been told.
   lines: Lines = Lines.new(),
-  used: Map<TaskId, Duration> = Map(),  // A task that hasn't run has no entry.
+  // Only the tasks that have run since the last boost are here, so a boost needn't visit the rest.
+  used: Map<TaskId, Duration> = Map(),
   run: Run? = none,
   next_id: TaskId = 0,
   next_ticket: Int = 0,
@@ -78,18 +90,19 @@ pub fn Queue.next(edit self) -> Turn? fails Refusal {
   id = try @lines.first_ready()
   task = @lines.tasks[id]
   @lines.put(id, Task { ..task, state: :running })
-  @run = Run { task: id }
+  @run = Run { task: id, started: @now }
   Turn { task: id, level: task.level, slice: @policy.standing(@used_by(id)).slice }
 }
 
 // Ends the turn. The task is charged for the whole length, even if that's more than its slice.
 pub fn Queue.report(edit self, length: Duration, outcome: Outcome) fails Refusal {
   run = @run else fail :no_turn_in_progress
-  if length < 0s { fail :negative_time }
+  @move_clock(max(@now, time_after(run.started, length)))
 
+  // A boost forgets the part of the run that came before it, just as if that was a run of its own.
   id = run.task
   @run = none
-  @used[id] = @used_by(id) + length
+  @used[id] = @used_by(id) + min(length, @now - @last_boost())
   level = @policy.standing(@used_by(id)).level
   match outcome {
     :finished => @remove(id)
@@ -97,6 +110,12 @@ pub fn Queue.report(edit self, length: Duration, outcome: Outcome) fails Refusal
       @lines.put(id, Task { ..@lines.tasks[id], state: :blocked, level })
     :blocked | :yielded => @make_ready(id, level)
   }
+}
+
+// Tells the queue that time has passed, as when the runner slept. During a turn, it says how much
+// of the run has gone by, which the report then doesn't add to the clock again.
+pub fn Queue.advance(edit self, elapsed: Duration) fails Refusal {
+  @move_clock(time_after(@now, elapsed))
 }
 
 // Ends a task's wait, and puts it at the back of its level. This does nothing to a task that's
@@ -122,6 +141,30 @@ pub fn Queue.cancel(edit self, id: TaskId) -> ignorable Bool fails Refusal {
 fn Queue.remove(edit self, id: TaskId) {
   @lines.remove(id)
   @used.swap_remove(id)
+}
+
+// A sum of Durations would be clamped, which would stop the clock and so the boosts.
+fn time_after(start: Duration, length: Duration) -> Duration fails Refusal {
+  if length < 0s { fail :negative_time }
+  Duration.checked_from_micros(start.micros() + length.micros()) else fail :clock_overflow
+}
+
+// Boosts come at each multiple of the period.
+fn Queue.last_boost(self) -> Duration { @now - @now % @policy.boost_period }
+
+// If several boosts fall due, the first leaves nothing for the others to do.
+fn Queue.move_clock(edit self, to: Duration) {
+  if to - @last_boost() >= @policy.boost_period {
+    @now = @last_boost() + @policy.boost_period
+    @boost()
+  }
+
+  @now = to
+}
+
+// Tasks keep their tickets, so the one that's been ready longest is next.
+fn Queue.boost(edit self) {
+  for id, _ in replace(edit @used, Map()) { @lines.put(id, Task { ..@lines.tasks[id], level: 0 }) }
 }
 
 fn Queue.used_by(self, id: TaskId) -> Duration { @used.get(id) else 0s }

@@ -16,6 +16,7 @@ pub data Policy {
     Level { slice: 20ms, allowance: 80ms },
   ],
   bottom_slice: Span = 80ms,
+  boost_period: Span = 1s,  // How often every task is lifted to the top, with its time forgotten.
 }
 
 pub fn Policy.level_count(self) -> Int { @upper_levels.size + 1 }

@@ -1,0 +1,82 @@
+// The default policy has a boost every second.
+import mlfq { Queue }
+import ./helpers { level_of, run }
+
+test "a boost lifts ready and blocked tasks, and forgets their time" {
+  var queue = Queue()
+  (ready, blocked) = (queue.add(), queue.add())
+  run(edit queue, ready, 100ms, :yielded)
+  run(edit queue, blocked, 30ms, :blocked)
+  queue.advance(870ms - 1us)
+  expect level_of(queue, ready) == 2 and level_of(queue, blocked) == 1
+
+  queue.advance(1us)
+  expect queue.now == 1s
+  for task in [ready, blocked] {
+    expect level_of(queue, task) == 0 and queue.status(task)?.used == 0s
+  }
+
+  expect queue.status(blocked)?.state == :blocked
+}
+
+test "a stream of short jobs starves a long one only until the boost" {
+  var queue = Queue()
+  long = queue.add()
+  run(edit queue, long, 100ms, :yielded)
+  for _ in 0..90 {
+    short = queue.add()
+    run(edit queue, short, 10ms, :finished)
+  }
+
+  _ = queue.add()
+  run(edit queue, long, 10ms, :yielded)
+}
+
+test "a run is charged for the part that came after its last boost" {
+  var queue = Queue()
+  task = queue.add()
+  run(edit queue, task, 5s + 30ms, :yielded)
+  expect queue.status(task)?.used == 30ms and level_of(queue, task) == 1
+}
+
+test "time that's announced during a turn isn't counted twice" {
+  var queue = Queue()
+  task = queue.add()
+  _ = queue.next()
+  queue.advance(4ms)
+  queue.report(10ms, :yielded)
+  expect queue.now == 10ms and queue.status(task)?.used == 10ms
+
+  // A runner that charges for CPU time may report less than has passed.
+  _ = queue.next()
+  queue.advance(7ms)
+  queue.report(2ms, :yielded)
+  expect queue.now == 17ms and queue.status(task)?.used == 12ms
+}
+
+test "the clock neither goes back nor overflows" {
+  var queue = Queue()
+  _ = queue.add()
+  forever = Duration.from_seconds(Int.max_value())
+  expect queue.advance(-1us) fails :negative_time
+  queue.advance(forever)
+  expect queue.advance(1us) fails :clock_overflow
+  _ = queue.next()
+  expect queue.report(1us, :yielded) fails :clock_overflow
+  expect queue.now == forever
+}
+
+test "however a run is split, even across boosts, the task ends up the same" (
+  pieces: List<(u8, Bool)>,
+) {
+  var split = Queue(), whole = Queue(), total = 0s
+  (in_split, in_whole) = (split.add(), whole.add())
+  for (ms, blocks) in pieces {
+    run(edit split, in_split, Int(ms) * 1ms, if blocks { :blocked } else { :yielded })
+    split.wake(in_split)
+    total += Int(ms) * 1ms
+  }
+
+  run(edit whole, in_whole, total, :yielded)
+  expect split.status(in_split) == whole.status(in_whole)
+}
