@@ -5,8 +5,9 @@
 
 pub module
 
-import ./src/lines { Lines, Task }
+import ./src/lines
 import ./src/policy
+import ./src/roster { Roster }
 
 pub type Span = policy.Span
 
@@ -24,11 +25,13 @@ pub data Turn { task: TaskId, level: Size, slice: Duration }
 pub type Outcome =
   | finished
   | yielded
-  | blocked  // Until it's woken.
+  | blocked             // Until it's woken.
+  | waiting_on(TaskId)  // Until it's woken or that task is gone. Meanwhile it lends its level.
 
 pub data Status {
   state: State,
-  level: Size,
+  level: Size,  // Counting loans.
+  own_level: Size,
   used: Duration,  // Since the last boost.
 }
 
@@ -39,6 +42,7 @@ pub type Refusal =
   | negative_time
   | clock_overflow
   | task_is_running
+  | deadlock
 
 Refusal is Shown {
   fn text(self) -> Text {
@@ -48,6 +52,7 @@ Refusal is Shown {
       :negative_time => "a length of time can't be negative"
       :clock_overflow => "the queue's clock can't run for more than 36,000 years"
       :task_is_running => "a running task can't be canceled, so report it as finished"
+      :deadlock => "that wait would leave the task waiting on itself"
     }
   }
 }
@@ -57,7 +62,7 @@ type Run { task: TaskId, started: Duration, is_woken: Bool = false }
 pub type Queue {
   pub readonly policy: Policy,
   pub readonly now: Duration = 0s,  // The time since the queue was made, as it's been told.
-  lines: Lines = Lines.new(),
+  roster: Roster = Roster.new(),
   // Only the tasks that have run since the last boost are here, so a boost needn't visit the rest.
   used: Map<TaskId, Duration> = Map(),
   run: Run? = none,
@@ -68,47 +73,64 @@ pub type Queue {
 pub fn Queue.new(take policy: Policy = Policy {}) -> Queue { Queue { policy } }
 
 // Returns the number of tasks, in any state.
-pub fn Queue.size(self) -> Size { @lines.tasks.size }
+pub fn Queue.size(self) -> Size { @roster.lines.tasks.size }
 
 // Returns none if the task has finished or was canceled.
 pub fn Queue.status(self, id: TaskId) -> Status? {
-  task = try @lines.tasks.get(id)
-  Status { state: task.state, level: task.level, used: @used_by(id) }
+  task = try @roster.get(id)
+  Status { state: task.state, level: task.level, own_level: task.own_level, used: @used_by(id) }
 }
 
 // Adds a task, at the back of the top level.
 pub fn Queue.add(edit self) -> TaskId {
   id = @next_id
   @next_id += 1
-  @make_ready(id, 0)
+  @enter(id, :ready)
   id
 }
 
 // Starts a turn, or returns none if no task is ready. Each turn has to be reported before the next.
 pub fn Queue.next(edit self) -> Turn? fails Refusal {
   if @run is not none { fail :turn_in_progress }
-  id = try @lines.first_ready()
-  task = @lines.tasks[id]
-  @lines.put(id, Task { ..task, state: :running })
+  id = try @roster.lines.first_ready()
+  task = @roster.lines.tasks[id]
+  @enter(id, :running)
   @run = Run { task: id, started: @now }
-  Turn { task: id, level: task.level, slice: @policy.standing(@used_by(id)).slice }
+
+  // A borrower gets the lent level's slice, so that the others there wait no longer than usual.
+  slice = if task.level < task.own_level {
+    @policy.slice_at(task.level)
+  } else {
+    @policy.standing(@used_by(id)).slice
+  }
+
+  Turn { task: id, level: task.level, slice }
 }
 
-// Ends the turn. The task is charged for the whole length, even if that's more than its slice.
+// Ends the turn. The task is charged for the whole length, even if that's more than its slice, or
+// it ran on a lent level.
 pub fn Queue.report(edit self, length: Duration, outcome: Outcome) fails Refusal {
   run = @run else fail :no_turn_in_progress
-  @move_clock(max(@now, time_after(run.started, length)))
+  ended = time_after(run.started, length)
+  state = @state_after(run, outcome)
+  @move_clock(max(@now, ended))
 
   // A boost forgets the part of the run that came before it, just as if that was a run of its own.
-  id = run.task
+  @used[run.task] = @used_by(run.task) + min(length, @now - @last_boost())
   @run = none
-  @used[id] = @used_by(id) + min(length, @now - @last_boost())
-  level = @policy.standing(@used_by(id)).level
+  if state is some(next) { @enter(run.task, next) } else { @remove(run.task) }
+}
+
+// Returns none for a task that has finished.
+fn Queue.state_after(self, run: Run, outcome: Outcome) -> State? fails Refusal {
   match outcome {
-    :finished => @remove(id)
-    :blocked if not run.is_woken =>
-      @lines.put(id, Task { ..@lines.tasks[id], state: :blocked, level })
-    :blocked | :yielded => @make_ready(id, level)
+    :finished => none
+    :yielded => :ready
+    :blocked | :waiting_on(_) if run.is_woken => :ready
+    :blocked => :blocked
+    :waiting_on(holder) if @roster.get(holder) is none => :ready  // That wait is over already.
+    :waiting_on(holder) if @roster.leads_to(holder, run.task) => fail :deadlock
+    :waiting_on(holder) => :waiting_on(holder)
   }
 }
 
@@ -122,24 +144,26 @@ pub fn Queue.advance(edit self, elapsed: Duration) fails Refusal {
 // ready or gone. A running task won't block at the end of this turn, since what it's about to wait
 // for may be what has just happened.
 pub fn Queue.wake(edit self, id: TaskId) {
-  task = @lines.tasks.get(id) else return
+  task = @roster.get(id) else return
   match task.state {
     :ready => {}
     :running => if edit @run is some(run) { run.is_woken = true }
-    :blocked => @make_ready(id, task.level)
+    :blocked | :waiting_on(_) => @enter(id, :ready)
   }
 }
 
-// Removes a task that isn't running. Returns false if it was already gone.
+// Removes a task that isn't running, and wakes those that wait on it. Returns false if it was
+// already gone.
 pub fn Queue.cancel(edit self, id: TaskId) -> ignorable Bool fails Refusal {
-  task = @lines.tasks.get(id) else return false
+  task = @roster.get(id) else return false
   if task.state is :running { fail :task_is_running }
   @remove(id)
   true
 }
 
 fn Queue.remove(edit self, id: TaskId) {
-  @lines.remove(id)
+  while @roster.lines.first_waiter(id) is some(waiter) { @enter(waiter, :ready) }
+  @roster.remove(id)
   @used.swap_remove(id)
 }
 
@@ -164,12 +188,16 @@ fn Queue.move_clock(edit self, to: Duration) {
 
 // Tasks keep their tickets, so the one that's been ready longest is next.
 fn Queue.boost(edit self) {
-  for id, _ in replace(edit @used, Map()) { @lines.put(id, Task { ..@lines.tasks[id], level: 0 }) }
+  for id, _ in replace(edit @used, Map()) {
+    task = @roster.lines.tasks[id]
+    @roster.put(id, task.state, 0, task.ticket)
+  }
 }
 
 fn Queue.used_by(self, id: TaskId) -> Duration { @used.get(id) else 0s }
 
-fn Queue.make_ready(edit self, id: TaskId, level: Size) {
-  @lines.put(id, Task { state: :ready, level, ticket: @next_ticket })
+// Puts a task in a state, at the back of the level that it has earned or been lent.
+fn Queue.enter(edit self, id: TaskId, state: State) {
+  @roster.put(id, state, @policy.standing(@used_by(id)).level, @next_ticket)
   @next_ticket += 1
 }
