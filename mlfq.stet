@@ -8,6 +8,7 @@ pub module
 import ./src/lines
 import ./src/policy
 import ./src/roster { Roster }
+import ./src/waits
 
 pub type Span = policy.Span
 
@@ -17,6 +18,7 @@ pub type Policy = policy.Policy
 pub type Level = policy.Level
 pub type TaskId = lines.TaskId
 pub type State = lines.State
+pub type Waits = waits.Waits
 
 // Says which task to run, and for how long at most.
 pub data Turn { task: TaskId, level: Size, slice: Duration }
@@ -62,7 +64,7 @@ type Run { task: TaskId, started: Duration, is_woken: Bool = false }
 pub type Queue {
   pub readonly policy: Policy,
   pub readonly now: Duration = 0s,  // The time since the queue was made, as it's been told.
-  roster: Roster = Roster.new(),
+  roster: Roster,
   // Only the tasks that have run since the last boost are here, so a boost needn't visit the rest.
   used: Map<TaskId, Duration> = Map(),
   run: Run? = none,
@@ -70,7 +72,9 @@ pub type Queue {
   next_ticket: Int = 0,
 }
 
-pub fn Queue.new(take policy: Policy = Policy {}) -> Queue { Queue { policy } }
+pub fn Queue.new(take policy: Policy = Policy {}) -> Queue {
+  Queue { roster: Roster.new(policy.level_count()), policy }
+}
 
 // Returns the number of tasks, in any state.
 pub fn Queue.size(self) -> Size { @roster.lines.tasks.size }
@@ -80,6 +84,10 @@ pub fn Queue.status(self, id: TaskId) -> Status? {
   task = try @roster.get(id)
   Status { state: task.state, level: task.level, own_level: task.own_level, used: @used_by(id) }
 }
+
+// Returns the waiting times for each level, from the top. Waits that are still going on are
+// included, so a level that's starving shows it. This visits every ready task.
+pub fn Queue.waits(self) -> List<Waits> { @roster.lines.waits(@now) }
 
 // Adds a task, at the back of the top level.
 pub fn Queue.add(edit self) -> TaskId {
@@ -163,7 +171,7 @@ pub fn Queue.cancel(edit self, id: TaskId) -> ignorable Bool fails Refusal {
 
 fn Queue.remove(edit self, id: TaskId) {
   while @roster.lines.first_waiter(id) is some(waiter) { @enter(waiter, :ready) }
-  @roster.remove(id)
+  @roster.remove(id, @now)
   @used.swap_remove(id)
 }
 
@@ -176,7 +184,8 @@ fn time_after(start: Duration, length: Duration) -> Duration fails Refusal {
 // Boosts come at each multiple of the period.
 fn Queue.last_boost(self) -> Duration { @now - @now % @policy.boost_period }
 
-// If several boosts fall due, the first leaves nothing for the others to do.
+// The clock stops at a boost, so that waits move to the top level at the right time. If several
+// boosts fall due, the first leaves nothing for the others to do.
 fn Queue.move_clock(edit self, to: Duration) {
   if to - @last_boost() >= @policy.boost_period {
     @now = @last_boost() + @policy.boost_period
@@ -190,7 +199,7 @@ fn Queue.move_clock(edit self, to: Duration) {
 fn Queue.boost(edit self) {
   for id, _ in replace(edit @used, Map()) {
     task = @roster.lines.tasks[id]
-    @roster.put(id, task.state, 0, task.ticket)
+    @roster.put(id, task.state, 0, task.ticket, @now)
   }
 }
 
@@ -198,6 +207,6 @@ fn Queue.used_by(self, id: TaskId) -> Duration { @used.get(id) else 0s }
 
 // Puts a task in a state, at the back of the level that it has earned or been lent.
 fn Queue.enter(edit self, id: TaskId, state: State) {
-  @roster.put(id, state, @policy.standing(@used_by(id)).level, @next_ticket)
+  @roster.put(id, state, @policy.standing(@used_by(id)).level, @next_ticket, @now)
   @next_ticket += 1
 }
