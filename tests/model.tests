@@ -1,0 +1,151 @@
+// A slow, plain queue to compare the real one with. It lives through every microsecond, keeps an
+// account for each level, and works every loan out afresh. It calls none of the package's code.
+import mlfq { Outcome, Policy, State, Status, TaskId, Turn, Waits }
+
+type Job {
+  id: TaskId,
+  state: State = :ready,
+  level: Size = 0,
+  used_here: Duration = 0s,
+  used: Duration = 0s,
+  wait_level: Size = 0,
+  waited: Duration = 0s,
+}
+
+pub type Model {
+  policy: Policy,
+  jobs: List<Job> = [],  // In the order that they last changed state.
+  pub readonly now: Duration = 0s,
+  since_boost: Duration = 0s,
+  run_so_far: Duration = 0s,
+  was_woken: Bool = false,
+  ended_waits: List<(Size, Duration)> = [],
+}
+
+pub fn Model.new(take policy: Policy) -> Model { Model { policy } }
+
+pub fn Model.running(self) -> TaskId? { @jobs.first_where(job => job.state is :running)?.id }
+
+pub fn Model.status(self, id: TaskId) -> Status? {
+  job = try @jobs.first_where(each_job => each_job.id == id)
+  Status { state: job.state, level: @level_of(job), own_level: job.level, used: job.used }
+}
+
+fn Model.level_of(self, job: Job) -> Size {
+  var best = job.level
+  for other in @jobs {
+    if other.state == :waiting_on(job.id) { best = min(best, @level_of(other)) }
+  }
+
+  best
+}
+
+pub fn Model.would_deadlock(self, holder: TaskId) -> Bool {
+  if @was_woken { return false }
+  match @status(holder)?.state {
+    some(:running) => true
+    some(:waiting_on(next)) => @would_deadlock(next)
+    else => false
+  }
+}
+
+pub fn Model.add(edit self, id: TaskId) { @jobs.push(Job { id }) }
+
+pub fn Model.next(edit self) -> Turn? {
+  job = try @jobs
+    .filter(each_job => each_job.state is :ready)
+    .min_by(each_job => @level_of(each_job))
+  level = @level_of(job)
+  slice = match @policy.upper_levels.get(level) {
+    none => @policy.bottom_slice
+    some(limits) if level == job.level => min(limits.slice, limits.allowance - job.used_here)
+    some(limits) => limits.slice
+  }
+
+  @ended_waits.push((level, job.waited))
+  @set_state(job.id, :running)
+  @run_so_far = 0s
+  @was_woken = false
+  Turn { task: job.id, level, slice }
+}
+
+pub fn Model.report(edit self, length: Duration, outcome: Outcome) {
+  id = @running() else panic("no turn")
+  while @run_so_far < length { @tick() }
+  edit job = @jobs[@position(id)]
+  for _ in 0..min(length, @since_boost).micros() {
+    job.used += 1us
+    job.used_here += 1us
+    if @policy.upper_levels.get(job.level) is some(limits) and job.used_here == limits.allowance {
+      job.level += 1
+      job.used_here = 0s
+    }
+  }
+
+  match outcome {
+    :finished => @remove(id)
+    :blocked if not @was_woken => @set_state(id, :blocked)
+    :waiting_on(holder) if not @was_woken and @status(holder) is not none =>
+      @set_state(id, :waiting_on(holder))
+    else => @set_state(id, :ready)
+  }
+}
+
+pub fn Model.wake(edit self, id: TaskId) {
+  match @status(id)?.state {
+    some(:running) => @was_woken = true
+    some(:blocked) | some(:waiting_on(_)) => @set_state(id, :ready)
+    else => {}
+  }
+}
+
+pub fn Model.remove(edit self, id: TaskId) {
+  waiters = @jobs.filter(job => job.state == :waiting_on(id)).sorted_by(job => @level_of(job))
+  gone = @jobs.remove(@position(id))
+  if gone.waited > 0s { @ended_waits.push((gone.wait_level, gone.waited)) }
+  for waiter in waiters { @set_state(waiter.id, :ready) }
+  @move_waits()
+}
+
+pub fn Model.tick(edit self) {
+  @now += 1us
+  @run_so_far += 1us
+  @since_boost += 1us
+  for edit job in @jobs {
+    if job.state is :ready { job.waited += 1us }
+  }
+
+  if @since_boost == @policy.boost_period {
+    @since_boost = 0s
+    for edit job in @jobs { job = Job { ..job, level: 0, used_here: 0s, used: 0s } }
+    @move_waits()
+  }
+}
+
+pub fn Model.waits_at(self, level: Size) -> Waits {
+  ongoing = @jobs.filter(job => job.waited > 0s).map(job => (job.wait_level, job.waited))
+  lengths = (@ended_waits + ongoing).filter(wait => wait.0 == level).map(wait => wait.1)
+  total_micros = lengths.sum(length => length.micros())
+  Waits { count: lengths.size, longest: lengths.max() else 0s, total_micros }
+}
+
+fn Model.position(self, id: TaskId) -> Size {
+  @jobs.find_where(job => job.id == id) else panic("no such job")
+}
+
+fn Model.set_state(edit self, id: TaskId, state: State) {
+  job = @jobs.remove(@position(id))
+  @jobs.push(Job { ..job, state, waited: 0s })
+  @move_waits()
+}
+
+fn Model.move_waits(edit self) {
+  for i in 0..@jobs.size {
+    level = @level_of(@jobs[i])
+    edit job = @jobs[i]
+    if level == job.wait_level { continue }
+    if job.waited > 0s { @ended_waits.push((job.wait_level, job.waited)) }
+    job.wait_level = level
+    job.waited = 0s
+  }
+}
