@@ -1,5 +1,5 @@
 // The default policy has a boost every second.
-import mlfq { Queue }
+import mlfq { Policy, Queue }
 import ./helpers { level_of, run }
 
 test "a boost lifts ready and blocked tasks, and forgets their time" {
@@ -79,4 +79,24 @@ test "however a run is split, even across boosts, the task ends up the same" (
 
   run(edit whole, in_whole, total, :yielded)
   expect split.status(in_split) == whole.status(in_whole)
+}
+
+type Millis = Int where 1 <= it <= 200
+
+test "under any flood of new tasks, a ready task waits one boost at most for each that's older" (
+  period: Millis,
+  count: Millis,
+) {
+  var queue = Queue(Policy { boost_period: period * 1ms })
+  regulars = List.filled_by(1 + count % 8, _ => queue.add())
+  var last_ran = Map.of(regulars, id => (id, 0s))
+  longest_gap = (period * 1ms + queue.policy.bottom_slice) * (regulars.size + 2)
+  for _ in 0..1000 {
+    while queue.size() < regulars.size + 2 { _ = queue.add() }
+    turn = queue.next() else panic("the regulars are ready")
+    is_regular = regulars.has(turn.task)
+    queue.report(turn.slice, if is_regular { :yielded } else { :finished })
+    if is_regular { last_ran[turn.task] = queue.now }
+    for id in regulars { expect queue.now - last_ran[id] <= longest_gap }
+  }
 }
