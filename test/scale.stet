@@ -1,0 +1,72 @@
+// Times the queue with a million tasks, in the shapes that are hardest for it, and checks the
+// answers.
+import mlfq { Outcome, Policy, Queue, TaskId }
+
+const task_count = 1_000_000
+
+fn run(edit queue: Queue, length: Duration, outcome: Outcome) -> ignorable TaskId {
+  turn = queue.next() else panic("no task is ready")
+  queue.report(length, outcome)
+  turn.task
+}
+
+fn check(holds: Bool, what: Str) {
+  if not holds { panic("expected that {what}") }
+}
+
+fn without_boosts() -> Queue { Queue(Policy { boost_period: 1000h }) }
+
+// Each task takes four turns, and a boost comes every hundred turns.
+fn take_turns(size: Size) {
+  var queue = Queue()
+  for _ in 0..size { _ = queue.add() }
+  for _ in 0..3 * task_count { run(edit queue, 10ms, :yielded) }
+  for _ in 0..size { run(edit queue, 1ms, :finished) }
+  check(queue.size() == 0, "every task finished")
+}
+
+fn crowd() {
+  var queue = Queue()
+  holder = queue.add()
+  run(edit queue, 100ms, :blocked)
+  for _ in 0..task_count {
+    _ = queue.add()
+    run(edit queue, 25ms, :waiting_on(holder))
+  }
+
+  queue.cancel(holder)
+  for _ in 0..task_count { run(edit queue, 1ms, :finished) }
+  check(queue.size() == 0, "every waiter was woken")
+}
+
+fn chain() {
+  var queue = without_boosts()
+  root = queue.add()
+  run(edit queue, 100ms, :blocked)
+  var last = root
+  for _ in 0..task_count {
+    _ = queue.add()
+    last = run(edit queue, 100ms, :waiting_on(last))
+  }
+
+  urgent = queue.add()
+  run(edit queue, 1ms, :waiting_on(last))
+  check(queue.status(root)?.level == 0, "the loan reached the end of the chain")
+  queue.wake(urgent)
+  check(queue.status(root)?.level == 2, "the loan ended")
+  queue.advance(1000h)
+  check(queue.status(root)?.level == 0, "the boost lifted the chain")
+}
+
+fn timed<E>(name: Str, work: fn() fails E) fails E {
+  start = Clock.monotonic()
+  work()
+  Console.print("{name}: {(Clock.monotonic() - start).ms()} ms")
+}
+
+fn main() {
+  timed("3 million turns among 100 tasks", () => take_turns(100))
+  timed("4 million turns among a million tasks", () => take_turns(task_count))
+  timed("a million tasks wait on one", () => crowd())
+  timed("a million tasks wait in a chain", () => chain())
+}
