@@ -207,6 +207,8 @@ fn Queue.used_by(self, id: TaskId) -> Duration { @used.get(id) else 0s }
 
 // Puts a task in a state, at the back of the level that it has earned or been lent.
 fn Queue.enter(edit self, id: TaskId, state: State) {
+  proved require if state is :waiting_on(holder) { @roster.get(holder) is not none }
+
   @roster.put(id, state, @policy.standing(@used_by(id)).level, @next_ticket, @now)
   @next_ticket += 1
 }
