@@ -10,12 +10,10 @@ import ./src/policy
 import ./src/roster { Roster }
 import ./src/waits
 
-pub type Span = policy.Span
-
-pub type Standing = policy.Standing
-
 pub type Policy = policy.Policy
 pub type Level = policy.Level
+pub type Span = policy.Span
+pub type Standing = policy.Standing
 pub type TaskId = lines.TaskId
 pub type State = lines.State
 pub type Waits = waits.Waits
@@ -71,6 +69,18 @@ pub type Queue {
   next_id: TaskId = 0,
   next_ticket: Int = 0,
 }
+  // A task's own level follows from the total time that it has used.
+  claim every id, task in @roster.lines.tasks {
+    task.own_level < @policy.level_count()
+      and @policy.is_level_for((@used.get(id) else 0s).micros(), task.own_level)
+  }
+  claim every id, used in @used { used >= 0s and @roster.lines.tasks.has(id) }
+  claim every id, _ in @roster.lines.tasks { id < @next_id }
+  claim if @run is some(run) {
+    @roster.get(run.task)?.state == :running and 0s <= run.started <= @now
+  }
+  claim @now >= 0s
+  claim every pub method { identical(@policy, old @policy) }
 
 pub fn Queue.new(take policy: Policy = Policy {}) -> Queue {
   Queue { roster: Roster.new(policy.level_count()), policy }
@@ -91,6 +101,15 @@ pub fn Queue.waits(self) -> List<Waits> { @roster.lines.waits(@now) }
 
 // Adds a task, at the back of the top level.
 pub fn Queue.add(edit self) -> TaskId {
+  claim (old self).status(result) is none
+  claim @status(result) is some(task)
+    and task.state is :ready
+    and task.level == 0
+    and task.used == 0s
+  claim every other: TaskId {
+    other == result or is_kept(@status(other), (old self).status(other))
+  }
+
   id = @next_id
   @next_id += 1
   @enter(id, :ready)
@@ -99,6 +118,29 @@ pub fn Queue.add(edit self) -> TaskId {
 
 // Starts a turn, or returns none if no task is ready. Each turn has to be reported before the next.
 pub fn Queue.next(edit self) -> Turn? fails Refusal {
+  claim fails == (old @run is not none)
+  claim if succeeds and result is some(turn) {
+    (old self).status(turn.task) is some(task) and task.state is :ready and task.level == turn.level
+  }
+
+  // If any task is ready then one gets a turn, and no ready task is at a higher level.
+  claim every other: TaskId {
+    if succeeds and (old self).status(other) is some(task) and task.state is :ready {
+      result is some(turn) and turn.level <= task.level
+    }
+  }
+
+  // A turn at a task's own level can't take it past that level's allowance.
+  claim if succeeds and result is some(turn) and (old self).status(turn.task) is some(task) {
+    0s < turn.slice <= @policy.slice_at(turn.level)
+      and if turn.level == task.own_level and turn.level < @policy.upper_levels.size {
+        task.used.micros() + turn.slice.micros() <= @policy.time_to_reach(turn.level + 1)
+      }
+  }
+
+  claim if succeeds and result is some(turn) { @run == Run { task: turn.task, started: @now } }
+  claim every id: TaskId { @status(id)?.used == (old self).status(id)?.used }
+
   if @run is not none { fail :turn_in_progress }
   id = try @roster.lines.first_ready()
   task = @roster.lines.tasks[id]
@@ -118,13 +160,57 @@ pub fn Queue.next(edit self) -> Turn? fails Refusal {
 // Ends the turn. The task is charged for the whole length, even if that's more than its slice, or
 // it ran on a lent level.
 pub fn Queue.report(edit self, length: Duration, outcome: Outcome) fails Refusal {
+  claim if fails { identical(self, old self) }
+
+  // Apart from a deadlock, only a length that's negative or would overflow the clock is refused.
+  claim if old @run is some(run) and outcome is not :waiting_on(_) {
+    succeeds == (length >= 0s and run.started.micros() + length.micros() <= 1 << 60)
+  }
+
+  claim if succeeds and old @run is some(run) { @now == max(old @now, run.started + length) }
+
+  // Unless a boost comes during the run, all of it is added to the task's time, however it ended.
+  claim if succeeds and old @run is some(run) and @status(run.task) is some(task) {
+    if @boosts_by(@now) == @boosts_by(run.started) {
+      (old self).status(run.task) is some(before) and task.used == before.used + length
+    }
+  }
+
+  // The other tasks' times stand, unless a boost lifts them.
+  claim every id: TaskId {
+    if succeeds and old @run?.task != id and @status(id) is some(task) {
+      if @boosts_by(@now) == @boosts_by(old @now) {
+        task.used == (old self).status(id)?.used
+      } else {
+        task.own_level == 0 and task.used == 0s
+      }
+    }
+  }
+
+  // The task blocks or waits as it asked to, unless that wait is over already.
+  claim if succeeds and old @run is some(run) and @status(run.task) is some(task) {
+    task.state == match outcome {
+      :blocked if not run.is_woken => State.blocked
+      :waiting_on(holder) if not run.is_woken and @status(holder) is not none =>
+        State.waiting_on(holder)
+      else => State.ready
+    }
+  }
+
+  // Only a task that finishes leaves the queue.
+  claim every id: TaskId {
+    if succeeds and old @run is some(run) and (old self).status(id) is not none {
+      (@status(id) is none) == (id == run.task and outcome is :finished)
+    }
+  }
+
   run = @run else fail :no_turn_in_progress
   ended = time_after(run.started, length)
   state = @state_after(run, outcome)
   @move_clock(max(@now, ended))
 
   // A boost forgets the part of the run that came before it, just as if that was a run of its own.
-  @used[run.task] = @used_by(run.task) + min(length, @now - @last_boost())
+  @charge(run.task, min(length, @now - @last_boost()))
   @run = none
   if state is some(next) { @enter(run.task, next) } else { @remove(run.task) }
 }
@@ -145,6 +231,10 @@ fn Queue.state_after(self, run: Run, outcome: Outcome) -> State? fails Refusal {
 // Tells the queue that time has passed, as when the runner slept. During a turn, it says how much
 // of the run has gone by, which the report then doesn't add to the clock again.
 pub fn Queue.advance(edit self, elapsed: Duration) fails Refusal {
+  claim succeeds == (elapsed >= 0s and (old @now).micros() + elapsed.micros() <= 1 << 60)
+  claim if succeeds { @now == old @now + elapsed } else { identical(self, old self) }
+  claim @follows_boosts(old self)
+
   @move_clock(time_after(@now, elapsed))
 }
 
@@ -152,6 +242,16 @@ pub fn Queue.advance(edit self, elapsed: Duration) fails Refusal {
 // ready or gone. A running task won't block at the end of this turn, since what it's about to wait
 // for may be what has just happened.
 pub fn Queue.wake(edit self, id: TaskId) {
+  // The wait is over, and no other task's is. No time is forgotten, and no task is lost.
+  claim if (old self).status(id) is some(before) and before.state is not :running {
+    @status(id)?.state == :ready
+  }
+
+  claim @status(id)?.used == (old self).status(id)?.used
+  claim every other: TaskId {
+    other == id or is_kept(@status(other), (old self).status(other))
+  }
+
   task = @roster.get(id) else return
   match task.state {
     :ready => {}
@@ -163,6 +263,12 @@ pub fn Queue.wake(edit self, id: TaskId) {
 // Removes a task that isn't running, and wakes those that wait on it. Returns false if it was
 // already gone.
 pub fn Queue.cancel(edit self, id: TaskId) -> ignorable Bool fails Refusal {
+  claim fails == ((old self).status(id)?.state == :running)
+  claim if succeeds { @status(id) is none } else { identical(self, old self) }
+  claim every other: TaskId {
+    other == id or @status(other)?.used == (old self).status(other)?.used
+  }
+
   task = @roster.get(id) else return false
   if task.state is :running { fail :task_is_running }
   @remove(id)
@@ -170,7 +276,22 @@ pub fn Queue.cancel(edit self, id: TaskId) -> ignorable Bool fails Refusal {
 }
 
 fn Queue.remove(edit self, id: TaskId) {
-  while @roster.lines.first_waiter(id) is some(waiter) { @enter(waiter, :ready) }
+  proved require @run?.task != id
+
+  claim @status(id) is none
+  claim every other: TaskId {
+    other == id or @status(other)?.used == (old self).status(other)?.used
+  }
+
+  claim @now == old @now and identical(@policy, old @policy)
+
+  while @roster.lines.first_waiter(id) is some(waiter) {
+    invariant every other: TaskId { @status(other)?.used == (old self).status(other)?.used }
+    invariant @run == old @run and @now == old @now and identical(@policy, old @policy)
+
+    @enter(waiter, :ready)
+  }
+
   @roster.remove(id, @now)
   @used.swap_remove(id)
 }
@@ -187,6 +308,11 @@ fn Queue.last_boost(self) -> Duration { @now - @now % @policy.boost_period }
 // The clock stops at a boost, so that waits move to the top level at the right time. If several
 // boosts fall due, the first leaves nothing for the others to do.
 fn Queue.move_clock(edit self, to: Duration) {
+  proved require to >= @now
+
+  claim @now == to and @run == old @run and identical(@policy, old @policy)
+  claim @follows_boosts(old self)
+
   if to - @last_boost() >= @policy.boost_period {
     @now = @last_boost() + @policy.boost_period
     @boost()
@@ -197,10 +323,29 @@ fn Queue.move_clock(edit self, to: Duration) {
 
 // Tasks keep their tickets, so the one that's been ready longest is next.
 fn Queue.boost(edit self) {
-  for id, _ in replace(edit @used, Map()) {
+  claim every id: TaskId { @status(id)?.state == (old self).status(id)?.state }
+  claim every id: TaskId {
+    if @status(id) is some(task) { task.own_level == 0 and task.used == 0s }
+  }
+
+  for id, _ in @used {
+    invariant every other: TaskId { @roster.get(other)?.state == (old @roster).get(other)?.state }
+    invariant every other, task in @roster.lines.tasks { task.own_level == 0 or _rest.has(other) }
+
     task = @roster.lines.tasks[id]
     @roster.put(id, task.state, 0, task.ticket, @now)
   }
+
+  @used = Map()
+}
+
+fn Queue.charge(edit self, id: TaskId, length: Duration) {
+  proved require length >= 0s
+
+  task = @roster.lines.tasks[id]
+  used = @used_by(id) + length
+  @used[id] = used
+  @roster.put(id, task.state, @policy.standing(used).level, task.ticket, @now)
 }
 
 fn Queue.used_by(self, id: TaskId) -> Duration { @used.get(id) else 0s }
@@ -208,7 +353,37 @@ fn Queue.used_by(self, id: TaskId) -> Duration { @used.get(id) else 0s }
 // Puts a task in a state, at the back of the level that it has earned or been lent.
 fn Queue.enter(edit self, id: TaskId, state: State) {
   proved require if state is :waiting_on(holder) { @roster.get(holder) is not none }
+  proved require id < @next_id and @run?.task != id
 
   @roster.put(id, state, @policy.standing(@used_by(id)).level, @next_ticket, @now)
   @next_ticket += 1
+}
+
+// Whether a task is as it was, apart from the loans that it gets.
+pub spec fn is_kept(after: Status?, before: Status?) -> Bool {
+  after?.state == before?.state and after?.used == before?.used
+}
+
+// The number of boosts that have fallen due by a time.
+pub spec fn Queue.boosts_by(self, time: Duration) -> Int {
+  time.micros() / @policy.boost_period.micros()
+}
+
+// Whether every task has been lifted if a boost fell due, and nothing else has happened to any.
+pub spec fn Queue.follows_boosts(self, before: Queue) -> Bool {
+  every id: TaskId {
+    if @boosts_by(@now) == @boosts_by(before.now) {
+      @status(id) == before.status(id)
+    } else {
+      @status(id)?.state == before.status(id)?.state
+        and if @status(id) is some(task) { task.own_level == 0 and task.used == 0s }
+    }
+  }
+}
+
+// Whether a task is waiting on this one at a level.
+pub spec fn Queue.has_waiter_at(self, id: TaskId, level: Int) -> Bool {
+  any other, _ in @roster.lines.tasks {
+    @status(other) is some(waiter) and waiter.state == :waiting_on(id) and waiter.level == level
+  }
 }

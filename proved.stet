@@ -1,0 +1,41 @@
+// Laws that hold for every queue, in terms of what a caller can see. They're only here to be
+// proved.
+import ./mlfq { Policy, Queue, TaskId }
+
+// However two tasks' runs were split, the one that has used more time is never at a higher level.
+pub proof fn more_time_never_ranks_higher(queue: Queue, a: TaskId, b: TaskId) {
+  claim if queue.status(a) is some(first) and queue.status(b) is some(second) {
+    if first.used >= second.used { first.own_level >= second.own_level }
+  }
+
+  if queue.status(a) is some(first) and queue.status(b) is some(second) {
+    lower_levels_take_longer(queue.policy, first.own_level + 1, second.own_level)
+  }
+}
+
+proof fn lower_levels_take_longer(policy: Policy, higher: Size, lower: Size) {
+  claim if higher <= lower { policy.time_to_reach(higher) <= policy.time_to_reach(lower) }
+
+  if higher < lower { lower_levels_take_longer(policy, higher, lower - 1) }
+}
+
+// A task is at the level that its used time has earned.
+pub proof fn own_level_follows_used_time(queue: Queue, id: TaskId) {
+  claim if queue.status(id) is some(task) {
+    queue.policy.is_level_for(task.used.micros(), task.own_level)
+  }
+}
+
+// Nobody waits on a task that's gone, or on one at a lower level.
+pub proof fn every_waiter_lends(queue: Queue, id: TaskId) {
+  claim if queue.status(id) is some(waiter) and waiter.state is :waiting_on(other) {
+    queue.status(other) is some(holder) and holder.level <= waiter.level
+  }
+}
+
+// A task is at its own level, unless one at a higher level is waiting on it right now.
+pub proof fn no_loan_outlasts_its_wait(queue: Queue, id: TaskId) {
+  claim if queue.status(id) is some(task) and task.level != task.own_level {
+    task.level < task.own_level and queue.has_waiter_at(id, task.level)
+  }
+}
