@@ -7,16 +7,6 @@ pub proof fn more_time_never_ranks_higher(queue: Queue, a: TaskId, b: TaskId) {
   claim if queue.status(a) is some(first) and queue.status(b) is some(second) {
     if first.used >= second.used { first.own_level >= second.own_level }
   }
-
-  if queue.status(a) is some(first) and queue.status(b) is some(second) {
-    lower_levels_take_longer(queue.policy, first.own_level + 1, second.own_level)
-  }
-}
-
-proof fn lower_levels_take_longer(policy: Policy, higher: Size, lower: Size) {
-  claim if higher <= lower { policy.time_to_reach(higher) <= policy.time_to_reach(lower) }
-
-  if higher < lower { lower_levels_take_longer(policy, higher, lower - 1) }
 }
 
 // A task is at the level that its used time has earned.
