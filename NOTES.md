@@ -16,3 +16,18 @@
 5. No ready task starves: a boost lifts every task, and the one that's been ready longest goes first.
 6. No task is lost: it stays until it finishes or is canceled, and never waits on a task that's gone.
 7. All the time that a task spends ready is reported once, at the level where it was spent.
+
+## Other rules
+- Within a level, the task that's been ready longest goes first. A boost or a loan doesn't change how long that is.
+- Time beyond an allowance counts against the next level's, so one long run can drop a task several levels.
+- A run that spans a boost is charged only for the part after it.
+- A task on a loan gets the lent level's slice. Loans pass along a chain of waits.
+- A loan that ends during the borrower's turn changes its level at once, but the turn isn't cut short.
+- Waking the running task keeps it from blocking at the end of that turn. Waking a task that's ready or gone does nothing.
+- Waiting on a task that's gone counts as a yield.
+- When a task goes, its waiters become ready in order of level, and then of how long they've waited.
+- A wait for a turn ends when the task runs, is canceled or changes level, and one that's still going on is reported too. A wait of no length counts only if it ends in a turn.
+- A report moves the clock to the turn's start plus its length, unless `advance` has already taken it further.
+- The clock refuses to pass 2^60 microseconds, which is about 36,000 years.
+- A policy's slices needn't grow from one level to the next, though the default's do.
+- Ids are never used twice.
