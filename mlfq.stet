@@ -81,6 +81,10 @@ pub type Queue {
   }
   claim @now >= 0s
   claim every pub method { identical(@policy, old @policy) }
+  claim every pub method except [report, advance] { @now == old @now }
+  claim every pub method except [next, report] {
+    @run?.task == old @run?.task and @run?.started == old @run?.started
+  }
 
 pub fn Queue.new(take policy: Policy = Policy {}) -> Queue {
   Queue { roster: Roster.new(policy.level_count()), policy }
@@ -160,7 +164,7 @@ pub fn Queue.next(edit self) -> Turn? fails Refusal {
 // Ends the turn. The task is charged for the whole length, even if that's more than its slice, or
 // it ran on a lent level.
 pub fn Queue.report(edit self, length: Duration, outcome: Outcome) fails Refusal {
-  claim if fails { identical(self, old self) }
+  claim if succeeds { @run is none } else { identical(self, old self) }
 
   // Apart from a deadlock, only a length that's negative or would overflow the clock is refused.
   claim if old @run is some(run) and outcome is not :waiting_on(_) {
