@@ -142,6 +142,16 @@ pub fn Queue.next(edit self) -> Turn? fails Refusal {
       }
   }
 
+  // It's a full slice, unless the allowance ends sooner, and then it's all that's left of that.
+  claim if succeeds and result is some(turn) and (old self).status(turn.task) is some(task) {
+    turn.slice.micros() == match @policy.upper_levels.get(turn.level) {
+      none => @policy.bottom_slice.micros()
+      some(limits) if turn.level != task.own_level => limits.slice.micros()
+      some(limits) =>
+        min(limits.slice.micros(), @policy.time_to_reach(turn.level + 1) - task.used.micros())
+    }
+  }
+
   claim if succeeds and result is some(turn) { @run == Run { task: turn.task, started: @now } }
   claim every id: TaskId { @status(id)?.used == (old self).status(id)?.used }
 
