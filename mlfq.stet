@@ -85,8 +85,12 @@ pub type Queue {
   claim every pub method except [next, report] {
     @run?.task == old @run?.task and @run?.started == old @run?.started
   }
+  claim every pub method except [next, report, wake] { @run?.is_woken == old @run?.is_woken }
 
 pub fn Queue.new(take policy: Policy = Policy {}) -> Queue {
+  claim identical(result.policy, old policy) and result.now == 0s and result.run is none
+  claim every id: TaskId { result.status(id) is none }
+
   Queue { roster: Roster.new(policy.level_count()), policy }
 }
 
@@ -155,6 +159,12 @@ pub fn Queue.next(edit self) -> Turn? fails Refusal {
   claim if succeeds and result is some(turn) { @run == Run { task: turn.task, started: @now } }
   claim every id: TaskId { @status(id)?.used == (old self).status(id)?.used }
 
+  // Only the task that gets the turn changes its state.
+  claim if fails or result is none { identical(self, old self) }
+  claim every other: TaskId {
+    if succeeds and result?.task != other { is_kept(@status(other), (old self).status(other)) }
+  }
+
   if @run is not none { fail :turn_in_progress }
   id = try @roster.lines.first_ready()
   task = @roster.lines.tasks[id]
@@ -175,6 +185,7 @@ pub fn Queue.next(edit self) -> Turn? fails Refusal {
 // it ran on a lent level.
 pub fn Queue.report(edit self, length: Duration, outcome: Outcome) fails Refusal {
   claim if succeeds { @run is none } else { identical(self, old self) }
+  claim if old @run is none { fails :no_turn_in_progress }
 
   // Apart from a deadlock, only a length that's negative or would overflow the clock is refused.
   claim if old @run is some(run) and outcome is not :waiting_on(_) {
@@ -215,6 +226,18 @@ pub fn Queue.report(edit self, length: Duration, outcome: Outcome) fails Refusal
   claim every id: TaskId {
     if succeeds and old @run is some(run) and (old self).status(id) is not none {
       (@status(id) is none) == (id == run.task and outcome is :finished)
+    }
+  }
+
+  // The other tasks' states stand, except that a task that finishes wakes those that wait on it.
+  claim every other: TaskId {
+    if succeeds and old @run is some(run) and other != run.task {
+      @status(other)?.state
+        == if outcome is :finished {
+          (old self).state_without(run.task, other)
+        } else {
+          (old self).status(other)?.state
+        }
     }
   }
 
@@ -266,6 +289,11 @@ pub fn Queue.wake(edit self, id: TaskId) {
     other == id or is_kept(@status(other), (old self).status(other))
   }
 
+  // The running task's wake is kept for its report.
+  claim if old @run is some(run) {
+    @run?.is_woken == (run.is_woken or (old self).status(id)?.state == :running)
+  }
+
   task = @roster.get(id) else return
   match task.state {
     :ready => {}
@@ -283,6 +311,13 @@ pub fn Queue.cancel(edit self, id: TaskId) -> ignorable Bool fails Refusal {
     other == id or @status(other)?.used == (old self).status(other)?.used
   }
 
+  claim if succeeds { result == ((old self).status(id) is not none) }
+
+  // It wakes those that wait on it, and no others.
+  claim every other: TaskId {
+    if succeeds and other != id { @status(other)?.state == (old self).state_without(id, other) }
+  }
+
   task = @roster.get(id) else return false
   if task.state is :running { fail :task_is_running }
   @remove(id)
@@ -297,10 +332,18 @@ fn Queue.remove(edit self, id: TaskId) {
     other == id or @status(other)?.used == (old self).status(other)?.used
   }
 
-  claim @now == old @now and identical(@policy, old @policy)
+  claim every other: TaskId {
+    other == id or @status(other)?.state == (old self).state_without(id, other)
+  }
+
+  claim @now == old @now and @run == old @run and identical(@policy, old @policy)
 
   while @roster.lines.first_waiter(id) is some(waiter) {
     invariant every other: TaskId { @status(other)?.used == (old self).status(other)?.used }
+    invariant every other: TaskId {
+      @state_without(id, other) == (old self).state_without(id, other)
+    }
+
     invariant @run == old @run and @now == old @now and identical(@policy, old @policy)
 
     @enter(waiter, :ready)
@@ -376,6 +419,12 @@ fn Queue.enter(edit self, id: TaskId, state: State) {
 // Whether a task is as it was, apart from the loans that it gets.
 pub spec fn is_kept(after: Status?, before: Status?) -> Bool {
   after?.state == before?.state and after?.used == before?.used
+}
+
+// The state that a task is left in if another one goes.
+pub spec fn Queue.state_without(self, gone: TaskId, id: TaskId) -> State? {
+  state = try @status(id)?.state
+  if state == :waiting_on(gone) { :ready } else { state }
 }
 
 // The number of boosts that have fallen due by a time.
