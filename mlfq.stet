@@ -80,6 +80,12 @@ pub type Queue {
     @roster.get(run.task)?.state == :running and 0s <= run.started <= @now
   }
   claim @now >= 0s
+  // The running task isn't charged until its report, so a boost during its run leaves it at 0s.
+  claim if @run is some(run) {
+    (@used.get(run.task) else 0s).micros() <= max(0, run.started.micros() - @last_boost_micros())
+  }
+  // No task has used more time than has passed since the last boost, so a sum is never clamped.
+  claim every _, used in @used { used.micros() <= @now.micros() - @last_boost_micros() }
   claim every pub method { identical(@policy, old @policy) }
   claim every pub method except [report, advance] { @now == old @now }
   claim every pub method except [next, report] {
@@ -192,12 +198,19 @@ pub fn Queue.report(edit self, length: Duration, outcome: Outcome) fails Refusal
     succeeds == (length >= 0s and run.started.micros() + length.micros() <= 1 << 60)
   }
 
-  claim if succeeds and old @run is some(run) { @now == max(old @now, run.started + length) }
+  claim if succeeds and old @run is some(run) {
+    length >= 0s
+      and @now.micros() == max((old @now).micros(), run.started.micros() + length.micros())
+  }
 
   // Unless a boost comes during the run, all of it is added to the task's time, however it ended.
+  // If one does, the task's time is the part of the run that came after the last boost.
   claim if succeeds and old @run is some(run) and @status(run.task) is some(task) {
     if @boosts_by(@now) == @boosts_by(run.started) {
-      (old self).status(run.task) is some(before) and task.used == before.used + length
+      (old self).status(run.task) is some(before)
+        and task.used.micros() == before.used.micros() + length.micros()
+    } else {
+      task.used.micros() == min(length.micros(), @now.micros() - @last_boost_micros())
     }
   }
 
@@ -245,10 +258,10 @@ pub fn Queue.report(edit self, length: Duration, outcome: Outcome) fails Refusal
   ended = time_after(run.started, length)
   state = @state_after(run, outcome)
   @move_clock(max(@now, ended))
+  @run = none
 
   // A boost forgets the part of the run that came before it, just as if that was a run of its own.
   @charge(run.task, min(length, @now - @last_boost()))
-  @run = none
   if state is some(next) { @enter(run.task, next) } else { @remove(run.task) }
 }
 
@@ -370,16 +383,15 @@ fn Queue.move_clock(edit self, to: Duration) {
   claim @now == to and @run == old @run and identical(@policy, old @policy)
   claim @follows_boosts(old self)
 
-  if to - @last_boost() >= @policy.boost_period {
-    @now = @last_boost() + @policy.boost_period
-    @boost()
-  }
-
+  if to - @last_boost() >= @policy.boost_period { @boost(@last_boost() + @policy.boost_period) }
   @now = to
 }
 
 // Tasks keep their tickets, so the one that's been ready longest is next.
-fn Queue.boost(edit self) {
+fn Queue.boost(edit self, at: Duration) {
+  proved require at >= @now
+
+  claim @now == at and @used.is_empty()
   claim every id: TaskId { @status(id)?.state == (old self).status(id)?.state }
   claim every id: TaskId {
     if @status(id) is some(task) { task.own_level == 0 and task.used == 0s }
@@ -390,14 +402,16 @@ fn Queue.boost(edit self) {
     invariant every other, task in @roster.lines.tasks { task.own_level == 0 or _rest.has(other) }
 
     task = @roster.lines.tasks[id]
-    @roster.put(id, task.state, 0, task.ticket, @now)
+    @roster.put(id, task.state, 0, task.ticket, at)
   }
 
   @used = Map()
+  @now = at
 }
 
 fn Queue.charge(edit self, id: TaskId, length: Duration) {
-  proved require length >= 0s
+  proved require @run is none and length >= 0s
+  proved require @used_by(id).micros() + length.micros() <= @now.micros() - @last_boost_micros()
 
   task = @roster.lines.tasks[id]
   used = @used_by(id) + length
@@ -430,6 +444,11 @@ pub spec fn Queue.state_without(self, gone: TaskId, id: TaskId) -> State? {
 // The number of boosts that have fallen due by a time.
 pub spec fn Queue.boosts_by(self, time: Duration) -> Int {
   time.micros() / @policy.boost_period.micros()
+}
+
+// The time of the latest of those boosts, or 0 before the first.
+pub spec fn Queue.last_boost_micros(self) -> Int {
+  @boosts_by(@now) * @policy.boost_period.micros()
 }
 
 // Whether every task has been lifted if a boost fell due, and nothing else has happened to any.

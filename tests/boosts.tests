@@ -39,6 +39,20 @@ test "a run is charged for the part that came after its last boost" {
   expect queue.status(task)?.used == 30ms and level_of(queue, task) == 1
 }
 
+test "a boost that's announced during a run forgets the earlier time, and not the rest of the run" {
+  var queue = Queue()
+  task = queue.add()
+  run(edit queue, task, 990ms, :yielded)
+  _ = queue.next()
+  queue.advance(40ms)
+  expect queue.status(task)?.used == 0s
+
+  // A run that's shorter than the time that has passed is taken to have ended at its report.
+  (length, charged) = each((50ms, 40ms), (40ms, 30ms), (35ms, 30ms), (5ms, 5ms))
+  queue.report(length, :yielded)
+  expect queue.status(task)?.used == charged
+}
+
 test "time that's announced during a turn isn't counted twice" {
   var queue = Queue()
   task = queue.add()
