@@ -5,6 +5,7 @@
 
 pub module
 
+import ./src/chains
 import ./src/lines
 import ./src/policy
 import ./src/roster { Roster }
@@ -61,8 +62,8 @@ type Run { task: TaskId, started: Duration, is_woken: Bool = false }
 
 pub type Queue {
   pub readonly policy: Policy,
-  pub readonly now: Duration = 0s,  // The time since the queue was made, as it's been told.
-  roster: Roster,
+  pub readonly now: Duration = 0s,   // The time since the queue was made, as it's been told.
+  internal readonly roster: Roster,  // The laws in proved.stet read it.
   // Only the tasks that have run since the last boost are here, so a boost needn't visit the rest.
   used: Map<TaskId, Duration> = Map(),
   run: Run? = none,
@@ -73,6 +74,9 @@ pub type Queue {
   claim every id, task in @roster.lines.tasks {
     task.own_level < @policy.level_count()
       and @policy.is_level_for((@used.get(id) else 0s).micros(), task.own_level)
+  }
+  claim every id, task in @roster.lines.tasks {
+    (@used.get(id) else 0s) > 0s or task.own_level == 0
   }
   claim every id, used in @used { used >= 0s and @roster.lines.tasks.has(id) }
   claim every id, _ in @roster.lines.tasks { id < @next_id }
@@ -111,10 +115,15 @@ pub fn Queue.status(self, id: TaskId) -> Status? {
 
 // Returns the waiting times for each level, from the top. Waits that are still going on are
 // included, so a level that's starving shows it. This visits every ready task.
-pub fn Queue.waits(self) -> List<Waits> { @roster.lines.waits(@now) }
+pub fn Queue.waits(self) -> List<Waits> {
+  claim terminates
+
+  @roster.lines.waits(@now)
+}
 
 // Adds a task, at the back of the top level.
 pub fn Queue.add(edit self) -> TaskId {
+  claim terminates
   claim (old self).status(result) is none
   claim @status(result) is some(task)
     and task.state is :ready
@@ -132,6 +141,7 @@ pub fn Queue.add(edit self) -> TaskId {
 
 // Starts a turn, or returns none if no task is ready. Each turn has to be reported before the next.
 pub fn Queue.next(edit self) -> Turn? fails Refusal {
+  claim terminates
   claim fails == (old @run is not none)
   claim if succeeds and result is some(turn) {
     (old self).status(turn.task) is some(task) and task.state is :ready and task.level == turn.level
@@ -190,12 +200,24 @@ pub fn Queue.next(edit self) -> Turn? fails Refusal {
 // Ends the turn. The task is charged for the whole length, even if that's more than its slice, or
 // it ran on a lent level.
 pub fn Queue.report(edit self, length: Duration, outcome: Outcome) fails Refusal {
+  claim terminates
   claim if succeeds { @run is none } else { identical(self, old self) }
   claim if old @run is none { fails :no_turn_in_progress }
 
-  // Apart from a deadlock, only a length that's negative or would overflow the clock is refused.
-  claim if old @run is some(run) and outcome is not :waiting_on(_) {
-    succeeds == (length >= 0s and run.started.micros() + length.micros() <= 1 << 60)
+  // It refuses a length that's negative or would overflow the clock, a wait that would close a
+  // circle, and nothing else.
+  claim if old @run is some(run) {
+    if length < 0s {
+      fails :negative_time
+    } else if run.started.micros() + length.micros() > 1 << 60 {
+      fails :clock_overflow
+    } else if outcome is :waiting_on(holder)
+        and not run.is_woken
+        and (old self).leads_to(holder, run.task) {
+      fails :deadlock
+    } else {
+      succeeds
+    }
   }
 
   claim if succeeds and old @run is some(run) {
@@ -262,11 +284,25 @@ pub fn Queue.report(edit self, length: Duration, outcome: Outcome) fails Refusal
 
   // A boost forgets the part of the run that came before it, just as if that was a run of its own.
   @charge(run.task, min(length, @now - @last_boost()))
+  proof if state is some(:waiting_on(holder)) {
+    chains.stays_apart(
+      @roster.lines.tasks,
+      old @roster.lines.tasks,
+      holder,
+      run.task,
+      old @roster.chain_limit.count,
+    )
+  }
+
   if state is some(next) { @enter(run.task, next) } else { @remove(run.task) }
 }
 
 // Returns none for a task that has finished.
 fn Queue.state_after(self, run: Run, outcome: Outcome) -> State? fails Refusal {
+  proof if outcome is :waiting_on(holder) {
+    chains.reaches_by_holder(@roster.lines.tasks, holder, run.task)
+  }
+
   match outcome {
     :finished => none
     :yielded => :ready
@@ -281,6 +317,7 @@ fn Queue.state_after(self, run: Run, outcome: Outcome) -> State? fails Refusal {
 // Tells the queue that time has passed, as when the runner slept. During a turn, it says how much
 // of the run has gone by, which the report then doesn't add to the clock again.
 pub fn Queue.advance(edit self, elapsed: Duration) fails Refusal {
+  claim terminates
   claim succeeds == (elapsed >= 0s and (old @now).micros() + elapsed.micros() <= 1 << 60)
   claim if succeeds { @now == old @now + elapsed } else { identical(self, old self) }
   claim @follows_boosts(old self)
@@ -292,6 +329,8 @@ pub fn Queue.advance(edit self, elapsed: Duration) fails Refusal {
 // ready or gone. A running task won't block at the end of this turn, since what it's about to wait
 // for may be what has just happened.
 pub fn Queue.wake(edit self, id: TaskId) {
+  claim terminates
+
   // The wait is over, and no other task's is. No time is forgotten, and no task is lost.
   claim if (old self).status(id) is some(before) and before.state is not :running {
     @status(id)?.state == :ready
@@ -318,6 +357,7 @@ pub fn Queue.wake(edit self, id: TaskId) {
 // Removes a task that isn't running, and wakes those that wait on it. Returns false if it was
 // already gone.
 pub fn Queue.cancel(edit self, id: TaskId) -> ignorable Bool fails Refusal {
+  claim terminates
   claim fails == ((old self).status(id)?.state == :running)
   claim if succeeds { @status(id) is none } else { identical(self, old self) }
   claim every other: TaskId {
@@ -351,7 +391,13 @@ fn Queue.remove(edit self, id: TaskId) {
 
   claim @now == old @now and @run == old @run and identical(@policy, old @policy)
 
+  spec var left = SpecMap.of(@roster.lines.tasks)
   while @roster.lines.first_waiter(id) is some(waiter) {
+    invariant every other, task in @roster.lines.tasks {
+      task.state != :waiting_on(id) or left.has(other)
+    }
+
+    decreases left.size()
     invariant every other: TaskId { @status(other)?.used == (old self).status(other)?.used }
     invariant every other: TaskId {
       @state_without(id, other) == (old self).state_without(id, other)
@@ -360,6 +406,7 @@ fn Queue.remove(edit self, id: TaskId) {
     invariant @run == old @run and @now == old @now and identical(@policy, old @policy)
 
     @enter(waiter, :ready)
+    spec left = left.without(waiter)
   }
 
   @roster.remove(id, @now)
@@ -413,6 +460,10 @@ fn Queue.charge(edit self, id: TaskId, length: Duration) {
   proved require @run is none and length >= 0s
   proved require @used_by(id).micros() + length.micros() <= @now.micros() - @last_boost_micros()
 
+  claim @used_by(id).micros() == (old self).used_by(id).micros() + length.micros()
+  claim every other: TaskId { other == id or @used_by(other) == (old self).used_by(other) }
+  claim every other: TaskId { @roster.get(other)?.state == (old @roster).get(other)?.state }
+
   task = @roster.lines.tasks[id]
   used = @used_by(id) + length
   @used[id] = used
@@ -424,6 +475,7 @@ fn Queue.used_by(self, id: TaskId) -> Duration { @used.get(id) else 0s }
 // Puts a task in a state, at the back of the level that it has earned or been lent.
 fn Queue.enter(edit self, id: TaskId, state: State) {
   proved require if state is :waiting_on(holder) { @roster.get(holder) is not none }
+  proved require if state is :waiting_on(holder) { not @leads_to(holder, id) }
   proved require id < @next_id and @run?.task != id
 
   @roster.put(id, state, @policy.standing(@used_by(id)).level, @next_ticket, @now)
@@ -468,4 +520,9 @@ pub spec fn Queue.has_waiter_at(self, id: TaskId, level: Int) -> Bool {
   any other, _ in @roster.lines.tasks {
     @status(other) is some(waiter) and waiter.state == :waiting_on(id) and waiter.level == level
   }
+}
+
+// Whether `start` is `goal`, or waits on it through any number of others.
+pub spec fn Queue.leads_to(self, start: TaskId, goal: TaskId) -> Bool {
+  chains.reaches(@roster.lines.tasks, start, goal)
 }

@@ -1,6 +1,7 @@
 // Laws that hold for every queue, in terms of what a caller can see. They're only here to be
 // proved.
 import ./mlfq { Outcome, Policy, Queue, TaskId }
+import ./src/chains
 
 // However two tasks' runs were split, the one that has used more time is never at a higher level.
 pub proof fn more_time_never_ranks_higher(queue: Queue, a: TaskId, b: TaskId) {
@@ -52,5 +53,57 @@ pub proof fn every_waiter_lends(queue: Queue, id: TaskId) {
 pub proof fn no_loan_outlasts_its_wait(queue: Queue, id: TaskId) {
   claim if queue.status(id) is some(task) and task.level != task.own_level {
     task.level < task.own_level and queue.has_waiter_at(id, task.level)
+  }
+}
+
+// No task waits on itself, directly or through others.
+pub proof fn waits_form_no_circle(queue: Queue, id: TaskId) {
+  claim if queue.status(id)?.state is some(:waiting_on(holder)) { not queue.leads_to(holder, id) }
+
+  chains.is_in_no_circle(queue.roster.lines.tasks, id, queue.roster.chain_limit.count)
+}
+
+// A task's level is one that it has earned, or that was earned by a task whose waits lead to it
+// now. So tasks can't keep one another's level up after the wait that lent it has ended.
+pub proof fn every_level_was_earned(queue: Queue, id: TaskId) {
+  claim if queue.status(id) is some(task) {
+    any lender: TaskId {
+      queue.status(lender)?.own_level == task.level and queue.leads_to(lender, id)
+    }
+  }
+
+  if queue.status(id) is some(task) {
+    chains.reaches_by_holder(queue.roster.lines.tasks, id, id)
+    find_lender(queue, id, id, 0)
+  }
+}
+
+// Goes back along the waiters at one level. This ends, since each is a link further from the end of
+// its chain than the last.
+proof fn find_lender(queue: Queue, goal: TaskId, at: TaskId, depth: Int) {
+  require queue.leads_to(at, goal), depth >= 0
+  require not chains.ends_within(queue.roster.lines.tasks, at, depth - 1)
+  decreases max(0, queue.roster.chain_limit.count + 1 - depth)
+
+  claim if queue.status(at) is some(task) {
+    any lender: TaskId {
+      queue.status(lender)?.own_level == task.level and queue.leads_to(lender, goal)
+    }
+  }
+
+  tasks = queue.roster.lines.tasks
+  if depth > queue.roster.chain_limit.count {
+    chains.ends_within_more(tasks, at, queue.roster.chain_limit.count, depth - 1)
+  } else if tasks.get(at) is some(task) and task.level != task.own_level {
+    prove every id, waiter in tasks {
+      if waiter.state == :waiting_on(at) and waiter.level == task.level {
+        any lender: TaskId {
+          queue.status(lender)?.own_level == task.level and queue.leads_to(lender, goal)
+        }
+      }
+    } by {
+      chains.reaches_by_holder(tasks, id, goal)
+      find_lender(queue, goal, id, depth + 1)
+    }
   }
 }

@@ -37,6 +37,7 @@ pub fn Policy.standing(self, used: Duration) -> Standing {
   require used >= 0s
 
   claim result.level < @level_count() and @is_level_for(used.micros(), result.level)
+  claim used > 0s or result.level == 0
   claim result.slice <= @slice_at(result.level)
 
   // The turn ends where the allowance does, or a task could stop just short of it and be given

@@ -1,7 +1,13 @@
 // Keeps each task at the highest of its own level and the levels of those that wait on it.
+import ./chains { Links, all_end_within, holder_of, reaches }
 import ./lines { Lines, State, Task, TaskId }
 
-pub type Roster { pub readonly lines: Lines }
+pub type Roster {
+  pub readonly lines: Lines,
+  // No chain of waits is longer than this, so none is a circle.
+  pub readonly chain_limit: ProofOnly<Links> = proof_only(Links { count: 0 }),
+}
+  claim all_end_within(@lines.tasks, @chain_limit.count)
   claim every id, _ in @lines.tasks { is_settled(@lines.tasks, id) }
   claim holders_exist(@lines.tasks)
 
@@ -23,6 +29,9 @@ pub fn Roster.put(
   now: Duration,
 ) {
   proved require if state is :waiting_on(holder) { @lines.tasks.has(holder) }
+  proved require if state is :waiting_on(holder) {
+    holder_of(@lines.tasks, id) == holder or not reaches(@lines.tasks, holder, id)
+  }
 
   claim @get(id) is some(task) and task.state == state and task.own_level == own_level
   claim every other: TaskId {
@@ -33,6 +42,20 @@ pub fn Roster.put(
   level = level_with_loans(@lines, id, own_level)
   @lines.put(id, Task { state, own_level, level, ticket }, now)
 
+  proof if state is :waiting_on(holder) and before?.state != state {
+    chains.joined_chains_end(@lines.tasks, old @lines.tasks, id, holder, @chain_limit.count)
+  } else {
+    chains.chains_stay_short(@lines.tasks, old @lines.tasks, @chain_limit.count)
+  }
+
+  @chain_limit = proof_only(
+    if state is :waiting_on(_) and before?.state != state {
+      Links { count: 2 * @chain_limit.count + 1 }
+    } else {
+      @chain_limit
+    }
+  )
+
   // Only the task's old and new holders can be at the wrong level now.
   prove every other: TaskId {
     if before?.state != :waiting_on(other) and state != :waiting_on(other) {
@@ -42,8 +65,8 @@ pub fn Roster.put(
     cases other == id
   }
 
-  if before?.state is some(:waiting_on(holder)) { settle(edit @lines, holder, now) }
-  if state is :waiting_on(holder) { settle(edit @lines, holder, now) }
+  if before?.state is some(:waiting_on(holder)) { settle(edit @lines, holder, now, @chain_limit) }
+  if state is :waiting_on(holder) { settle(edit @lines, holder, now, @chain_limit) }
 }
 
 // Removes a task that has no waiters, and ends the loan that it makes.
@@ -57,20 +80,34 @@ pub fn Roster.remove(edit self, id: TaskId, now: Duration) {
 
   task = @get(id) else return
   @lines.remove(id, now)
-  if task.state is :waiting_on(holder) { settle(edit @lines, holder, now) }
+  proof chains.chains_stay_short(@lines.tasks, old @lines.tasks, @chain_limit.count)
+  if task.state is :waiting_on(holder) { settle(edit @lines, holder, now, @chain_limit) }
 }
 
 // Whether `start` is `goal`, or waits on it through any number of others.
 pub fn Roster.leads_to(self, start: TaskId, goal: TaskId) -> Bool {
-  // Without this, a chain that grew from its far end would be walked again for each new link.
-  if @lines.first_waiter(goal) is none { return start == goal }
+  claim result == reaches(@lines.tasks, start, goal)
 
-  var at = start
-  while at != goal {
-    some(:waiting_on(holder)) = @get(at)?.state else return false
-    at = holder
+  // Without this, a chain that grew from its far end would be walked again for each new link.
+  if @lines.first_waiter(goal) is none {
+    proof chains.reached_task_has_waiter(@lines.tasks, start, goal, @chain_limit.count)
+    return start == goal
   }
 
+  var at = start
+  spec var links_left = @chain_limit.count
+  while at != goal {
+    invariant reaches(@lines.tasks, at, goal) == reaches(@lines.tasks, start, goal)
+    invariant chains.ends_within(@lines.tasks, at, links_left)
+    decreases links_left
+
+    proof chains.reaches_by_holder(@lines.tasks, at, goal)
+    some(:waiting_on(holder)) = @get(at)?.state else return false
+    at = holder
+    spec links_left -= 1
+  }
+
+  proof chains.reaches_by_holder(@lines.tasks, at, goal)
   true
 }
 
@@ -83,7 +120,10 @@ fn level_with_loans(lines: Lines, id: TaskId, own_level: Size) -> Size {
 
 // Works out a task's level again after its waiters have changed, and passes any change along the
 // chain of tasks that it waits on.
-fn settle(edit lines: Lines, id: TaskId, now: Duration) {
+fn settle(edit lines: Lines, id: TaskId, now: Duration, chain_limit: ProofOnly<Links>) {
+  proved require all_end_within(lines.tasks, chain_limit.count)
+
+  claim all_end_within(lines.tasks, chain_limit.count)
   claim is_settled(lines.tasks, id)
   claim every other: TaskId {
     if is_settled(old lines.tasks, other) { is_settled(lines.tasks, other) }
@@ -94,7 +134,11 @@ fn settle(edit lines: Lines, id: TaskId, now: Duration) {
   }
 
   var at = id
+  spec var links_left = chain_limit.count
   loop {
+    invariant all_end_within(lines.tasks, chain_limit.count)
+    invariant chains.ends_within(old lines.tasks, at, links_left)
+    decreases links_left
     invariant every other: TaskId {
       is_same_but_for_loans(lines.tasks.get(other), (old lines.tasks).get(other))
     }
@@ -109,8 +153,10 @@ fn settle(edit lines: Lines, id: TaskId, now: Duration) {
     level = level_with_loans(lines, at, task.own_level)
     if level == task.level { return }
     lines.put(at, Task { ..task, level }, now)
+    proof chains.chains_stay_short(lines.tasks, old lines.tasks, chain_limit.count)
     :waiting_on(holder) = task.state else return
     at = holder
+    spec links_left -= 1
   }
 }
 

@@ -1,0 +1,245 @@
+// What the claims say about chains of waits, in which each task waits on the next, its holder.
+// Nothing here is built.
+import ./lines { Task, TaskId }
+
+// A number of waits, of any size.
+pub spec data Links { count: Int }
+
+pub spec fn holder_of(tasks: Map<TaskId, Task>, id: TaskId) -> TaskId? {
+  if tasks.get(id) is some(task) and task.state is :waiting_on(holder) { holder } else { none }
+}
+
+// Whether the chain from a task comes to one that isn't waiting, in at most this many links.
+pub spec fn ends_within(tasks: Map<TaskId, Task>, id: TaskId, links: Int) -> Bool {
+  decreases max(links, 0)
+
+  holder = holder_of(tasks, id) else return links >= 0
+  links > 0 and ends_within(tasks, holder, links - 1)
+}
+
+// A circle has no end, so this rules one out.
+pub spec fn all_end_within(tasks: Map<TaskId, Task>, links: Int) -> Bool {
+  links >= 0 and every id: TaskId { ends_within(tasks, id, links) }
+}
+
+pub spec fn reaches_within(
+  tasks: Map<TaskId, Task>,
+  start: TaskId,
+  goal: TaskId,
+  links: Int,
+) -> Bool {
+  decreases max(links, 0)
+
+  if start == goal { return true }
+  holder = holder_of(tasks, start) else return false
+  links > 0 and reaches_within(tasks, holder, goal, links - 1)
+}
+
+// Whether `start` is `goal`, or waits on it through any number of others.
+pub spec fn reaches(tasks: Map<TaskId, Task>, start: TaskId, goal: TaskId) -> Bool {
+  opaque
+  any links: Links { reaches_within(tasks, start, goal, links.count) }
+}
+
+pub spec fn has_no_new_wait(after: Map<TaskId, Task>, before: Map<TaskId, Task>) -> Bool {
+  every id: TaskId {
+    holder_of(after, id) is none or holder_of(after, id) == holder_of(before, id)
+  }
+}
+
+proof fn reaches_by(tasks: Map<TaskId, Task>, start: TaskId, goal: TaskId, links: Links) {
+  require reaches_within(tasks, start, goal, links.count)
+
+  claim reaches(tasks, start, goal)
+}
+
+pub proof fn reaches_by_holder(tasks: Map<TaskId, Task>, start: TaskId, goal: TaskId) {
+  claim reaches(tasks, start, goal)
+    == (start == goal or (holder_of(tasks, start) is some(holder) and reaches(tasks, holder, goal)))
+
+  if start == goal {
+    reaches_by(tasks, start, goal, Links { count: 0 })
+  } else if holder_of(tasks, start) is some(holder) {
+    prove every links: Links {
+      if reaches_within(tasks, start, goal, links.count) { reaches(tasks, holder, goal) }
+    } by {
+      reaches_by(tasks, holder, goal, Links { count: links.count - 1 })
+    }
+
+    prove every links: Links {
+      if reaches_within(tasks, holder, goal, links.count) { reaches(tasks, start, goal) }
+    } by {
+      reaches_by(tasks, start, goal, Links { count: max(links.count, 0) + 1 })
+    }
+  }
+}
+
+// Only a task that's waited on can be reached from another.
+pub proof fn reached_task_has_waiter(
+  tasks: Map<TaskId, Task>,
+  start: TaskId,
+  goal: TaskId,
+  links: Int,
+) {
+  require ends_within(tasks, start, links), every id: TaskId { holder_of(tasks, id) != goal }
+  decreases max(links, 0)
+
+  claim reaches(tasks, start, goal) == (start == goal)
+
+  reaches_by_holder(tasks, start, goal)
+  if holder_of(tasks, start) is some(holder) {
+    reached_task_has_waiter(tasks, holder, goal, links - 1)
+  }
+}
+
+// Ending waits doesn't join two tasks.
+pub proof fn stays_apart(
+  after: Map<TaskId, Task>,
+  before: Map<TaskId, Task>,
+  start: TaskId,
+  goal: TaskId,
+  links: Int,
+) {
+  require has_no_new_wait(after, before),
+    ends_within(before, start, links),
+    not reaches(before, start, goal)
+  decreases max(links, 0)
+
+  claim not reaches(after, start, goal)
+
+  reaches_by_holder(before, start, goal)
+  reaches_by_holder(after, start, goal)
+  if holder_of(after, start) is some(holder) { stays_apart(after, before, holder, goal, links - 1) }
+}
+
+// Nor does it lengthen a chain.
+pub proof fn chains_stay_short(after: Map<TaskId, Task>, before: Map<TaskId, Task>, links: Int) {
+  require has_no_new_wait(after, before), all_end_within(before, links)
+
+  claim all_end_within(after, links)
+
+  prove every id: TaskId { ends_within(after, id, links) } by {
+    chain_stays_short(after, before, id, links)
+  }
+}
+
+proof fn chain_stays_short(
+  after: Map<TaskId, Task>,
+  before: Map<TaskId, Task>,
+  id: TaskId,
+  links: Int,
+) {
+  require has_no_new_wait(after, before), ends_within(before, id, links)
+  decreases max(links, 0)
+
+  claim ends_within(after, id, links)
+
+  if holder_of(after, id) is some(holder) { chain_stays_short(after, before, holder, links - 1) }
+}
+
+pub spec fn differs_only_at(
+  after: Map<TaskId, Task>,
+  before: Map<TaskId, Task>,
+  waiter: TaskId,
+) -> Bool {
+  every id: TaskId {
+    id == waiter or holder_of(after, id) == holder_of(before, id)
+  }
+}
+
+// A new wait that closes no circle joins two chains that end, so the longer one ends too.
+pub proof fn joined_chains_end(
+  after: Map<TaskId, Task>,
+  before: Map<TaskId, Task>,
+  waiter: TaskId,
+  holder: TaskId,
+  links: Int,
+) {
+  require differs_only_at(after, before, waiter), holder_of(after, waiter) == holder
+  require all_end_within(before, links), not reaches(before, holder, waiter)
+
+  claim all_end_within(after, 2 * links + 1)
+
+  other_chain_stands(after, before, waiter, holder, links)
+  prove ends_within(after, waiter, links + 1)
+  prove every id: TaskId { ends_within(after, id, 2 * links + 1) } by {
+    joined_chain_ends(after, before, waiter, links + 1, id, links)
+  }
+}
+
+proof fn other_chain_stands(
+  after: Map<TaskId, Task>,
+  before: Map<TaskId, Task>,
+  waiter: TaskId,
+  id: TaskId,
+  links: Int,
+) {
+  require differs_only_at(after, before, waiter),
+    ends_within(before, id, links),
+    not reaches(before, id, waiter)
+  decreases max(links, 0)
+
+  claim ends_within(after, id, links)
+
+  reaches_by_holder(before, id, waiter)
+  if holder_of(before, id) is some(holder) {
+    other_chain_stands(after, before, waiter, holder, links - 1)
+  }
+}
+
+proof fn joined_chain_ends(
+  after: Map<TaskId, Task>,
+  before: Map<TaskId, Task>,
+  waiter: TaskId,
+  rest: Int,
+  id: TaskId,
+  links: Int,
+) {
+  require differs_only_at(after, before, waiter),
+    ends_within(after, waiter, rest),
+    ends_within(before, id, links)
+  decreases max(links, 0)
+
+  claim ends_within(after, id, links + rest)
+
+  if id == waiter {
+    ends_within_more(after, id, rest, links + rest)
+  } else if holder_of(before, id) is some(holder) {
+    joined_chain_ends(after, before, waiter, rest, holder, links - 1)
+  }
+}
+
+pub proof fn ends_within_more(tasks: Map<TaskId, Task>, id: TaskId, links: Int, more: Int) {
+  require ends_within(tasks, id, links), links <= more
+  decreases max(links, 0)
+
+  claim ends_within(tasks, id, more)
+
+  if holder_of(tasks, id) is some(holder) { ends_within_more(tasks, holder, links - 1, more - 1) }
+}
+
+// If its holder led back to a task, the task's chain would be shorter than itself.
+pub proof fn is_in_no_circle(tasks: Map<TaskId, Task>, id: TaskId, links: Int) {
+  require ends_within(tasks, id, links)
+  decreases max(links, 0)
+
+  claim if holder_of(tasks, id) is some(holder) { not reaches(tasks, holder, id) }
+
+  if holder_of(tasks, id) is some(holder) and reaches(tasks, holder, id) {
+    rest_of_chain_ends(tasks, holder, id, links - 1)
+    is_in_no_circle(tasks, id, links - 1)
+  }
+}
+
+proof fn rest_of_chain_ends(tasks: Map<TaskId, Task>, start: TaskId, goal: TaskId, links: Int) {
+  require ends_within(tasks, start, links), reaches(tasks, start, goal)
+  decreases max(links, 0)
+
+  claim ends_within(tasks, goal, links)
+
+  reaches_by_holder(tasks, start, goal)
+  if start != goal and holder_of(tasks, start) is some(holder) {
+    rest_of_chain_ends(tasks, holder, goal, links - 1)
+    ends_within_more(tasks, goal, links - 1, links)
+  }
+}
