@@ -80,6 +80,7 @@ pub type Queue {
   }
   claim every id, used in @used { used >= 0s and @roster.lines.tasks.has(id) }
   claim every id, _ in @roster.lines.tasks { id < @next_id }
+  claim every _, task in @roster.lines.tasks { task.ticket < @next_ticket }
   claim if @run is some(run) {
     @roster.get(run.task)?.state == :running and 0s <= run.started <= @now
   }
@@ -90,6 +91,7 @@ pub type Queue {
   }
   // No task has used more time than has passed since the last boost, so a sum is never clamped.
   claim every _, used in @used { used.micros() <= @now.micros() - @last_boost_micros() }
+  claim every method { @keeps_order(old self) }
   claim every pub method { identical(@policy, old @policy) }
   claim every pub method except [report, advance] { @now == old @now }
   claim every pub method except [next, report] {
@@ -151,6 +153,13 @@ pub fn Queue.next(edit self) -> Turn? fails Refusal {
   claim every other: TaskId {
     if succeeds and (old self).status(other) is some(task) and task.state is :ready {
       result is some(turn) and turn.level <= task.level
+    }
+  }
+
+  // Nor has any task at the same level been ready for longer.
+  claim every other: TaskId {
+    if succeeds and result is some(turn) and (old self).status(other)?.level == turn.level {
+      not (old self).has_waited_longer(other, turn.task)
     }
   }
 
@@ -403,6 +412,11 @@ fn Queue.remove(edit self, id: TaskId) {
       @state_without(id, other) == (old self).state_without(id, other)
     }
 
+    invariant @keeps_order(old self)
+    invariant every other: TaskId {
+      (old self).ticket(other) is none or @ticket(other) is not none
+    }
+
     invariant @run == old @run and @now == old @now and identical(@policy, old @policy)
 
     @enter(waiter, :ready)
@@ -446,6 +460,10 @@ fn Queue.boost(edit self, at: Duration) {
 
   for id, _ in @used {
     invariant every other: TaskId { @roster.get(other)?.state == (old @roster).get(other)?.state }
+    invariant every other: TaskId {
+      @roster.get(other)?.ticket == (old @roster).get(other)?.ticket
+    }
+
     invariant every other, task in @roster.lines.tasks { task.own_level == 0 or _rest.has(other) }
 
     task = @roster.lines.tasks[id]
@@ -476,6 +494,7 @@ fn Queue.used_by(self, id: TaskId) -> Duration { @used.get(id) else 0s }
 fn Queue.enter(edit self, id: TaskId, state: State) {
   proved require if state is :waiting_on(holder) { @roster.get(holder) is not none }
   proved require if state is :waiting_on(holder) { not @leads_to(holder, id) }
+  proved require state is not :ready or @ticket(id) is none
   proved require id < @next_id and @run?.task != id
 
   @roster.put(id, state, @policy.standing(@used_by(id)).level, @next_ticket, @now)
@@ -525,4 +544,28 @@ pub spec fn Queue.has_waiter_at(self, id: TaskId, level: Int) -> Bool {
 // Whether `start` is `goal`, or waits on it through any number of others.
 pub spec fn Queue.leads_to(self, start: TaskId, goal: TaskId) -> Bool {
   chains.reaches(@roster.lines.tasks, start, goal)
+}
+
+// A ready task's place in line, or none if it isn't ready.
+pub spec fn Queue.ticket(self, id: TaskId) -> Int? {
+  task = try @roster.lines.tasks.get(id)
+  if task.state is :ready { task.ticket } else { none }
+}
+
+// Whether both tasks are ready, and the first has the earlier place.
+pub spec fn Queue.has_waited_longer(self, first: TaskId, second: TaskId) -> Bool {
+  @ticket(first) is some(earlier) and @ticket(second) is some(later) and earlier < later
+}
+
+// Whether each task that was ready has kept its place, and any that has become so is behind them.
+pub spec fn Queue.keeps_order(self, before: Queue) -> Bool {
+  @next_ticket >= before.next_ticket and every id: TaskId {
+    if @ticket(id) is some(ticket) {
+      if before.ticket(id) is some(earlier) {
+        ticket == earlier
+      } else {
+        ticket >= before.next_ticket
+      }
+    }
+  }
 }

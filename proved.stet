@@ -1,6 +1,6 @@
 // Laws that hold for every queue, in terms of what a caller can see. They're only here to be
 // proved.
-import ./mlfq { Outcome, Policy, Queue, TaskId }
+import ./mlfq { Outcome, Policy, Queue, TaskId, Turn }
 import ./src/chains
 
 // However two tasks' runs were split, the one that has used more time is never at a higher level.
@@ -106,4 +106,92 @@ proof fn find_lender(queue: Queue, goal: TaskId, at: TaskId, depth: Int) {
       find_lender(queue, goal, id, depth + 1)
     }
   }
+}
+
+pub type Call =
+  | add
+  | next
+  | report(Duration, Outcome)
+  | advance(Duration)
+  | wake(TaskId)
+  | cancel(TaskId)
+
+// Makes any call, and returns the task that it gave a turn to, if any. A refusal is ignored.
+fn make_call(edit queue: Queue, call: Call) -> TaskId? {
+  claim queue.keeps_order(old queue)
+  claim identical(queue.policy, old queue.policy) and queue.now >= old queue.now
+  claim every id: TaskId {
+    if (old queue).ticket(id) is not none and queue.status(id) is some(task) {
+      task.used
+        == if queue.boosts_by(queue.now) == queue.boosts_by(old queue.now) {
+          (old queue).status(id)?.used
+        } else {
+          some(0s)
+        }
+    }
+  }
+
+  claim if result is some(chosen) {
+    queue.ticket(chosen) is none and (old queue).ticket(chosen) is not none
+  }
+
+  claim every id: TaskId {
+    if result is some(chosen) and (old queue).status(id)?.level == 0 {
+      not (old queue).has_waited_longer(id, chosen)
+    }
+  }
+
+  match call {
+    :add => _ = queue.add()
+    :next => return (queue.next() catch _ { none })?.task
+    :report(length, outcome) => queue.report(length, outcome) catch _ {}
+    :advance(elapsed) => queue.advance(elapsed) catch _ {}
+    :wake(id) => queue.wake(id)
+    :cancel(id) => _ = queue.cancel(id) catch _ { false }
+  }
+
+  none
+}
+
+// No ready task starves. This makes any calls for as long as a task stays ready, and returns the
+// tasks that are given turns ahead of it from the next boost on.
+pub fn overtakers(edit queue: Queue, id: TaskId, calls: [Call]) -> List<TaskId> {
+  // Each of them was in line before it, and none gets a second turn.
+  claim every other in result {
+    (old queue).ticket(other) is not none and not (old queue).has_waited_longer(id, other)
+  }
+
+  claim every other in result { result.count_of(other) == 1 }
+
+  if queue.status(id)?.state != :ready { return [] }
+  period = queue.policy.boost_period
+  first_period = queue.now / period
+  var served = List<TaskId>()
+  for call in calls {
+    invariant queue.ticket(id) is not none and queue.ticket(id) == (old queue).ticket(id)
+    invariant every other: TaskId {
+      queue.ticket(other) is none
+        or queue.has_waited_longer(id, other)
+        or queue.ticket(other) == (old queue).ticket(other)
+    }
+
+    invariant identical(queue.policy, old queue.policy) and queue.now >= old queue.now
+    invariant queue.boosts_by(queue.now) == first_period or queue.status(id)?.used == 0s
+    invariant every other in served {
+      (old queue).ticket(other) is not none and not (old queue).has_waited_longer(id, other)
+    }
+
+    invariant every other in served {
+      queue.ticket(other) is none or queue.has_waited_longer(id, other)
+    }
+
+    invariant every other in served { served.count_of(other) == 1 }
+
+    is_boosted = queue.now / period != first_period
+    chosen = make_call(edit queue, call)
+    if queue.status(id)?.state != :ready { return served }
+    if is_boosted and chosen is some(other) { served.push(other) }
+  }
+
+  served
 }

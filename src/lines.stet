@@ -108,6 +108,12 @@ pub fn Lines.first_ready(self) -> TaskId? {
     if other.state is :ready { result is some(id) and @tasks[id].level <= other.level }
   }
 
+  claim every _, other in @tasks {
+    if other.state is :ready and result is some(id) and @tasks[id].level == other.level {
+      @tasks[id].ticket <= other.ticket
+    }
+  }
+
   (try @ready.first()).key.2
 }
 

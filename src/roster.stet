@@ -33,7 +33,10 @@ pub fn Roster.put(
     holder_of(@lines.tasks, id) == holder or not reaches(@lines.tasks, holder, id)
   }
 
-  claim @get(id) is some(task) and task.state == state and task.own_level == own_level
+  claim @get(id) is some(task)
+    and task.state == state
+    and task.own_level == own_level
+    and task.ticket == ticket
   claim every other: TaskId {
     other == id or is_same_but_for_loans(@get(other), (old self).get(other))
   }

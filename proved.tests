@@ -1,0 +1,23 @@
+// A law could be proved and still say nothing, if its function never got as far as the case that
+// it's about. These show that they do.
+
+test "after a boost, only the tasks that were in line first overtake one, and just once each" {
+  var queue = Queue()
+  tasks = [queue.add(), queue.add(), queue.add()]
+  for _ in tasks {
+    _ = queue.next()
+    queue.report(100ms, :yielded)
+  }
+
+  var calls: List<Call> = [:add, :advance(1s)]
+  for _ in 0..9 { calls += [:add, :next, :next, :report(1ms, :yielded)] }
+  expect overtakers(edit queue, tasks[2], calls) == [tasks[0], tasks[1]]
+  expect queue.status(tasks[2])?.state == :running
+}
+
+test "a run that's split around a boost costs what the whole one does" {
+  var queue = Queue()
+  _ = queue.add()
+  queue.advance(990ms)
+  expect splitting_saves_nothing(queue, each(9ms, 10ms, 11ms), each(:yielded, :blocked), 25ms)
+}
