@@ -85,6 +85,7 @@ pub type Queue {
     @roster.get(run.task)?.state == :running and 0s <= run.started <= @now
   }
   claim @now >= 0s
+  claim @roster.lines.began_by(@now) and @roster.lines.level_count() == @policy.level_count()
   // The running task isn't charged until its report, so a boost during its run leaves it at 0s.
   claim if @run is some(run) {
     (@used.get(run.task) else 0s).micros() <= max(0, run.started.micros() - @last_boost_micros())
@@ -92,6 +93,7 @@ pub type Queue {
   // No task has used more time than has passed since the last boost, so a sum is never clamped.
   claim every _, used in @used { used.micros() <= @now.micros() - @last_boost_micros() }
   claim every method { @keeps_order(old self) }
+  claim every pub method { @counts_ready_time(old self) }
   claim every pub method { identical(@policy, old @policy) }
   claim every pub method except [report, advance] { @now == old @now }
   claim every pub method except [next, report] {
@@ -102,6 +104,7 @@ pub type Queue {
 pub fn Queue.new(take policy: Policy = Policy {}) -> Queue {
   claim identical(result.policy, old policy) and result.now == 0s and result.run is none
   claim every id: TaskId { result.status(id) is none }
+  claim every level: Int { result.micros_waited(level) == 0 }
 
   Queue { roster: Roster.new(policy.level_count()), policy }
 }
@@ -119,6 +122,8 @@ pub fn Queue.status(self, id: TaskId) -> Status? {
 // included, so a level that's starving shows it. This visits every ready task.
 pub fn Queue.waits(self) -> List<Waits> {
   claim terminates
+  claim result.size == @policy.upper_levels.size + 1
+  claim every level, waits in result { waits.total_micros == @micros_waited(level) }
 
   @roster.lines.waits(@now)
 }
@@ -399,6 +404,7 @@ fn Queue.remove(edit self, id: TaskId) {
   }
 
   claim @now == old @now and @run == old @run and identical(@policy, old @policy)
+  claim @roster.lines.keeps_waits(old @roster.lines, @now)
 
   spec var left = SpecMap.of(@roster.lines.tasks)
   while @roster.lines.first_waiter(id) is some(waiter) {
@@ -412,7 +418,7 @@ fn Queue.remove(edit self, id: TaskId) {
       @state_without(id, other) == (old self).state_without(id, other)
     }
 
-    invariant @keeps_order(old self)
+    invariant @keeps_order(old self) and @roster.lines.keeps_waits(old @roster.lines, @now)
     invariant every other: TaskId {
       (old self).ticket(other) is none or @ticket(other) is not none
     }
@@ -442,9 +448,11 @@ fn Queue.move_clock(edit self, to: Duration) {
   proved require to >= @now
 
   claim @now == to and @run == old @run and identical(@policy, old @policy)
-  claim @follows_boosts(old self)
+  claim @follows_boosts(old self) and @counts_ready_time(old self)
 
   if to - @last_boost() >= @policy.boost_period { @boost(@last_boost() + @policy.boost_period) }
+  proof lines.waits_grow(old @roster.lines, old @now, @now)
+  proof lines.waits_grow(@roster.lines, @now, to)
   @now = to
 }
 
@@ -453,6 +461,14 @@ fn Queue.boost(edit self, at: Duration) {
   proved require at >= @now
 
   claim @now == at and @used.is_empty()
+  claim every level: Int {
+    @micros_waited(level) == (old @roster.lines).micros_waited(level, at)
+  }
+
+  claim every level: Int {
+    @ready_count_at(level) == if level == 0 { (old self).ready_count() } else { 0 }
+  }
+
   claim every id: TaskId { @status(id)?.state == (old self).status(id)?.state }
   claim every id: TaskId {
     if @status(id) is some(task) { task.own_level == 0 and task.used == 0s }
@@ -464,6 +480,8 @@ fn Queue.boost(edit self, at: Duration) {
       @roster.get(other)?.ticket == (old @roster).get(other)?.ticket
     }
 
+    invariant @roster.lines.keeps_waits(old @roster.lines, at)
+    invariant lines.ready_count(@roster.lines.tasks) == (old self).ready_count()
     invariant every other, task in @roster.lines.tasks { task.own_level == 0 or _rest.has(other) }
 
     task = @roster.lines.tasks[id]
@@ -481,6 +499,7 @@ fn Queue.charge(edit self, id: TaskId, length: Duration) {
   claim @used_by(id).micros() == (old self).used_by(id).micros() + length.micros()
   claim every other: TaskId { other == id or @used_by(other) == (old self).used_by(other) }
   claim every other: TaskId { @roster.get(other)?.state == (old @roster).get(other)?.state }
+  claim @roster.lines.keeps_waits(old @roster.lines, @now)
 
   task = @roster.lines.tasks[id]
   used = @used_by(id) + length
@@ -567,5 +586,29 @@ pub spec fn Queue.keeps_order(self, before: Queue) -> Bool {
         ticket >= before.next_ticket
       }
     }
+  }
+}
+
+pub spec fn Queue.ready_count(self) -> Int { lines.ready_count(@roster.lines.tasks) }
+
+// This counts loans.
+pub spec fn Queue.ready_count_at(self, level: Int) -> Int {
+  lines.ready_count_at(@roster.lines.tasks, level)
+}
+
+// The total that `waits` reports for a level.
+pub spec fn Queue.micros_waited(self, level: Int) -> Int {
+  @roster.lines.micros_waited(level, @now)
+}
+
+// Whether each level's total has grown by just the time that tasks have spent ready there. They
+// stay at their levels until a boost comes, and are all at the top after it.
+pub spec fn Queue.counts_ready_time(self, before: Queue) -> Bool {
+  boost = min(@now.micros(), before.last_boost_micros() + @policy.boost_period.micros())
+  every level: Int {
+    @micros_waited(level)
+      == before.micros_waited(level)
+        + before.ready_count_at(level) * (boost - before.now.micros())
+        + if level == 0 { before.ready_count() * (@now.micros() - boost) } else { 0 }
   }
 }

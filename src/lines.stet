@@ -1,6 +1,6 @@
 // The table of tasks, and the lines in which they stand: one for a turn, and one behind each task
 // that others wait on. It also measures how long tasks stand in the first.
-import sorted { SortedMap }
+import sorted { Entry, SortedMap }
 import ./waits { Waits, record }
 
 // A queue numbers its tasks from 0, and never uses a number twice.
@@ -46,9 +46,12 @@ pub type Lines {
       and task.level == entry.key.1
       and task.ticket == entry.key.2
   }
+  claim every level: Int {
+    @ready.entries().count(entry => entry.key.0 == level) == ready_count_at(@tasks, level)
+  }
 
 pub fn Lines.new(level_count: Size) -> Lines {
-  claim result.tasks.is_empty()
+  claim result.tasks.is_empty() and result.is_unused(level_count)
 
   Lines { ended_waits: List.filled(level_count, Waits {}) }
 }
@@ -57,6 +60,10 @@ pub fn Lines.new(level_count: Size) -> Lines {
 pub fn Lines.put(edit self, id: TaskId, task: Task, now: Duration) {
   claim @tasks.get(id) == task
   claim every other: TaskId { other == id or @tasks.get(other) == (old @tasks).get(other) }
+  claim @keeps_waits(old self, now)
+  claim if (old @tasks).get(id)?.state == task.state {
+    ready_count(@tasks) == ready_count(old @tasks)
+  }
 
   // A task that keeps its place in line goes on with the same wait.
   if edit @tasks.get(id) is some(before)
@@ -77,6 +84,9 @@ pub fn Lines.put(edit self, id: TaskId, task: Task, now: Duration) {
 pub fn Lines.remove(edit self, id: TaskId, now: Duration, gets_turn: Bool = false) {
   claim @tasks.get(id) is none
   claim every other: TaskId { other == id or @tasks.get(other) == (old @tasks).get(other) }
+  claim @keeps_waits(old self, now)
+  claim ready_count(@tasks)
+    == ready_count(old @tasks) - if (old @tasks).get(id)?.state == :ready { 1 } else { 0 }
 
   task = @tasks.swap_remove(id) else return
   match task.state {
@@ -93,9 +103,19 @@ pub fn Lines.remove(edit self, id: TaskId, now: Duration, gets_turn: Bool = fals
 
 // Returns each level's waits, including those that are still going on.
 pub fn Lines.waits(self, now: Duration) -> List<Waits> {
+  proved require @began_by(now)
+
+  claim result.size == @level_count()
+  claim every level, waits in result { waits.total_micros == @micros_waited(level, now) }
+
   var levels = copy @ended_waits
-  for ((level, _, _), since) in @ready.pairs() {
-    if now > since { record(edit levels[level], now - since) }
+  for entry in @ready.iter() {
+    invariant levels.size == @level_count()
+    invariant every level, waits in levels {
+      waits.total_micros + micros_in_line(_rest.entries(), level, now) == @micros_waited(level, now)
+    }
+
+    if now > entry.value { record(edit levels[entry.key.0], now - entry.value) }
   }
 
   levels
@@ -131,4 +151,80 @@ pub fn Lines.first_waiter(self, holder: TaskId) -> TaskId? {
   var rest = @waiters.iter().at_least((holder, -1, 0, TaskId(0)))
   (found, _, _, waiter) = (try rest.next()).key
   if found == holder { waiter } else { none }
+}
+
+pub spec fn Lines.level_count(self) -> Int { @ended_waits.size }
+
+pub spec fn ready_count(tasks: Map<TaskId, Task>) -> Int {
+  tasks.entry_list().count(entry => entry.value.state is :ready)
+}
+
+pub spec fn ready_count_at(tasks: Map<TaskId, Task>, level: Int) -> Int {
+  tasks.entry_list().count(entry => entry.value.state is :ready and entry.value.level == level)
+}
+
+// The total of the waits at a level, both those that have ended and those that are going on.
+pub spec fn Lines.micros_waited(self, level: Int, now: Duration) -> Int {
+  opaque
+  (@ended_waits.get(level)?.total_micros else 0) + micros_in_line(@ready.entries(), level, now)
+}
+
+spec fn micros_in_line(
+  line: [Entry<(Int, Int, TaskId), Duration>],
+  level: Int,
+  now: Duration,
+) -> Int {
+  line.sum(entry => if entry.key.0 == level { now.micros() - entry.value.micros() } else { 0 })
+}
+
+// Whether every wait that's going on began between 0s and this time.
+pub spec fn Lines.began_by(self, now: Duration) -> Bool {
+  now >= 0s and every entry in @ready.entries() { 0s <= entry.value <= now }
+}
+
+pub spec fn Lines.is_unused(self, level_count: Int) -> Bool {
+  @level_count() == level_count
+    and @began_by(0s)
+    and every level: Int { @micros_waited(level, 0s) == 0 }
+}
+
+// Whether a change that took no time has left each level's total as it was.
+pub spec fn Lines.keeps_waits(self, before: Lines, now: Duration) -> Bool {
+  @level_count() == before.level_count()
+    and if before.began_by(now) {
+      @began_by(now) and every level: Int {
+        @micros_waited(level, now) == before.micros_waited(level, now)
+      }
+    }
+}
+
+// While nothing changes, a level's total grows by the time that passes for each task that's ready
+// there.
+pub proof fn waits_grow(lines: Lines, from: Duration, to: Duration) {
+  claim every level: Int {
+    lines.micros_waited(level, to)
+      == lines.micros_waited(level, from)
+        + ready_count_at(lines.tasks, level) * (to.micros() - from.micros())
+  }
+
+  prove every level: Int {
+    lines.micros_waited(level, to)
+      == lines.micros_waited(level, from)
+        + ready_count_at(lines.tasks, level) * (to.micros() - from.micros())
+  } by {
+    line_grows(lines.ready.entries(), level, from, to)
+  }
+}
+
+proof fn line_grows(
+  line: [Entry<(Int, Int, TaskId), Duration>],
+  level: Int,
+  from: Duration,
+  to: Duration,
+) {
+  claim micros_in_line(line, level, to)
+    == micros_in_line(line, level, from)
+      + line.count(entry => entry.key.0 == level) * (to.micros() - from.micros())
+
+  if line.size > 0 { line_grows(line[..line.size - 1], level, from, to) }
 }

@@ -1,6 +1,6 @@
 // Keeps each task at the highest of its own level and the levels of those that wait on it.
 import ./chains { Links, all_end_within, holder_of, reaches }
-import ./lines { Lines, State, Task, TaskId }
+import ./lines { Lines, State, Task, TaskId, ready_count }
 
 pub type Roster {
   pub readonly lines: Lines,
@@ -12,7 +12,7 @@ pub type Roster {
   claim holders_exist(@lines.tasks)
 
 pub fn Roster.new(level_count: Size) -> Roster {
-  claim result.lines.tasks.is_empty()
+  claim result.lines.tasks.is_empty() and result.lines.is_unused(level_count)
 
   Roster { lines: Lines.new(level_count) }
 }
@@ -39,6 +39,11 @@ pub fn Roster.put(
     and task.ticket == ticket
   claim every other: TaskId {
     other == id or is_same_but_for_loans(@get(other), (old self).get(other))
+  }
+
+  claim @lines.keeps_waits(old @lines, now)
+  claim if (old self).get(id)?.state == state {
+    ready_count(@lines.tasks) == ready_count(old @lines.tasks)
   }
 
   before = @get(id)
@@ -80,6 +85,8 @@ pub fn Roster.remove(edit self, id: TaskId, now: Duration) {
   claim every other: TaskId {
     other == id or is_same_but_for_loans(@get(other), (old self).get(other))
   }
+
+  claim @lines.keeps_waits(old @lines, now)
 
   task = @get(id) else return
   @lines.remove(id, now)
@@ -136,10 +143,15 @@ fn settle(edit lines: Lines, id: TaskId, now: Duration, chain_limit: ProofOnly<L
     is_same_but_for_loans(lines.tasks.get(other), (old lines.tasks).get(other))
   }
 
+  claim lines.keeps_waits(old lines, now)
+    and ready_count(lines.tasks) == ready_count(old lines.tasks)
+
   var at = id
   spec var links_left = chain_limit.count
   loop {
     invariant all_end_within(lines.tasks, chain_limit.count)
+    invariant lines.keeps_waits(old lines, now)
+      and ready_count(lines.tasks) == ready_count(old lines.tasks)
     invariant chains.ends_within(old lines.tasks, at, links_left)
     decreases links_left
     invariant every other: TaskId {
