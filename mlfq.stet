@@ -5,6 +5,9 @@
 
 pub module
 
+// A panic here would take the whole runner down, so each lookup has to be proved.
+must only panic explicitly
+
 import ./src/chains
 import ./src/lines
 import ./src/policy
@@ -67,7 +70,7 @@ pub type Queue {
   // Only the tasks that have run since the last boost are here, so a boost needn't visit the rest.
   used: Map<TaskId, Duration> = Map(),
   run: Run? = none,
-  next_id: TaskId = 0,
+  next_id: Size = 0,
   next_ticket: Int = 0,
 }
   // A task's own level follows from the total time that it has used.
@@ -79,7 +82,7 @@ pub type Queue {
     (@used.get(id) else 0s) > 0s or task.own_level == 0
   }
   claim every id, used in @used { used >= 0s and @roster.lines.tasks.has(id) }
-  claim every id, _ in @roster.lines.tasks { id < @next_id }
+  claim every id, _ in @roster.lines.tasks { Int(id) < @next_id }
   claim every _, task in @roster.lines.tasks { task.ticket < @next_ticket }
   claim if @run is some(run) {
     @roster.get(run.task)?.state == :running and 0s <= run.started <= @now
@@ -140,7 +143,7 @@ pub fn Queue.add(edit self) -> TaskId {
     other == result or is_kept(@status(other), (old self).status(other))
   }
 
-  id = @next_id
+  id = TaskId(@next_id)
   @next_id += 1
   @enter(id, :ready)
   id
@@ -198,6 +201,14 @@ pub fn Queue.next(edit self) -> Turn? fails Refusal {
   if @run is not none { fail :turn_in_progress }
   id = try @roster.lines.first_ready()
   task = @roster.lines.tasks[id]
+
+  // The slice is worked out from the time used, which gives the level that the task is at.
+  proof policy.level_is_unique(
+    @policy,
+    @used_by(id).micros(),
+    task.own_level,
+    @policy.standing(@used_by(id)).level,
+  )
   @enter(id, :running)
   @run = Run { task: id, started: @now }
 
@@ -408,11 +419,11 @@ fn Queue.remove(edit self, id: TaskId) {
 
   spec var left = SpecMap.of(@roster.lines.tasks)
   while @roster.lines.first_waiter(id) is some(waiter) {
-    invariant every other, task in @roster.lines.tasks {
-      task.state != :waiting_on(id) or left.has(other)
+    decreases left.size()
+    invariant every other: TaskId {
+      @roster.get(other)?.state != :waiting_on(id) or left.has(other)
     }
 
-    decreases left.size()
     invariant every other: TaskId { @status(other)?.used == (old self).status(other)?.used }
     invariant every other: TaskId {
       @state_without(id, other) == (old self).state_without(id, other)
@@ -493,7 +504,7 @@ fn Queue.boost(edit self, at: Duration) {
 }
 
 fn Queue.charge(edit self, id: TaskId, length: Duration) {
-  proved require @run is none and length >= 0s
+  proved require @run is none and @roster.get(id) is not none and length >= 0s
   proved require @used_by(id).micros() + length.micros() <= @now.micros() - @last_boost_micros()
 
   claim @used_by(id).micros() == (old self).used_by(id).micros() + length.micros()
@@ -505,6 +516,9 @@ fn Queue.charge(edit self, id: TaskId, length: Duration) {
   used = @used_by(id) + length
   @used[id] = used
   @roster.put(id, task.state, @policy.standing(used).level, task.ticket, @now)
+  prove every other: TaskId {
+    other == id or @roster.get(other)?.own_level == (old @roster).get(other)?.own_level
+  }
 }
 
 fn Queue.used_by(self, id: TaskId) -> Duration { @used.get(id) else 0s }
@@ -514,7 +528,7 @@ fn Queue.enter(edit self, id: TaskId, state: State) {
   proved require if state is :waiting_on(holder) { @roster.get(holder) is not none }
   proved require if state is :waiting_on(holder) { not @leads_to(holder, id) }
   proved require state is not :ready or @ticket(id) is none
-  proved require id < @next_id and @run?.task != id
+  proved require Int(id) < @next_id and @run?.task != id
 
   @roster.put(id, state, @policy.standing(@used_by(id)).level, @next_ticket, @now)
   @next_ticket += 1

@@ -24,6 +24,7 @@ pub type Lines {
   ended_waits: List<Waits>,  // For each level.
 }
   claim @ready.is_valid() and @waiters.is_valid()
+  claim every _, task in @tasks { task.level <= task.own_level < @ended_waits.size }
 
   // Each task is in the line that its state calls for.
   claim every id, task in @tasks {
@@ -58,6 +59,8 @@ pub fn Lines.new(level_count: Size) -> Lines {
 
 // Adds or replaces a task.
 pub fn Lines.put(edit self, id: TaskId, task: Task, now: Duration) {
+  proved require task.level <= task.own_level < @level_count()
+
   claim @tasks.get(id) == task
   claim every other: TaskId { other == id or @tasks.get(other) == (old @tasks).get(other) }
   claim @keeps_waits(old self, now)
@@ -91,7 +94,7 @@ pub fn Lines.remove(edit self, id: TaskId, now: Duration, gets_turn: Bool = fals
   task = @tasks.swap_remove(id) else return
   match task.state {
     :ready => {
-      since = @ready.remove((task.level, task.ticket, id)) else panic("a ready task is in line")
+      since = @ready.remove((task.level, task.ticket, id)) else never
 
       // A task that only passed through a level didn't wait there, and mustn't lower its mean.
       if gets_turn or now > since { record(edit @ended_waits[task.level], now - since) }

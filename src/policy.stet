@@ -70,6 +70,15 @@ pub spec fn Policy.time_to_reach(self, level: Size) -> Int {
 
 // Whether these microseconds use up every allowance above a level, and not the level's own.
 pub spec fn Policy.is_level_for(self, used: Int, level: Size) -> Bool {
+  opaque
   @time_to_reach(level) <= used
     and (level == @upper_levels.size or used < @time_to_reach(level + 1))
+}
+
+// No total is right for two levels.
+pub proof fn level_is_unique(policy: Policy, used: Int, a: Size, b: Size) {
+  require a < policy.level_count(), policy.is_level_for(used, a)
+  require b < policy.level_count(), policy.is_level_for(used, b)
+
+  claim a == b
 }

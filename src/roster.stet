@@ -28,6 +28,7 @@ pub fn Roster.put(
   ticket: Int,
   now: Duration,
 ) {
+  proved require own_level < @lines.level_count()
   proved require if state is :waiting_on(holder) { @lines.tasks.has(holder) }
   proved require if state is :waiting_on(holder) {
     holder_of(@lines.tasks, id) == holder or not reaches(@lines.tasks, holder, id)
@@ -131,6 +132,7 @@ fn level_with_loans(lines: Lines, id: TaskId, own_level: Size) -> Size {
 // Works out a task's level again after its waiters have changed, and passes any change along the
 // chain of tasks that it waits on.
 fn settle(edit lines: Lines, id: TaskId, now: Duration, chain_limit: ProofOnly<Links>) {
+  proved require lines.tasks.has(id) and holders_exist(lines.tasks)
   proved require all_end_within(lines.tasks, chain_limit.count)
 
   claim all_end_within(lines.tasks, chain_limit.count)
@@ -149,6 +151,7 @@ fn settle(edit lines: Lines, id: TaskId, now: Duration, chain_limit: ProofOnly<L
   var at = id
   spec var links_left = chain_limit.count
   loop {
+    invariant lines.tasks.has(at)
     invariant all_end_within(lines.tasks, chain_limit.count)
     invariant lines.keeps_waits(old lines, now)
       and ready_count(lines.tasks) == ready_count(old lines.tasks)

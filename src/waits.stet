@@ -10,7 +10,9 @@ pub data Waits {
 
 // Returns the mean wait, rounded down to a microsecond, or none if there have been no waits.
 pub fn Waits.mean(self) -> Duration? {
-  if @count == 0 { none } else { Int(@total_micros / @count) * 1us }
+  if @count <= 0 { return none }
+  micros = Int.of(@total_micros / @count) else panic("the total isn't one of that many waits")
+  micros * 1us
 }
 
 pub fn record(edit waits: Waits, length: Duration) {
