@@ -72,10 +72,7 @@ pub proof fn every_level_was_earned(queue: Queue, id: TaskId) {
     }
   }
 
-  if queue.status(id) is some(task) {
-    chains.reaches_by_holder(queue.roster.lines.tasks, id, id)
-    find_lender(queue, id, id, 0)
-  }
+  if queue.status(id) is some(task) { find_lender(queue, id, id, 0) }
 }
 
 // Goes back along the waiters at one level. This ends, since each is a link further from the end of

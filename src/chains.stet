@@ -86,7 +86,6 @@ pub proof fn reached_task_has_waiter(
 
   claim reaches(tasks, start, goal) == (start == goal)
 
-  reaches_by_holder(tasks, start, goal)
   if holder_of(tasks, start) is some(holder) {
     reached_task_has_waiter(tasks, holder, goal, links - 1)
   }
@@ -108,7 +107,6 @@ pub proof fn stays_apart(
   claim not reaches(after, start, goal)
 
   reaches_by_holder(before, start, goal)
-  reaches_by_holder(after, start, goal)
   if holder_of(after, start) is some(holder) { stays_apart(after, before, holder, goal, links - 1) }
 }
 
@@ -160,6 +158,7 @@ pub proof fn joined_chains_end(
 
   claim all_end_within(after, 2 * links + 1)
 
+  // The holder's chain is as it was, and the waiter's is one link longer than that.
   other_chain_stands(after, before, waiter, holder, links)
   prove ends_within(after, waiter, links + 1)
   prove every id: TaskId { ends_within(after, id, 2 * links + 1) } by {
@@ -237,7 +236,6 @@ proof fn rest_of_chain_ends(tasks: Map<TaskId, Task>, start: TaskId, goal: TaskI
 
   claim ends_within(tasks, goal, links)
 
-  reaches_by_holder(tasks, start, goal)
   if start != goal and holder_of(tasks, start) is some(holder) {
     rest_of_chain_ends(tasks, holder, goal, links - 1)
     ends_within_more(tasks, goal, links - 1, links)

@@ -113,7 +113,6 @@ pub fn Lines.waits(self, now: Duration) -> List<Waits> {
 
   var levels = copy @ended_waits
   for entry in @ready.iter() {
-    invariant levels.size == @level_count()
     invariant every level, waits in levels {
       waits.total_micros + micros_in_line(_rest.entries(), level, now) == @micros_waited(level, now)
     }

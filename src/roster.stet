@@ -118,7 +118,6 @@ pub fn Roster.leads_to(self, start: TaskId, goal: TaskId) -> Bool {
     spec links_left -= 1
   }
 
-  proof chains.reaches_by_holder(@lines.tasks, at, goal)
   true
 }
 
