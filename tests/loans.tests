@@ -79,6 +79,16 @@ test "waiters are woken in order when their holder finishes or is canceled" {
   for waiter in waiters { run(edit queue, waiter, 1ms, :finished) }
 }
 
+test "waiters are woken in order of level first, and a boost keeps that order" {
+  var queue = Queue()
+  holder = sunk(edit queue)
+  [low, high, also_low] = [100ms, 1ms, 100ms].map(length => waiter_on(edit queue, holder, length))
+    else panic("there are three")
+  queue.cancel(holder)
+  queue.advance(1s)
+  for waiter in [high, low, also_low] { run(edit queue, waiter, 1ms, :finished) }
+}
+
 test "a wait on a task that's gone is over at once" {
   var queue = Queue()
   gone = queue.add()

@@ -17,6 +17,11 @@ test "a wait lasts from becoming ready until the turn, and time spent blocked is
   expect queue.waits()[0].mean() == 2ms
 }
 
+test "a mean is rounded down" {
+  expect Waits { count: 3, longest: 3us, total_micros: 5 }.mean() == 1us
+  expect Waits { count: 3, longest: 3us, total_micros: 6 }.mean() == 2us
+}
+
 test "a starving level shows its wait, and keeps it after the boost" {
   var queue = Queue()
   task = queue.add()
