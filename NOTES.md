@@ -6,6 +6,7 @@
   levels below rely on boosts meanwhile.
 - **Where does time come from?** The queue reads no clock. Its time moves by the lengths that are
   reported, and by `advance`. A run that's reported as 0s costs nothing and brings no boost closer.
+  So rule 5 relies on the runner: tasks whose runs are all reported as 0s can starve the levels below.
 - **May tasks wait on each other in a circle?** No. The report that would close the circle is refused.
 
 ## Rules that must always hold
@@ -16,6 +17,7 @@
 5. No ready task starves: a boost lifts every task, and the one that's been ready longest goes first.
 6. No task is lost: it stays until it finishes or is canceled, and never waits on a task that's gone.
 7. All the time that a task spends ready is reported once, at the level where it was spent.
+8. Tasks never wait on each other in a circle, and a wait ends only by a wake or when one of its tasks goes.
 
 ## Other rules
 - Within a level, the task that's been ready longest goes first. A boost or a loan doesn't change how long that is.

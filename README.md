@@ -62,13 +62,27 @@ Policy {
 ```
 
 ## What's proved
-These hold for every policy and every sequence of calls, of those that return.
-- **Splitting a run never avoids demotion.** A run with no boost in it is added in full to the task's time, whether it yields, blocks or waits. A task's own level follows from that total alone, and more time never means a higher level.
-- **A slice never reaches past the allowance,** unless the task is running on a loan.
+These hold for every policy and every sequence of calls. The claims are in mlfq.stet, and the laws that follow from them are in proved.stet. They speak of tasks as `status` shows them, and trust the lengths that the runner reports.
+- **Splitting a run never avoids demotion.** A run is added in full to the task's time, whether it yields, blocks or waits. If it spans a boost, the task's time is just the part after that. So a run in two parts, one straight after the other, costs what the whole would, wherever the boosts fall. A task's own level follows from its time alone, and more time never means a higher level.
+- **A slice is its level's full one, or what's left of the allowance if that's less.** A task on a loan gets the lent level's full slice.
 - **The next task comes from the highest level that has a ready one,** counting loans, and there's a turn whenever a task is ready and no turn is out.
-- **A loan lasts just as long as its wait.** A task is never below one that waits on it, and is above its own level only while a task at that level waits on it. Waking a waiter always ends its wait.
-- **A boost comes at each multiple of the period, and at no other time.** It lifts every task that isn't running to the top.
+- **Within a level, the task that's been ready longest goes first.** Neither a boost nor a loan changes that order. The proof leaves open the order of tasks that became ready in the same call.
+- **No ready task starves.** From the next boost until its turn, only tasks that were in line already can go ahead of it, and each just once. That boost only comes if the runner lets time pass, so runs that are all reported as 0s can hold the lower levels up forever.
+- **A loan lasts just as long as its wait.** A task is never below one that waits on it. It's above its own level only while a task that has earned that level waits on it, directly or through others.
+- **Tasks never wait in a circle.** The report that would close one is refused, and no other wait is refused as a deadlock.
+- **A wait ends when the waiter is woken or the task that it waits on goes, and never sooner.** Apart from that, a call changes the state of no task but the one that it's about, and a refused call changes nothing.
+- **A boost comes at each multiple of the period, and at no other time.** It lifts every task to the top, though the running one is then charged for the rest of its run.
 - **No task is lost.** It stays until it finishes or is canceled, and never waits on a task that's gone.
+- **All the time that a task spends ready is reported once, at the level where it was spent.** This is about each level's `total_micros`.
+- **Every call ends, and no lookup or index fails.** That says nothing of how long a call takes.
+
+## What's checked at run time
+The counters of ids, turns and waits panic if they overflow, which none does below 2^56. `mean()` panics on a `Waits` of your own making whose mean doesn't fit in an Int.
 
 ## What's only tested
-The queue is compared with a plain model after every call, on random policies and calls. Those and the example tests cover the order within a level, the waiting times, the charge for a run that spans a boost, that a wait doesn't end early, and that deadlocks and no other waits are refused. Another test floods the queue with new tasks to see that nobody starves, and test/scale.stet runs a million tasks. That every call returns is only tested too, and lookups and counters are checked at run time.
+- How ready time is divided into waits, which gives `count`, `longest` and `mean()`.
+- The order in which a task's waiters become ready when it goes.
+- `size()`, that an id isn't used again after its task has gone, and which `Refusal` comes from `next`, `advance` and `cancel`. When they refuse is proved.
+- Speed: test/scale.stet runs a million tasks, and prints the times.
+
+Besides the example tests, the queue is compared with a plain model after every call, on random policies and calls. Another test floods it with new tasks, and times the gaps between the old ones' turns.

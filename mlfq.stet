@@ -95,7 +95,9 @@ pub type Queue {
   }
   // No task has used more time than has passed since the last boost, so a sum is never clamped.
   claim every _, used in @used { used.micros() <= @now.micros() - @last_boost_micros() }
+  // No task jumps the line, or loses its place in it.
   claim every method { @keeps_order(old self) }
+  // All the time that a task spends ready is reported once, at the level where it was spent.
   claim every pub method { @counts_ready_time(old self) }
   claim every pub method { identical(@policy, old @policy) }
   claim every pub method except [report, advance] { @now == old @now }

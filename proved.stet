@@ -1,6 +1,6 @@
 // Laws that hold for every queue, in terms of what a caller can see. They're only here to be
 // proved.
-import ./mlfq { Outcome, Policy, Queue, TaskId, Turn }
+import ./mlfq { Outcome, Policy, Queue, TaskId }
 import ./src/chains
 
 // However two tasks' runs were split, the one that has used more time is never at a higher level.
