@@ -321,6 +321,7 @@ pub fn Queue.report(edit self, length: Duration, outcome: Outcome) fails Refusal
     )
   }
 
+  prove every id: TaskId { @roster.get(id)?.state == (old @roster).get(id)?.state }
   if state is some(next) { @enter(run.task, next) } else { @remove(run.task) }
 }
 
@@ -531,6 +532,11 @@ fn Queue.enter(edit self, id: TaskId, state: State) {
   proved require if state is :waiting_on(holder) { not @leads_to(holder, id) }
   proved require state is not :ready or @ticket(id) is none
   proved require Int(id) < @next_id and @run?.task != id
+
+  claim @roster.get(id)?.state == state
+  claim every other: TaskId {
+    other == id or @roster.get(other)?.state == (old @roster).get(other)?.state
+  }
 
   @roster.put(id, state, @policy.standing(@used_by(id)).level, @next_ticket, @now)
   @next_ticket += 1
