@@ -327,10 +327,6 @@ pub fn Queue.report(edit self, length: Duration, outcome: Outcome) fails Refusal
 
 // Returns none for a task that has finished.
 fn Queue.state_after(self, run: Run, outcome: Outcome) -> State? fails Refusal {
-  proof if outcome is :waiting_on(holder) {
-    chains.reaches_by_holder(@roster.lines.tasks, holder, run.task)
-  }
-
   match outcome {
     :finished => none
     :yielded => :ready

@@ -158,8 +158,9 @@ pub proof fn joined_chains_end(
 
   claim all_end_within(after, 2 * links + 1)
 
-  // The holder's chain is as it was, and the waiter's is one link longer than that.
   other_chain_stands(after, before, waiter, holder, links)
+
+  // The holder's chain is as it was, and the waiter's is one link longer than that.
   prove ends_within(after, waiter, links + 1)
   prove every id: TaskId { ends_within(after, id, 2 * links + 1) } by {
     joined_chain_ends(after, before, waiter, links + 1, id, links)
