@@ -53,6 +53,26 @@ test "a boost that's announced during a run forgets the earlier time, and not th
   expect queue.status(task)?.used == charged
 }
 
+test "yielding near the end of a run doesn't avoid demotion when the report comes after a boost" {
+  var whole = Queue()
+  task = whole.add()
+  whole.advance(970ms)
+  var split = copy whole
+
+  // In both queues the task runs for 25ms, and the last report comes at 1030ms.
+  _ = whole.next()
+  whole.advance(60ms)
+  whole.report(25ms, :yielded)
+
+  run(edit split, task, 24ms, :yielded)
+  _ = split.next()
+  split.advance(36ms)
+  split.report(1ms, :yielded)
+
+  expect split.now == whole.now
+  expect level_of(split, task) == level_of(whole, task)
+}
+
 test "time that's announced during a turn isn't counted twice" {
   var queue = Queue()
   task = queue.add()
