@@ -10,29 +10,46 @@ pub proof fn more_time_never_ranks_higher(queue: Queue, a: TaskId, b: TaskId) {
   }
 }
 
-// Whether a task that yields, blocks or waits partway through a run, and then goes straight on, is
-// charged just as if it hadn't stopped. Boosts may come anywhere in the run.
+// A part of a run: the length that's reported, and how far the clock is advanced before that.
+pub data Part { length: Duration, advanced: Duration = 0s }
+
+// The time that a task has used, after a run that was whole and after one that was split.
+pub data Charges { whole: Duration, split: Duration }
+
+// A task yields, blocks or waits partway through a run, and goes on after a gap. It's compared with
+// one that didn't stop, and whose report comes at the same time. Returns none if the task doesn't
+// get both turns.
 pub fn splitting_saves_nothing(
   queue: Queue,
-  first: Duration,
+  first: Part,
   pause: Outcome,
-  second: Duration,
-) -> Bool {
-  claim if succeeds { result }
+  gap: Duration,
+  second: Part,
+) -> Charges? {
+  claim if succeeds and result is some(charges) { charges.split >= charges.whole }
+
+  // Nor does it cost anything, if no time passes but the run's own.
+  claim if succeeds and result is some(charges) {
+    if first.advanced <= first.length and gap == 0s and second.advanced <= second.length {
+      charges.split == charges.whole
+    }
+  }
 
   var whole = copy queue, split = copy queue
-  turn = whole.next() else return true
-  whole.report(first + second, :yielded)
+  task = (try split.next()).task
+  split.advance(first.advanced)
+  split.report(first.length, pause)
+  split.advance(gap)
+  split.wake(task)
+  if split.next()?.task != task { return none }
+  split.advance(second.advanced)
+  split.report(second.length, :yielded)
 
-  if split.next()?.task != turn.task { return true }
-  split.report(first, pause)
-  split.wake(turn.task)
-  spec middle = split
-  if split.next()?.task != turn.task { return true }
-  split.report(second, :yielded)
+  if whole.next()?.task != task { return none }
+  whole.advance(split.now - whole.now)
+  whole.report(first.length + second.length, :yielded)
 
-  prove queue.boosts_by(queue.now) <= queue.boosts_by(middle.now) <= queue.boosts_by(split.now)
-  split.status(turn.task)?.used == whole.status(turn.task)?.used
+  Charges { whole: (try whole.status(task)).used, split: (try split.status(task)).used }
 }
 
 // A task is at the level that its used time has earned.

@@ -19,5 +19,9 @@ test "a run that's split around a boost costs what the whole one does" {
   var queue = Queue()
   _ = queue.add()
   queue.advance(990ms)
-  expect splitting_saves_nothing(queue, each(9ms, 10ms, 11ms), each(:yielded, :blocked), 25ms)
+  first = Part { length: each(9ms, 10ms, 11ms), advanced: each(0s, 9ms) }
+  second = Part { length: 25ms, advanced: each(0s, 25ms) }
+  used = first.length + 15ms
+  expect splitting_saves_nothing(queue, first, each(:yielded, :blocked), 0s, second)
+    == Charges { whole: used, split: used }
 }
