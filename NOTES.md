@@ -22,7 +22,7 @@
 ## Other rules
 - Within a level, the task that's been ready longest goes first. A boost or a loan doesn't change how long that is.
 - Time beyond an allowance counts against the next level's, so one long run can drop a task several levels.
-- A run that spans a boost is charged only for the part after it. If `advance` has taken the clock past the run's reported end, the run is taken to have ended at its report.
+- A run that spans a boost is charged only for the part after it. A run is taken to begin when its turn does, even if `advance` has taken the clock past its end.
 - A task on a loan gets the lent level's slice. Loans pass along a chain of waits.
 - A loan that ends during the borrower's turn changes its level at once, but the turn isn't cut short.
 - Waking the running task keeps it from blocking at the end of that turn. Waking a task that's ready or gone does nothing.

@@ -63,7 +63,7 @@ Policy {
 
 ## What's proved
 These hold for every policy and every sequence of calls. The claims are in mlfq.stet, and the laws that follow from them are in proved.stet. They speak of tasks as `status` shows them, and trust the lengths that the runner reports.
-- **Splitting a run never avoids demotion.** A run is added in full to the task's time, whether it yields, blocks or waits. If it spans a boost, the task's time is just the part after that. So a run in two parts, one straight after the other, costs what the whole would, wherever the boosts fall. A task's own level follows from its time alone, and more time never means a higher level.
+- **Splitting a run never avoids demotion.** A run is added in full to the task's time, whether it yields, blocks or waits. If it spans a boost, the task's time is just the part after that. So a run that's split over two turns in a row never costs less than a whole one that's reported at the same time, wherever the boosts fall and however the clock is advanced. It costs the same if no time passes but its own. A task's own level follows from its time alone, and more time never means a higher level.
 - **A slice is its level's full one, or what's left of the allowance if that's less.** A task on a loan gets the lent level's full slice.
 - **The next task comes from the highest level that has a ready one,** counting loans, and there's a turn whenever a task is ready and no turn is out.
 - **Within a level, the task that's been ready longest goes first.** Neither a boost nor a loan changes that order. The proof leaves open the order of tasks that became ready in the same call.

@@ -259,7 +259,7 @@ pub fn Queue.report(edit self, length: Duration, outcome: Outcome) fails Refusal
       (old self).status(run.task) is some(before)
         and task.used.micros() == before.used.micros() + length.micros()
     } else {
-      task.used.micros() == min(length.micros(), @now.micros() - @last_boost_micros())
+      task.used.micros() == max(0, run.started.micros() + length.micros() - @last_boost_micros())
     }
   }
 
@@ -310,7 +310,7 @@ pub fn Queue.report(edit self, length: Duration, outcome: Outcome) fails Refusal
   @run = none
 
   // A boost forgets the part of the run that came before it, just as if that was a run of its own.
-  @charge(run.task, min(length, @now - @last_boost()))
+  @charge(run.task, min(length, max(0s, ended - @last_boost())))
   proof if state is some(:waiting_on(holder)) {
     chains.stays_apart(
       @roster.lines.tasks,

@@ -36,20 +36,54 @@ pub fn splitting_saves_nothing(
   }
 
   var whole = copy queue, split = copy queue
-  task = (try split.next()).task
-  split.advance(first.advanced)
-  split.report(first.length, pause)
-  split.advance(gap)
-  split.wake(task)
-  if split.next()?.task != task { return none }
-  split.advance(second.advanced)
-  split.report(second.length, :yielded)
+  task = try take_turn(edit split, first, pause)
+  wake_after(edit split, gap, task)
+  if take_turn(edit split, second, :yielded) != task { return none }
 
-  if whole.next()?.task != task { return none }
-  whole.advance(split.now - whole.now)
-  whole.report(first.length + second.length, :yielded)
+  both = Part { length: first.length + second.length, advanced: split.now - queue.now }
+  if take_turn(edit whole, both, :yielded) != task { return none }
 
   Charges { whole: (try whole.status(task)).used, split: (try split.status(task)).used }
+}
+
+// Returns the task that ran, if any was ready.
+fn take_turn(edit queue: Queue, part: Part, outcome: Outcome) -> TaskId? {
+  claim if succeeds and result is some(task) {
+    part.length >= 0s
+      and queue.now.micros() == (old queue.now).micros() + max(part.length, part.advanced).micros()
+      and is_charged(queue, old queue, task, part.length)
+  }
+
+  turn = try queue.next()
+  queue.advance(part.advanced)
+  queue.report(part.length, outcome)
+  turn.task
+}
+
+fn wake_after(edit queue: Queue, gap: Duration, task: TaskId) {
+  claim if succeeds {
+    gap >= 0s
+      and queue.now.micros() == (old queue.now).micros() + gap.micros()
+      and is_charged(queue, old queue, task, 0s)
+  }
+
+  queue.advance(gap)
+  queue.wake(task)
+}
+
+// Whether a task has been charged for a run from `before.now`, less what a boost has forgotten.
+spec fn is_charged(after: Queue, before: Queue, id: TaskId, length: Duration) -> Bool {
+  boost = after.last_boost_micros()
+  (boost == before.last_boost_micros() or boost > before.now.micros())
+    and if after.status(id) is some(task) {
+      before.status(id) is some(earlier)
+        and task.used.micros()
+          == if boost > before.now.micros() {
+            max(0, before.now.micros() + length.micros() - boost)
+          } else {
+            earlier.used.micros() + length.micros()
+          }
+    }
 }
 
 // A task is at the level that its used time has earned.

@@ -47,8 +47,8 @@ test "a boost that's announced during a run forgets the earlier time, and not th
   queue.advance(40ms)
   expect queue.status(task)?.used == 0s
 
-  // A run that's shorter than the time that has passed is taken to have ended at its report.
-  (length, charged) = each((50ms, 40ms), (40ms, 30ms), (35ms, 30ms), (5ms, 5ms))
+  // A run that's shorter than the time that has passed is taken to have begun with its turn.
+  (length, charged) = each((50ms, 40ms), (40ms, 30ms), (35ms, 25ms), (5ms, 0s))
   queue.report(length, :yielded)
   expect queue.status(task)?.used == charged
 }

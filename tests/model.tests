@@ -18,6 +18,7 @@ pub type Model {
   pub readonly now: Duration = 0s,
   since_boost: Duration = 0s,
   run_so_far: Duration = 0s,
+  run_before_boost: Duration = 0s,
   was_woken: Bool = false,
   ended_waits: List<(Size, Duration)> = [],
 }
@@ -65,6 +66,7 @@ pub fn Model.next(edit self) -> Turn? {
   @ended_waits.push((level, job.waited))
   @set_state(job.id, :running)
   @run_so_far = 0s
+  @run_before_boost = 0s
   @was_woken = false
   Turn { task: job.id, level, slice }
 }
@@ -73,7 +75,7 @@ pub fn Model.report(edit self, length: Duration, outcome: Outcome) {
   id = @running() else panic("no turn")
   while @run_so_far < length { @tick() }
   edit job = @jobs[@position(id)]
-  for _ in 0..min(length, @since_boost).micros() {
+  for _ in @run_before_boost.micros()..length.micros() {
     job.used += 1us
     job.used_here += 1us
     if @policy.upper_levels.get(job.level) is some(limits) and job.used_here == limits.allowance {
@@ -117,6 +119,7 @@ pub fn Model.tick(edit self) {
 
   if @since_boost == @policy.boost_period {
     @since_boost = 0s
+    @run_before_boost = @run_so_far
     for edit job in @jobs { job = Job { ..job, level: 0, used_here: 0s, used: 0s } }
     @move_waits()
   }
