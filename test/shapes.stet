@@ -1,12 +1,42 @@
 // Checks that the time to start and end waits doesn't grow with the square of their number.
 import mlfq { Outcome, Queue, TaskId }
+import random
 
 const task_count = 200_000
 
-// A case needs less than a second, or minutes if each wait visits most of the others.
+// A case needs about a second, or minutes if each wait visits most of the others.
 const time_limit = 20s
 
 data TooSlow { name: Text }
+
+type Shape = chain | star | comb | broom | binary_tree | vine
+
+// Returns the earlier task that this one waits on.
+fn Shape.holder_of(self, at: Int, edit rng: random.Rng) -> Int {
+  match self {
+    :chain => at - 1
+    :star => 0
+    :comb => (at - 1) / 2 * 2  // A line of jobs, each with a caller that waits on it.
+    :broom => min(at - 1, task_count / 2)
+    :binary_tree => at / 2
+    :vine => max(0, at - 1 - rng.below(4))
+  }
+}
+
+type Order = forward | backward | shuffled | odd_first
+
+// Returns every task but the first.
+fn Order.tasks(self, edit rng: random.Rng) -> List<Int> {
+  var tasks = List.filled_by(task_count - 1, at => at + 1)
+  match self {
+    :forward => {}
+    :backward => tasks.reverse()
+    :shuffled => rng.shuffle(edit tasks)
+    :odd_first => tasks.sort_by(at => at % 2 == 0)
+  }
+
+  tasks
+}
 
 fn run(edit queue: Queue, task: TaskId, outcome: Outcome) {
   if queue.next()?.task != task { panic("expected that only one task was ready") }
@@ -37,8 +67,11 @@ fn check(name: Str, holders: [Int], order: [Int]) {
 }
 
 fn main() {
-  // The even tasks are jobs. Each has a caller waiting on it, and then waits on the job before it.
-  holders = List.filled_by(task_count, at => (at - 1) / 2 * 2)
-  order = List.filled_by(task_count - 1, at => at + 1).sorted_by(at => at % 2 == 0)
-  check("a line of jobs", holders, order)
+  var rng = random.new(1)
+  for shape in Shape.all {
+    holders = List.filled_by(task_count, at => shape.holder_of(at, edit rng))
+    for order in Order.all {
+      check("{shape.name}, {order.name}", holders, order.tasks(edit rng))
+    }
+  }
 }
