@@ -1,6 +1,6 @@
 // What the claims say about chains of waits, in which each task waits on the next, its holder.
 // Nothing here is built.
-import ./lines { Task, TaskId }
+import ./lines { Task, TaskId, is_at_or_behind }
 
 // A number of waits, of any size.
 pub spec data Links { count: Int }
@@ -74,20 +74,31 @@ pub proof fn reaches_by_holder(tasks: Map<TaskId, Task>, start: TaskId, goal: Ta
   }
 }
 
-// Only a task that's waited on can be reached from another.
-pub proof fn reached_task_has_waiter(
-  tasks: Map<TaskId, Task>,
-  start: TaskId,
-  goal: TaskId,
-  links: Int,
-) {
-  require ends_within(tasks, start, links), every id: TaskId { holder_of(tasks, id) != goal }
+// A task can only be reached from another through one of its waiters.
+pub proof fn reaches_by_waiter(tasks: Map<TaskId, Task>, start: TaskId, goal: TaskId, links: Int) {
+  require ends_within(tasks, start, links)
   decreases max(links, 0)
 
-  claim reaches(tasks, start, goal) == (start == goal)
+  claim if start != goal and reaches(tasks, start, goal) {
+    any waiter: TaskId {
+      holder_of(tasks, waiter) == goal and reaches(tasks, start, waiter)
+    }
+  }
 
-  if holder_of(tasks, start) is some(holder) {
-    reached_task_has_waiter(tasks, holder, goal, links - 1)
+  prove every id: TaskId {
+    reaches(tasks, start, id)
+      == (start == id or (holder_of(tasks, start) is some(holder) and reaches(tasks, holder, id)))
+  } by {
+    reaches_by_holder(tasks, start, id)
+  }
+
+  if holder_of(tasks, start) is some(holder) { reaches_by_waiter(tasks, holder, goal, links - 1) }
+}
+
+// Whether `start` reaches this waiter, or one that's behind it in the same line.
+pub spec fn reaches_line(tasks: Map<TaskId, Task>, start: TaskId, front: TaskId) -> Bool {
+  any waiter: TaskId {
+    is_at_or_behind(tasks, waiter, front) and reaches(tasks, start, waiter)
   }
 }
 

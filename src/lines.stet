@@ -145,14 +145,41 @@ pub fn Lines.first_waiter(self, holder: TaskId) -> TaskId? {
     @tasks.get(id) is some(task) and task.state == :waiting_on(holder)
   }
 
-  claim every _, other in @tasks {
-    if other.state == :waiting_on(holder) { result is some(id) and @tasks[id].level <= other.level }
+  claim every other, task in @tasks {
+    if task.state == :waiting_on(holder) {
+      result is some(id) and is_at_or_behind(@tasks, other, id)
+    }
   }
 
   // Level -1 comes before any real one.
   var rest = @waiters.iter().at_least((holder, -1, 0, TaskId(0)))
   (found, _, _, waiter) = (try rest.next()).key
   if found == holder { waiter } else { none }
+}
+
+// Returns the task that's just behind this one, among those that wait on its holder.
+pub fn Lines.next_waiter(self, id: TaskId) -> TaskId? {
+  claim if result is some(next) { next != id and is_at_or_behind(@tasks, next, id) }
+  claim every other, _ in @tasks {
+    if other != id and is_at_or_behind(@tasks, other, id) {
+      result is some(next) and is_at_or_behind(@tasks, other, next)
+    }
+  }
+
+  task = try @tasks.get(id)
+  :waiting_on(holder) = task.state else return none
+  var rest = @waiters.iter().greater_than((holder, task.level, task.ticket, id))
+  (found, _, _, waiter) = (try rest.next()).key
+  if found == holder { waiter } else { none }
+}
+
+// Whether two tasks wait on the same one, and the first isn't ahead of the second in its line.
+pub spec fn is_at_or_behind(tasks: Map<TaskId, Task>, id: TaskId, front: TaskId) -> Bool {
+  tasks.get(id) is some(task)
+    and tasks.get(front) is some(other)
+    and task.state is :waiting_on(_)
+    and task.state == other.state
+    and (other.level, other.ticket, front) <= (task.level, task.ticket, id)
 }
 
 pub spec fn Lines.level_count(self) -> Int { @ended_waits.size }

@@ -96,21 +96,40 @@ pub fn Roster.remove(edit self, id: TaskId, now: Duration) {
 }
 
 // Whether `start` is `goal`, or waits on it through any number of others.
+//
+// It searches from both ends, a step at a time, and stops when either search runs out. So a few
+// tasks can join a long chain cheaply, and so can a crowd join a short one.
 pub fn Roster.leads_to(self, start: TaskId, goal: TaskId) -> Bool {
   claim result == reaches(@lines.tasks, start, goal)
 
-  // Without this, a chain that grew from its far end would be walked again for each new link.
-  if @lines.first_waiter(goal) is none {
-    proof chains.reached_task_has_waiter(@lines.tasks, start, goal, @chain_limit.count)
-    return start == goal
-  }
-
   var at = start
+
+  // Tasks that lead to the goal. Each stands for the rest of its line too.
+  var unvisited = List<TaskId>()
+  if @lines.first_waiter(goal) is some(first) { unvisited.push(first) }
+
+  proof chains.reaches_by_waiter(@lines.tasks, start, goal, @chain_limit.count)
   spec var links_left = @chain_limit.count
   while at != goal {
     invariant reaches(@lines.tasks, at, goal) == reaches(@lines.tasks, start, goal)
+    invariant every id in unvisited {
+      holder_of(@lines.tasks, id) is some(its) and reaches(@lines.tasks, its, goal)
+    }
+
+    invariant if start != goal and reaches(@lines.tasks, start, goal) {
+      any id in unvisited { chains.reaches_line(@lines.tasks, start, id) }
+    }
+
+    invariant start != goal or at == goal
     invariant chains.ends_within(@lines.tasks, at, links_left)
     decreases links_left
+
+    waiter = unvisited.pop() else return false
+    proof chains.reaches_by_holder(@lines.tasks, waiter, goal)
+    if waiter == start { return true }
+    proof chains.reaches_by_waiter(@lines.tasks, start, waiter, @chain_limit.count)
+    if @lines.next_waiter(waiter) is some(next) { unvisited.push(next) }
+    if @lines.first_waiter(waiter) is some(first) { unvisited.push(first) }
 
     proof chains.reaches_by_holder(@lines.tasks, at, goal)
     some(:waiting_on(holder)) = @get(at)?.state else return false

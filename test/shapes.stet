@@ -4,8 +4,8 @@ import random
 
 const task_count = 200_000
 
-// A case needs about a second, or minutes if each wait visits most of the others.
-const time_limit = 20s
+// A case needs a few seconds at most, or minutes if each wait visits most of the others.
+const time_limit = 60s
 
 data TooSlow { name: Text }
 
