@@ -44,7 +44,7 @@ This prints `click finished at 13ms`, and then `backup finished at 303ms`. demo/
 | `waits()` | Returns each level's `count`, `longest`, `total_micros` and `mean()` of the waits for a turn. |
 | `size()`, `now`, `policy` | The number of tasks, the queue's clock, and its policy. |
 
-One turn is out at a time. A call out of order, a negative time, or a wait that would deadlock fails with a `Refusal`, and changes nothing. After `:deadlock` the turn is still out, so report it another way.
+One turn is out at a time. A call out of order, a time that's negative or would overflow the clock, a cancel of the running task, or a wait that would deadlock fails with a `Refusal`, and changes nothing. After `:deadlock` the turn is still out, so report it another way.
 
 To use this with a lock, report `:waiting_on(owner)` when a task finds it taken. When it's released, wake all of its waiters, so that those who lose the race wait on the new owner.
 
@@ -72,7 +72,8 @@ These hold for every policy and every sequence of calls. The claims are in mlfq.
 - **Tasks never wait in a circle.** The report that would close one is refused, and no other wait is refused as a deadlock.
 - **A wait ends when the waiter is woken or the task that it waits on goes, and never sooner.** Apart from that, a call changes the state of no task but the one that it's about, and a refused call changes nothing.
 - **A boost comes at each multiple of the period, and at no other time.** It lifts every task to the top, though the running one is then charged for the rest of its run.
-- **No task is lost.** It stays until it finishes or is canceled, and never waits on a task that's gone.
+- **No task is lost.** It stays until it finishes or is canceled, and never waits on a task that's gone. Its id is never given out again.
+- **A call is refused just for the reasons under Calls,** and with the `Refusal` that says which.
 - **All the time that a task spends ready is reported once, at the level where it was spent.** This is about each level's `total_micros`.
 - **Every call ends, and no lookup or index fails.** That says nothing of how long a call takes.
 
@@ -82,7 +83,7 @@ The counters of ids, turns and waits panic if they overflow, which none does bel
 ## What's only tested
 - How ready time is divided into waits, which gives `count`, `longest` and `mean()`.
 - The order in which a task's waiters become ready when it goes.
-- `size()`, that an id isn't used again after its task has gone, and which `Refusal` comes from `next`, `advance` and `cancel`. When they refuse is proved.
+- `size()`.
 - Speed: test/scale.stet runs a million tasks, and prints the times.
 
 Besides the example tests, the queue is compared with a plain model after every call, on random policies and calls. Another test floods it with new tasks, and times the gaps between the old ones' turns.

@@ -99,6 +99,8 @@ pub type Queue {
   claim every method { @keeps_order(old self) }
   // All the time that a task spends ready is reported once, at the level where it was spent.
   claim every pub method { @counts_ready_time(old self) }
+  // No id is used twice, so an old one can't wake or cancel a newer task.
+  claim every method { @next_id >= old @next_id }
   claim every pub method { identical(@policy, old @policy) }
   claim every pub method except [report, advance] { @now == old @now }
   claim every pub method except [next, report] {
@@ -107,6 +109,7 @@ pub type Queue {
   claim every pub method except [next, report, wake] { @run?.is_woken == old @run?.is_woken }
 
 pub fn Queue.new(take policy: Policy = Policy {}) -> Queue {
+  claim terminates
   claim identical(result.policy, old policy) and result.now == 0s and result.run is none
   claim every id: TaskId { result.status(id) is none }
   claim every level: Int { result.micros_waited(level) == 0 }
@@ -119,6 +122,8 @@ pub fn Queue.size(self) -> Size { @roster.lines.tasks.size }
 
 // Returns none if the task has finished or was canceled.
 pub fn Queue.status(self, id: TaskId) -> Status? {
+  claim terminates
+
   task = try @roster.get(id)
   Status { state: task.state, level: task.level, own_level: task.own_level, used: @used_by(id) }
 }
@@ -137,6 +142,7 @@ pub fn Queue.waits(self) -> List<Waits> {
 pub fn Queue.add(edit self) -> TaskId {
   claim terminates
   claim (old self).status(result) is none
+  claim old @next_id <= Int(result) < @next_id
   claim @status(result) is some(task)
     and task.state is :ready
     and task.level == 0
@@ -154,7 +160,7 @@ pub fn Queue.add(edit self) -> TaskId {
 // Starts a turn, or returns none if no task is ready. Each turn has to be reported before the next.
 pub fn Queue.next(edit self) -> Turn? fails Refusal {
   claim terminates
-  claim fails == (old @run is not none)
+  claim if old @run is none { succeeds } else { fails :turn_in_progress }
   claim if succeeds and result is some(turn) {
     (old self).status(turn.task) is some(task) and task.state is :ready and task.level == turn.level
   }
@@ -342,7 +348,14 @@ fn Queue.state_after(self, run: Run, outcome: Outcome) -> State? fails Refusal {
 // of the run has gone by, which the report then doesn't add to the clock again.
 pub fn Queue.advance(edit self, elapsed: Duration) fails Refusal {
   claim terminates
-  claim succeeds == (elapsed >= 0s and (old @now).micros() + elapsed.micros() <= 1 << 60)
+  claim if elapsed < 0s {
+    fails :negative_time
+  } else if (old @now).micros() + elapsed.micros() > 1 << 60 {
+    fails :clock_overflow
+  } else {
+    succeeds
+  }
+
   claim if succeeds { @now == old @now + elapsed } else { identical(self, old self) }
   claim @follows_boosts(old self)
 
@@ -382,7 +395,7 @@ pub fn Queue.wake(edit self, id: TaskId) {
 // already gone.
 pub fn Queue.cancel(edit self, id: TaskId) -> ignorable Bool fails Refusal {
   claim terminates
-  claim fails == ((old self).status(id)?.state == :running)
+  claim if (old self).status(id)?.state == :running { fails :task_is_running } else { succeeds }
   claim if succeeds { @status(id) is none } else { identical(self, old self) }
   claim every other: TaskId {
     other == id or @status(other)?.used == (old self).status(other)?.used
