@@ -3,15 +3,23 @@
 ## Open questions
 - **Who pays for a run on a lent level?** The task that ran does, and the lender keeps its level.
   So a long job that a top-level task waits on shares the top level until that wait ends, and the
-  levels below rely on boosts meanwhile.
+  levels below rely on boosts meanwhile. A job can use this to cheat: of two long jobs, one with an
+  idle helper waiting on it gets 98% of the time. The alternative is to charge the lender too.
+- **Should boosts come less often under load?** They don't. With the default policy and 50 long jobs,
+  a boost comes before any runs at a lower level, so a new short job waits 500ms behind them all.
+  With 40 it goes first once they've sunk. The alternative is a period that grows with the number
+  of ready tasks.
 - **Where does time come from?** The queue reads no clock. Its time moves by the lengths that are
   reported, and by `advance`. A run that's reported as 0s costs nothing and brings no boost closer.
   So rule 5 relies on the runner: tasks whose runs are all reported as 0s can starve the levels below.
+  The alternative is to count every run as at least a microsecond.
+- **Should an id from another queue be refused?** It isn't: each queue numbers its tasks from 0, so it
+  names whichever task has that number here. The alternative is a tag that the user gives each queue.
 - **May tasks wait on each other in a circle?** No. The report that would close the circle is refused.
 
 ## Rules that must always hold
 1. Time used at a level adds up across yields and blocks, so splitting a run never avoids demotion.
-2. A task that keeps to its slices gets no more than its allowance at a level, unless it's lent that level.
+2. Between boosts, a task that keeps to its slices gets no more than a level's allowance in turns at that level, unless it's lent that level.
 3. The next task always comes from the highest occupied level, counting loans.
 4. A lent level ends as soon as the wait does.
 5. No ready task starves: a boost lifts every task, and the one that's been ready longest goes first.
@@ -26,7 +34,7 @@
 - A task on a loan gets the lent level's slice. Loans pass along a chain of waits.
 - A loan that ends during the borrower's turn changes its level at once, but the turn isn't cut short.
 - Waking the running task keeps it from blocking at the end of that turn. Waking a task that's ready or gone does nothing.
-- Waiting on a task that's gone counts as a yield.
+- Waiting on a task that's gone, or was never added, counts as a yield.
 - When a task goes, its waiters become ready in order of level, and then of how long they've waited.
 - A wait for a turn ends when the task runs, is canceled or changes level, and one that's still going on is reported too. A wait of no length counts only if it ends in a turn.
 - A report moves the clock to the turn's start plus its length, unless `advance` has already taken it further.

@@ -46,9 +46,11 @@ This prints `click finished at 13ms`, and then `backup finished at 303ms`. demo/
 
 One turn is out at a time. A call out of order, a time that's negative or would overflow the clock, a cancel of the running task, or a wait that would deadlock fails with a `Refusal`, and changes nothing. After `:deadlock` the turn is still out, so report it another way.
 
+Measure a run as the difference of two clock readings, and don't round that down, since a run of 0s costs nothing.
+
 To use this with a lock, report `:waiting_on(owner)` when a task finds it taken. When it's released, wake all of its waiters, so that those who lose the race wait on the new owner.
 
-A turn takes logarithmic time, about 0.2 µs with a million tasks. Starting or ending a wait may also walk the chain of waits that it's part of, a boost visits the tasks that ran since the last one, and `waits()` visits every ready task.
+A turn takes logarithmic time, about 0.2 µs with a million tasks. A new wait is checked for a deadlock, which takes a step for each task in the chain ahead of it or for each that waits behind it, whichever are fewer. A loan that starts or ends visits each task whose level it changes, a boost visits the tasks that ran since the last one, and `waits()` visits every ready task.
 
 ## The policy
 Level 0 is the highest. The bottom level has no allowance, and every time has to be positive. This is the default:
@@ -75,15 +77,17 @@ These hold for every policy and every sequence of calls. The claims are in mlfq.
 - **No task is lost.** It stays until it finishes or is canceled, and never waits on a task that's gone. Its id is never given out again.
 - **A call is refused just for the reasons under Calls,** and with the `Refusal` that says which.
 - **All the time that a task spends ready is reported once, at the level where it was spent.** This is about each level's `total_micros`.
-- **Every call ends, and no lookup or index fails.** That says nothing of how long a call takes.
+- **Every call on a queue ends, and no lookup or index in it fails.** That says nothing of how long a call takes.
 
 ## What's checked at run time
 The counters of ids, turns and waits panic if they overflow, which none does below 2^56. `mean()` panics on a `Waits` of your own making whose mean doesn't fit in an Int.
+
+Building a `Policy` or a `Level` with a time that isn't positive panics, so check one that comes from outside with `Span.of(time)`. A policy's `slice_at` panics on a level that it doesn't have, and its `standing` on a negative time.
 
 ## What's only tested
 - How ready time is divided into waits, which gives `count`, `longest` and `mean()`.
 - The order in which a task's waiters become ready when it goes.
 - `size()`.
-- Speed: test/scale.stet runs a million tasks, and prints the times.
+- Speed: test/scale.stet runs a million tasks, and prints the times. test/shapes.stet checks that waits in several shapes don't take quadratic time.
 
 Besides the example tests, the queue is compared with a plain model after every call, on random policies and calls. Another test floods it with new tasks, and times the gaps between the old ones' turns.
