@@ -1,6 +1,6 @@
 // Laws that hold for every queue, in terms of what a caller can see. They're only here to be
 // proved.
-import ./mlfq { Outcome, Policy, Queue, TaskId }
+import ./mlfq { Outcome, Policy, Queue, TaskId, Turn }
 import ./src/chains
 
 // However two tasks' runs were split, the one that has used more time is never at a higher level.
@@ -84,6 +84,41 @@ spec fn is_charged(after: Queue, before: Queue, id: TaskId, length: Duration) ->
             earlier.used.micros() + length.micros()
           }
     }
+}
+
+// No turn is free. Each comes out of the allowance of a task that has earned the turn's level, and
+// that either runs or waits on the one that does. Only a boost or finishing lets that task off.
+pub fn every_turn_is_paid_for(edit queue: Queue, length: Duration, outcome: Outcome) -> Turn? {
+  claim if succeeds and result is some(turn) {
+    any payer: TaskId {
+      (old queue).leads_to(payer, turn.task)
+        and can_afford(old queue, payer, turn)
+        and if queue.boosts_by(queue.now) == queue.boosts_by(old queue.now) {
+          has_paid(queue, old queue, payer, length.micros())
+        }
+    }
+  }
+
+  turn = try queue.next()
+  queue.report(length, outcome)
+  turn
+}
+
+// Whether a turn is at a task's own level, and fits in what's left of its allowance there.
+spec fn can_afford(queue: Queue, id: TaskId, turn: Turn) -> Bool {
+  queue.status(id) is some(task)
+    and task.own_level == turn.level
+    and if turn.level < queue.policy.upper_levels.size {
+      task.used.micros() + turn.slice.micros() <= queue.policy.time_to_reach(turn.level + 1)
+    }
+}
+
+// Whether a task's time has grown by just this much, if the task is still there.
+spec fn has_paid(after: Queue, before: Queue, id: TaskId, micros: Int) -> Bool {
+  after.status(id) is none
+    or (after.status(id) is some(task)
+      and before.status(id) is some(earlier)
+      and task.used.micros() == earlier.used.micros() + micros)
 }
 
 // A task is at the level that its used time has earned.
