@@ -1,10 +1,6 @@
 # Notes
 
 ## Open questions
-- **Who pays for a run on a lent level?** The task that ran does, and the lender keeps its level.
-  So a long job that a top-level task waits on shares the top level until that wait ends, and the
-  levels below rely on boosts meanwhile. A job can use this to cheat: of two long jobs, one with an
-  idle helper waiting on it gets 98% of the time. The alternative is to charge the lender too.
 - **Should boosts come less often under load?** They don't. With the default policy and 50 long jobs,
   a boost comes before any runs at a lower level, so a new short job waits 500ms behind them all.
   With 40 it goes first once they've sunk. The alternative is a period that grows with the number
@@ -19,19 +15,22 @@
 
 ## Rules that must always hold
 1. Time used at a level adds up across yields and blocks, so splitting a run never avoids demotion.
-2. Between boosts, a task that keeps to its slices gets no more than a level's allowance in turns at that level, unless it's lent that level.
+2. Between boosts, if tasks keep to their slices, the turns that a task takes at its own level and those that it pays for as a lender add up, at each level, to no more than that level's allowance.
 3. The next task always comes from the highest occupied level, counting loans.
 4. A lent level ends as soon as the wait does.
 5. No ready task starves: a boost lifts every task, and the one that's been ready longest goes first.
 6. No task is lost: it stays until it finishes or is canceled, and never waits on a task that's gone.
 7. All the time that a task spends ready is reported once, at the level where it was spent.
 8. Tasks never wait on each other in a circle, and a wait ends only by a wake or when one of its tasks goes.
+9. What a lender pays adds up across the borrower's yields, blocks and waits, so splitting a slice into shorter runs never keeps the loan at its level for longer.
+10. A report charges no task but the one that ran and its one lender.
 
 ## Other rules
 - Within a level, the task that's been ready longest goes first. A boost or a loan doesn't change how long that is.
 - Time beyond an allowance counts against the next level's, so one long run can drop a task several levels.
 - A run that spans a boost is charged only for the part after it. A run is taken to begin when its turn does, even if `advance` has taken the clock past its end.
-- A task on a loan gets the lent level's slice. Loans pass along a chain of waits.
+- A lender still pays if a task between it and the borrower is woken or canceled during the turn.
+- A lender is charged before any outcome takes effect. So if it's ready and sinks, and the borrower's new wait lifts it again, it starts a new wait for a turn.
 - A loan that ends during the borrower's turn changes its level at once, but the turn isn't cut short.
 - Waking the running task keeps it from blocking at the end of that turn. Waking a task that's ready or gone does nothing.
 - Waiting on a task that's gone, or was never added, counts as a yield.

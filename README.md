@@ -1,5 +1,5 @@
 # mlfq
-A multilevel feedback queue, for a runner of cooperative tasks that doesn't know which will be quick. Tasks start at the top level, and sink to longer, less frequent turns as they use up their allowances. Periodic boosts lift them again, and a task that waits on another lends it its level. The queue only decides: it runs nothing, and reads no clock.
+A multilevel feedback queue, for a runner of cooperative tasks that doesn't know which will be quick. Tasks start at the top level, and sink to longer, less frequent turns as they use up their allowances. Periodic boosts lift them again, and a task that waits on another lends it its level, and pays for the turns that it gets there. The queue only decides: it runs nothing, and reads no clock.
 
 Add it with `stet add PATH/TO/mlfq local/mlfq`. Then ask for a turn, run that task, and report how it went:
 
@@ -40,7 +40,7 @@ This prints `click finished at 13ms`, and then `backup finished at 303ms`. demo/
 | `wake(task)` | Ends a block or a wait. A wait also ends when the other task finishes or is canceled. |
 | `advance(elapsed)` | Moves the clock, as when the runner has slept. During a turn, call it before `add` or `wake` to say how far into the run that happened. |
 | `cancel(task)` | Removes a task that isn't running. |
-| `status(task)` | Returns its `state`, its `level` counting loans, its `own_level`, and the time it has `used` since the last boost. |
+| `status(task)` | Returns its `state`, its `level` counting loans, its `own_level`, and the time it has `used` since the last boost, counting what it has paid as a lender. |
 | `waits()` | Returns each level's `count`, `longest`, `total_micros` and `mean()` of the waits for a turn. |
 | `size()`, `now`, `policy` | The number of tasks, the queue's clock, and its policy. |
 
@@ -50,7 +50,15 @@ Measure a run as the difference of two clock readings, and don't round that down
 
 To use this with a lock, report `:waiting_on(owner)` when a task finds it taken. When it's released, wake all of its waiters, so that those who lose the race wait on the new owner.
 
-A turn takes logarithmic time, about 0.2 µs with a million tasks. A new wait is checked for a deadlock, which takes a step for each task in the chain ahead of it or for each that waits behind it, whichever are fewer. A loan that starts or ends visits each task whose level it changes, a boost visits the tasks that ran since the last one, and `waits()` visits every ready task.
+A turn takes logarithmic time, about 0.2 µs with a million tasks. A new wait is checked for a deadlock, which takes a step for each task in the chain ahead of it or for each that waits behind it, whichever are fewer. A loan that starts or ends visits each task whose level it changes, a boost visits the tasks that were charged since the last one, and `waits()` visits every ready task. Finding and charging a lender takes a logarithmic step for each link between it and the borrower, however many other tasks are waiting.
+
+## Who pays for a loan
+Loans pass along a chain of waits. A turn is on a loan if it begins above the task's own level, and then one lender pays for it, as well as the borrower.
+- **The lender is chosen as the turn begins.** Of the task's direct waiters at the lent level, counting loans, it's the one whose present wait began first. If that level isn't its own, it pays nothing, and one of its waiters is chosen in the same way.
+- **The slice** is the lent level's, or what's left of the lender's allowance there if that's less.
+- **The report adds the whole length to the lender's time,** whatever the outcome, and even beyond the slice. The lender sinks as if it had run, and then lends only the level that it has. If the borrower finishes, that comes before its waiters are woken.
+- **A lender that's woken during the turn still pays,** and keeps its place among the ready tasks. If it's canceled, nobody pays in its stead.
+- **A boost lets the lender off,** if it comes after the turn begins and by the end of its report.
 
 ## The policy
 Level 0 is the highest. The bottom level has no allowance, and every time has to be positive. This is the default:
@@ -66,7 +74,9 @@ Policy {
 ## What's proved
 These hold for every policy and every sequence of calls. The claims are in mlfq.stet, and the laws that follow from them are in proved.stet. They speak of tasks as `status` shows them, and trust the lengths that the runner reports.
 - **Splitting a run never avoids demotion.** A run is added in full to the task's time, whether it yields, blocks or waits. If it spans a boost, the task's time is just the part after that. So a run that's split over two turns in a row never costs less than a whole one that's reported at the same time, wherever the boosts fall and however the clock is advanced. It costs the same if no time passes but its own. A task's own level follows from its time alone, and more time never means a higher level.
-- **A slice is its level's full one, or what's left of the allowance if that's less.** A task on a loan gets the lent level's full slice.
+- **A slice is its level's full one, or what's left of the allowance if that's less.** On a loan, that's the lender's allowance.
+- **Every turn is paid for by a task that has earned its level:** the one that runs, or else the lender that's chosen as above. The lender pays the whole length, however the run ends, unless it's canceled or a boost comes. The proof takes the order in which waits began as the queue has recorded it.
+- **A report charges no task but the one that ran and its one lender.**
 - **The next task comes from the highest level that has a ready one,** counting loans, and there's a turn whenever a task is ready and no turn is out.
 - **Within a level, the task that's been ready longest goes first.** Neither a boost nor a loan changes that order. The proof leaves open the order of tasks that became ready in the same call.
 - **No ready task starves.** From the next boost until its turn, only tasks that were in line already can go ahead of it, and each just once. That boost only comes if the runner lets time pass, so runs that are all reported as 0s can hold the lower levels up forever.
@@ -87,6 +97,7 @@ Building a `Policy` or a `Level` with a time that isn't positive panics, so chec
 ## What's only tested
 - How ready time is divided into waits, which gives `count`, `longest` and `mean()`.
 - The order in which a task's waiters become ready when it goes.
+- The record of which wait began first, by which a lender is chosen.
 - `size()`.
 - Speed: test/scale.stet runs a million tasks, and prints the times. test/shapes.stet checks that waits in several shapes don't take quadratic time.
 

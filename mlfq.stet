@@ -36,7 +36,7 @@ pub data Status {
   state: State,
   level: Size,  // Counting loans.
   own_level: Size,
-  used: Duration,  // Since the last boost.
+  used: Duration,  // Since the last boost, counting what it has paid as a lender.
 }
 
 // A call that's refused changes nothing.
@@ -61,13 +61,18 @@ Refusal is Shown {
   }
 }
 
-type Run { task: TaskId, started: Duration, is_woken: Bool = false }
+type Run {
+  task: TaskId,
+  lender: TaskId?,  // The task that pays for a turn on a loan. It may have been canceled since.
+  started: Duration,
+  is_woken: Bool = false,
+}
 
 pub type Queue {
   pub readonly policy: Policy,
   pub readonly now: Duration = 0s,   // The time since the queue was made, as it's been told.
   internal readonly roster: Roster,  // The laws in proved.stet read it.
-  // Only the tasks that have run since the last boost are here, so a boost needn't visit the rest.
+  // Only the tasks charged since the last boost are here, so a boost needn't visit the rest.
   used: Map<TaskId, Duration> = Map(),
   run: Run? = none,
   next_id: Size = 0,
@@ -93,6 +98,13 @@ pub type Queue {
   claim if @run is some(run) {
     (@used.get(run.task) else 0s).micros() <= max(0, run.started.micros() - @last_boost_micros())
   }
+  // Nor is its lender.
+  claim if @run is some(run) and run.lender is some(lender) {
+    lender != run.task
+      and Int(lender) < @next_id
+      and (@used.get(lender) else 0s).micros()
+        <= max(0, run.started.micros() - @last_boost_micros())
+  }
   // No task has used more time than has passed since the last boost, so a sum is never clamped.
   claim every _, used in @used { used.micros() <= @now.micros() - @last_boost_micros() }
   // No task jumps the line, or loses its place in it.
@@ -104,7 +116,9 @@ pub type Queue {
   claim every pub method { identical(@policy, old @policy) }
   claim every pub method except [report, advance] { @now == old @now }
   claim every pub method except [next, report] {
-    @run?.task == old @run?.task and @run?.started == old @run?.started
+    @run?.task == old @run?.task
+      and @run?.started == old @run?.started
+      and @lender() == (old self).lender()
   }
   claim every pub method except [next, report, wake] { @run?.is_woken == old @run?.is_woken }
 
@@ -179,25 +193,37 @@ pub fn Queue.next(edit self) -> Turn? fails Refusal {
     }
   }
 
-  // A turn at a task's own level can't take it past that level's allowance.
-  claim if succeeds and result is some(turn) and (old self).status(turn.task) is some(task) {
+  // A turn has a lender just if it's above the task's own level.
+  claim if succeeds and result is some(turn) {
+    (@lender() is none) == ((old self).status(turn.task)?.own_level == turn.level)
+      and (old self).owes_level_to(turn.task, @lender() else turn.task)
+  }
+
+  // A turn can't take the task that has earned its level past that level's allowance.
+  claim if succeeds
+      and result is some(turn)
+      and (old self).status(@lender() else turn.task) is some(payer) {
     0s < turn.slice <= @policy.slice_at(turn.level)
-      and if turn.level == task.own_level and turn.level < @policy.upper_levels.size {
-        task.used.micros() + turn.slice.micros() <= @policy.time_to_reach(turn.level + 1)
+      and if turn.level < @policy.upper_levels.size {
+        payer.used.micros() + turn.slice.micros() <= @policy.time_to_reach(turn.level + 1)
       }
   }
 
   // It's a full slice, unless the allowance ends sooner, and then it's all that's left of that.
-  claim if succeeds and result is some(turn) and (old self).status(turn.task) is some(task) {
+  claim if succeeds
+      and result is some(turn)
+      and (old self).status(@lender() else turn.task) is some(payer) {
     turn.slice.micros() == match @policy.upper_levels.get(turn.level) {
       none => @policy.bottom_slice.micros()
-      some(limits) if turn.level != task.own_level => limits.slice.micros()
       some(limits) =>
-        min(limits.slice.micros(), @policy.time_to_reach(turn.level + 1) - task.used.micros())
+        min(limits.slice.micros(), @policy.time_to_reach(turn.level + 1) - payer.used.micros())
     }
   }
 
-  claim if succeeds and result is some(turn) { @run == Run { task: turn.task, started: @now } }
+  claim if succeeds and result is some(turn) {
+    @run == Run { task: turn.task, lender: @lender(), started: @now }
+  }
+
   claim every id: TaskId { @status(id)?.used == (old self).status(id)?.used }
 
   // Only the task that gets the turn changes its state.
@@ -208,30 +234,19 @@ pub fn Queue.next(edit self) -> Turn? fails Refusal {
 
   if @run is not none { fail :turn_in_progress }
   id = try @roster.lines.first_ready()
-  task = @roster.lines.tasks[id]
+  level = @roster.lines.tasks[id].level
+  payer = @roster.source_of_level(id)
+  standing = @policy.standing(@used_by(payer))
 
-  // The slice is worked out from the time used, which gives the level that the task is at.
-  proof policy.level_is_unique(
-    @policy,
-    @used_by(id).micros(),
-    task.own_level,
-    @policy.standing(@used_by(id)).level,
-  )
+  // The slice is worked out from the time that the payer has used, which gives the turn's level.
+  proof policy.level_is_unique(@policy, @used_by(payer).micros(), level, standing.level)
   @enter(id, :running)
-  @run = Run { task: id, started: @now }
-
-  // A borrower gets the lent level's slice, so that the others there wait no longer than usual.
-  slice = if task.level < task.own_level {
-    @policy.slice_at(task.level)
-  } else {
-    @policy.standing(@used_by(id)).slice
-  }
-
-  Turn { task: id, level: task.level, slice }
+  @run = Run { task: id, lender: if payer == id { none } else { payer }, started: @now }
+  Turn { task: id, level, slice: standing.slice }
 }
 
-// Ends the turn. The task is charged for the whole length, even if that's more than its slice, or
-// it ran on a lent level.
+// Ends the turn. The task is charged for the whole length, even if that's more than its slice. If
+// it ran on a lent level, so is its lender.
 pub fn Queue.report(edit self, length: Duration, outcome: Outcome) fails Refusal {
   claim terminates
   claim if succeeds { @run is none } else { identical(self, old self) }
@@ -269,9 +284,26 @@ pub fn Queue.report(edit self, length: Duration, outcome: Outcome) fails Refusal
     }
   }
 
+  // All of the run is added to the lender's time too, or none of it if a boost came during the
+  // turn.
+  claim if succeeds
+      and old @run is some(run)
+      and run.lender is some(id)
+      and @status(id) is some(lender) {
+    if @boosts_by(@now) == @boosts_by(run.started) {
+      (old self).status(id) is some(before)
+        and lender.used.micros() == before.used.micros() + length.micros()
+    } else {
+      lender.own_level == 0 and lender.used == 0s
+    }
+  }
+
   // The other tasks' times stand, unless a boost lifts them.
   claim every id: TaskId {
-    if succeeds and old @run?.task != id and @status(id) is some(task) {
+    if succeeds
+        and old @run?.task != id
+        and (old self).lender() != id
+        and @status(id) is some(task) {
       if @boosts_by(@now) == @boosts_by(old @now) {
         task.used == (old self).status(id)?.used
       } else {
@@ -317,6 +349,14 @@ pub fn Queue.report(edit self, length: Duration, outcome: Outcome) fails Refusal
 
   // A boost forgets the part of the run that came before it, just as if that was a run of its own.
   @charge(run.task, min(length, max(0s, ended - @last_boost())))
+
+  // A boost lets the lender off altogether, since it gives the borrower the top level anyway.
+  if run.lender is some(lender)
+      and @roster.get(lender) is not none
+      and @last_boost() <= run.started {
+    @charge(lender, length)
+  }
+
   proof if state is some(:waiting_on(holder)) {
     chains.stays_apart(
       @roster.lines.tasks,
@@ -328,6 +368,9 @@ pub fn Queue.report(edit self, length: Duration, outcome: Outcome) fails Refusal
   }
 
   prove every id: TaskId { @roster.get(id)?.state == (old @roster).get(id)?.state }
+
+  // The charges took no time. Saying so here saves the prover a long search.
+  prove @counts_ready_time(old self)
   if state is some(next) { @enter(run.task, next) } else { @remove(run.task) }
 }
 
@@ -594,6 +637,19 @@ pub spec fn Queue.has_waiter_at(self, id: TaskId, level: Int) -> Bool {
 // Whether `start` is `goal`, or waits on it through any number of others.
 pub spec fn Queue.leads_to(self, start: TaskId, goal: TaskId) -> Bool {
   chains.reaches(@roster.lines.tasks, start, goal)
+}
+
+// The task that was chosen to pay for the turn that's out, if that's on a loan.
+pub spec fn Queue.lender(self) -> TaskId? { (try @run).lender }
+
+// Whether this is that task, and no boost has let it off.
+pub spec fn Queue.is_due_to_pay(self, id: TaskId) -> Bool {
+  @run is some(run) and run.lender == id and @boosts_by(@now) == @boosts_by(run.started)
+}
+
+// Whether `source` is the one task that has to pay for a turn at this task's level.
+pub spec fn Queue.owes_level_to(self, id: TaskId, source: TaskId) -> Bool {
+  chains.owes_level_to(@roster.lines.tasks, id, source)
 }
 
 // A ready task's place in line, or none if it isn't ready.

@@ -203,14 +203,15 @@ pub type Call =
 fn make_call(edit queue: Queue, call: Call) -> TaskId? {
   claim queue.keeps_order(old queue)
   claim identical(queue.policy, old queue.policy) and queue.now >= old queue.now
+
+  // A ready task is only charged for a turn that it was already due to pay for.
   claim every id: TaskId {
     if (old queue).ticket(id) is not none and queue.status(id) is some(task) {
-      task.used
-        == if queue.boosts_by(queue.now) == queue.boosts_by(old queue.now) {
-          (old queue).status(id)?.used
-        } else {
-          some(0s)
-        }
+      if queue.boosts_by(queue.now) != queue.boosts_by(old queue.now) {
+        task.used == 0s and not queue.is_due_to_pay(id)
+      } else if not (old queue).is_due_to_pay(id) {
+        task.used == (old queue).status(id)?.used and not queue.is_due_to_pay(id)
+      }
     }
   }
 
@@ -259,7 +260,8 @@ pub fn overtakers(edit queue: Queue, id: TaskId, calls: [Call]) -> List<TaskId> 
     }
 
     invariant identical(queue.policy, old queue.policy) and queue.now >= old queue.now
-    invariant queue.boosts_by(queue.now) == first_period or queue.status(id)?.used == 0s
+    invariant queue.boosts_by(queue.now) == first_period
+      or (queue.status(id)?.used == 0s and not queue.is_due_to_pay(id))
     invariant every other in served {
       (old queue).ticket(other) is not none and not (old queue).has_waited_longer(id, other)
     }

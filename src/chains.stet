@@ -41,6 +41,37 @@ pub spec fn reaches(tasks: Map<TaskId, Task>, start: TaskId, goal: TaskId) -> Bo
   any links: Links { reaches_within(tasks, start, goal, links.count) }
 }
 
+// Whether a holder is on a loan, and this is its earliest waiter at the lent level.
+pub spec fn is_first_to_lend(tasks: Map<TaskId, Task>, id: TaskId, holder: TaskId) -> Bool {
+  tasks.get(id) is some(waiter)
+    and tasks.get(holder) is some(borrower)
+    and waiter.level == borrower.level
+    and borrower.level < borrower.own_level
+    and every _, other in tasks {
+      if other.state == :waiting_on(holder) and other.level == waiter.level {
+        waiter.ticket <= other.ticket
+      }
+    }
+}
+
+// Whether a chain of this many links leads from `start` to `goal`, in which each task is the first
+// to lend to the next.
+pub spec fn lends_first(tasks: Map<TaskId, Task>, start: TaskId, goal: TaskId, links: Int) -> Bool {
+  decreases max(links, 0)
+
+  if links <= 0 { return start == goal }
+  holder = holder_of(tasks, start) else return false
+  is_first_to_lend(tasks, start, holder) and lends_first(tasks, holder, goal, links - 1)
+}
+
+// Whether a task's level is `source`'s own, and comes to it by such a chain, which may have no
+// links.
+pub spec fn owes_level_to(tasks: Map<TaskId, Task>, id: TaskId, source: TaskId) -> Bool {
+  tasks.get(source)?.own_level == tasks.get(id)?.level
+    and reaches(tasks, source, id)
+    and any links: Links { lends_first(tasks, source, id, links.count) }
+}
+
 pub spec fn has_no_new_wait(after: Map<TaskId, Task>, before: Map<TaskId, Task>) -> Bool {
   every id: TaskId {
     holder_of(after, id) is none or holder_of(after, id) == holder_of(before, id)

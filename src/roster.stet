@@ -140,6 +140,34 @@ pub fn Roster.leads_to(self, start: TaskId, goal: TaskId) -> Bool {
   true
 }
 
+// Returns the task that has earned this one's level: the task itself, or else its lender. A line of
+// waiters is in order of level and then of ticket, so this visits only the first in each.
+pub fn Roster.source_of_level(self, id: TaskId) -> TaskId {
+  proved require @lines.tasks.has(id)
+
+  claim chains.owes_level_to(@lines.tasks, id, result)
+
+  var at = id
+  spec var links = Links { count: 0 }
+  loop {
+    invariant @lines.tasks.has(at) and @get(at)?.level == @get(id)?.level
+    invariant links.count >= 0 and chains.lends_first(@lines.tasks, at, id, links.count)
+    invariant reaches(@lines.tasks, at, id)
+    invariant not chains.ends_within(@lines.tasks, at, links.count - 1)
+    decreases @chain_limit.count + 1 - links.count
+
+    proof if links.count > @chain_limit.count {
+      chains.ends_within_more(@lines.tasks, at, @chain_limit.count, links.count - 1)
+    }
+
+    task = @lines.tasks[at]
+    if task.level == task.own_level { return at }
+    at = @lines.first_waiter(at) else never
+    proof chains.reaches_by_holder(@lines.tasks, at, id)
+    spec links = Links { count: links.count + 1 }
+  }
+}
+
 fn level_with_loans(lines: Lines, id: TaskId, own_level: Size) -> Size {
   claim is_level_with_loans(lines.tasks, id, own_level, result)
 

@@ -14,7 +14,7 @@ fn waiter_on(edit queue: Queue, holder: TaskId, length: Duration) -> TaskId {
   task
 }
 
-test "a borrower goes ahead of the middle level, with the lent level's slice, and pays for its run" {
+test "a borrower goes ahead of the middle level, with the lent level's slice, and both tasks pay" {
   var queue = Queue()
   holder = sunk(edit queue)
   middle = queue.add()
@@ -24,7 +24,7 @@ test "a borrower goes ahead of the middle level, with the lent level's slice, an
 
   expect run(edit queue, holder, 10ms, :yielded) == Turn { task: holder, level: 0, slice: 10ms }
   expect queue.status(holder)?.used == 110ms and queue.status(holder)?.own_level == 2
-  expect queue.status(waiter)?.used == 1ms
+  expect queue.status(waiter)?.used == 11ms
 
   queue.wake(waiter)
   run(edit queue, waiter, 1ms, :finished)

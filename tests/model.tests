@@ -20,6 +20,7 @@ pub type Model {
   run_so_far: Duration = 0s,
   run_before_boost: Duration = 0s,
   was_woken: Bool = false,
+  lender: TaskId? = none,  // Of the latest turn, until a boost lets it off.
   ended_waits: List<(Size, Duration)> = [],
 }
 
@@ -41,6 +42,12 @@ fn Model.level_of(self, job: Job) -> Size {
   best
 }
 
+fn Model.payer_for(self, job: Job, level: Size) -> Job {
+  if job.level == level { return job }
+  waiters = @jobs.filter(other => other.state == :waiting_on(job.id) and @level_of(other) == level)
+  @payer_for(waiters[0], level)
+}
+
 pub fn Model.would_deadlock(self, holder: TaskId) -> Bool {
   if @was_woken { return false }
   match @status(holder)?.state {
@@ -57,10 +64,11 @@ pub fn Model.next(edit self) -> Turn? {
     .filter(each_job => each_job.state is :ready)
     .min_by(each_job => @level_of(each_job))
   level = @level_of(job)
+  payer = @payer_for(job, level)
+  @lender = if level < job.level { payer.id } else { none }
   slice = match @policy.upper_levels.get(level) {
     none => @policy.bottom_slice
-    some(limits) if level == job.level => min(limits.slice, limits.allowance - job.used_here)
-    some(limits) => limits.slice
+    some(limits) => min(limits.slice, limits.allowance - payer.used_here)
   }
 
   @ended_waits.push((level, job.waited))
@@ -74,14 +82,10 @@ pub fn Model.next(edit self) -> Turn? {
 pub fn Model.report(edit self, length: Duration, outcome: Outcome) {
   id = @running() else panic("no turn")
   while @run_so_far < length { @tick() }
-  edit job = @jobs[@position(id)]
-  for _ in @run_before_boost.micros()..length.micros() {
-    job.used += 1us
-    job.used_here += 1us
-    if @policy.upper_levels.get(job.level) is some(limits) and job.used_here == limits.allowance {
-      job.level += 1
-      job.used_here = 0s
-    }
+  for _ in @run_before_boost.micros()..length.micros() { @charge_microsecond(id) }
+  if @lender is some(lender) and @status(lender) is not none {
+    for _ in 0..length.micros() { @charge_microsecond(lender) }
+    @move_waits()
   }
 
   match outcome {
@@ -90,6 +94,16 @@ pub fn Model.report(edit self, length: Duration, outcome: Outcome) {
     :waiting_on(holder) if not @was_woken and @status(holder) is not none =>
       @set_state(id, :waiting_on(holder))
     else => @set_state(id, :ready)
+  }
+}
+
+fn Model.charge_microsecond(edit self, id: TaskId) {
+  edit job = @jobs[@position(id)]
+  job.used += 1us
+  job.used_here += 1us
+  if @policy.upper_levels.get(job.level) is some(limits) and job.used_here == limits.allowance {
+    job.level += 1
+    job.used_here = 0s
   }
 }
 
@@ -120,6 +134,7 @@ pub fn Model.tick(edit self) {
   if @since_boost == @policy.boost_period {
     @since_boost = 0s
     @run_before_boost = @run_so_far
+    @lender = none
     for edit job in @jobs { job = Job { ..job, level: 0, used_here: 0s, used: 0s } }
     @move_waits()
   }
