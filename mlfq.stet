@@ -61,7 +61,7 @@ Refusal is Shown {
   }
 }
 
-type Run {
+internal data Run {
   task: TaskId,
   lender: TaskId?,  // The task that pays for a turn on a loan. It may have been canceled since.
   started: Duration,
@@ -71,10 +71,10 @@ type Run {
 pub type Queue {
   pub readonly policy: Policy,
   pub readonly now: Duration = 0s,   // The time since the queue was made, as it's been told.
-  internal readonly roster: Roster,  // The laws in proved.stet read it.
+  internal readonly roster: Roster,  // The laws in proved.stet read this and the run.
   // Only the tasks charged since the last boost are here, so a boost needn't visit the rest.
   used: Map<TaskId, Duration> = Map(),
-  run: Run? = none,
+  internal readonly run: Run? = none,
   next_id: Size = 0,
   next_ticket: Int = 0,
 }

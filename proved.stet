@@ -1,6 +1,6 @@
 // Laws that hold for every queue, in terms of what a caller can see. They're only here to be
 // proved.
-import ./mlfq { Outcome, Policy, Queue, TaskId, Turn }
+import ./mlfq { Outcome, Policy, Queue, Run, TaskId, Turn }
 import ./src/chains
 
 // However two tasks' runs were split, the one that has used more time is never at a higher level.
@@ -199,8 +199,8 @@ pub type Call =
   | wake(TaskId)
   | cancel(TaskId)
 
-// Makes any call, and returns the task that it gave a turn to, if any. A refusal is ignored.
-fn make_call(edit queue: Queue, call: Call) -> TaskId? {
+// Makes any call, and returns the turn that it began, if any. A refusal is ignored.
+fn make_call(edit queue: Queue, call: Call) -> Turn? {
   claim queue.keeps_order(old queue)
   claim identical(queue.policy, old queue.policy) and queue.now >= old queue.now
 
@@ -215,19 +215,43 @@ fn make_call(edit queue: Queue, call: Call) -> TaskId? {
     }
   }
 
-  claim if result is some(chosen) {
+  claim if result?.task is some(chosen) {
     queue.ticket(chosen) is none and (old queue).ticket(chosen) is not none
   }
 
   claim every id: TaskId {
-    if result is some(chosen) and (old queue).status(id)?.level == 0 {
+    if result?.task is some(chosen) and (old queue).status(id)?.level == 0 {
       not (old queue).has_waited_longer(id, chosen)
     }
   }
 
+  // A turn fits in its payer's allowance, and is paid for when it ends.
+  claim if result is some(turn) {
+    old queue.run is none
+      and queue.run is some(run)
+      and run.started == queue.now
+      and can_afford(old queue, run.lender else run.task, turn)
+  }
+
+  claim if old queue.run is some(before) and queue.run is some(run) {
+    run.task == before.task and run.lender == before.lender and run.started == before.started
+  }
+
+  claim if old queue.run is none and result is none { queue.run is none }
+
+  claim every id: TaskId {
+    if (old queue).status(id) is not none
+        and not turn_spans_boost(old queue)
+        and queue.boosts_by(queue.now) == queue.boosts_by(old queue.now) {
+      has_paid(queue, old queue, id, bill_for(id, call, old queue.run, queue.run).micros())
+    }
+  }
+
+  claim every id: TaskId { bill_for(id, call, old queue.run, queue.run) >= 0s }
+
   match call {
     :add => _ = queue.add()
-    :next => return (queue.next() catch _ { none })?.task
+    :next => return queue.next() catch _ { none }
     :report(length, outcome) => queue.report(length, outcome) catch _ {}
     :advance(elapsed) => queue.advance(elapsed) catch _ {}
     :wake(id) => queue.wake(id)
@@ -235,6 +259,11 @@ fn make_call(edit queue: Queue, call: Call) -> TaskId? {
   }
 
   none
+}
+
+// Whether a turn is out, and a boost has come since it began.
+spec fn turn_spans_boost(queue: Queue) -> Bool {
+  queue.run is some(run) and queue.boosts_by(run.started) != queue.boosts_by(queue.now)
 }
 
 // No ready task starves. This makes any calls for as long as a task stays ready, and returns the
@@ -273,10 +302,90 @@ pub fn overtakers(edit queue: Queue, id: TaskId, calls: [Call]) -> List<TaskId> 
     invariant every other in served { served.count_of(other) == 1 }
 
     is_boosted = queue.now / period != first_period
-    chosen = make_call(edit queue, call)
+    chosen = make_call(edit queue, call)?.task
     if queue.status(id)?.state != :ready { return served }
     if is_boosted and chosen is some(other) { served.push(other) }
   }
 
   served
+}
+
+// Makes any calls, for as long as no boost comes and the task is there. Returns the microseconds
+// that were reported for the turns that it took, or was the lender of.
+pub fn micros_billed(edit queue: Queue, id: TaskId, calls: [Call]) -> Int {
+  require queue.run is none
+
+  // However those runs were split and ended, the task has paid their sum, and for nothing else.
+  claim if queue.boosts_by(queue.now) == queue.boosts_by(old queue.now) {
+    has_paid(queue, old queue, id, result)
+  }
+
+  period = queue.policy.boost_period
+  first_period = queue.now / period
+  var total = 0
+  for call in calls {
+    invariant identical(queue.policy, old queue.policy) and queue.now / period == first_period
+    invariant not turn_spans_boost(queue)
+    invariant has_paid(queue, old queue, id, total)
+
+    if queue.status(id) is none { return total }
+    before = queue.run
+    _ = make_call(edit queue, call)
+    if queue.now / period != first_period { return total }
+    total += bill_for(id, call, before, queue.run).micros()
+  }
+
+  total
+}
+
+// If a call ended a turn that this task took or was the lender of, returns the length that it
+// reported.
+fn bill_for(id: TaskId, call: Call, before: Run?, after: Run?) -> Duration {
+  is_billed = before is some(run) and (run.task == id or run.lender == id)
+  if is_billed and after is none and call is :report(length, _) { length } else { 0s }
+}
+
+// Makes any calls, for as long as no boost comes. Returns the microseconds that a task spent at a
+// level, in turns that it took at its own level or paid for as a lender. It stops if one of those
+// runs over its slice.
+pub fn micros_spent_at(edit queue: Queue, id: TaskId, level: Size, calls: [Call]) -> Int {
+  require queue.run is none, level < queue.policy.upper_levels.size
+
+  claim result <= (old queue).policy.upper_levels[level].allowance.micros()
+
+  period = queue.policy.boost_period
+  first_period = queue.now / period
+  spec start = queue.policy.time_to_reach(level)
+  spec end = queue.policy.time_to_reach(level + 1)
+  prove end - start == queue.policy.upper_levels[level].allowance.micros()
+  var total = 0
+  var slice: Duration? = none  // Of the turn that's out, if it's one of those.
+  for call in calls {
+    invariant identical(queue.policy, old queue.policy) and queue.now / period == first_period
+    invariant not turn_spans_boost(queue)
+    invariant 0 <= total <= end - start
+    invariant if total > 0 and queue.status(id) is some(task) {
+      start + total <= task.used.micros()
+    }
+
+    invariant if slice is some(most) and queue.status(id) is some(task) {
+      queue.run is some(run)
+        and (run.task == id or run.lender == id)
+        and start <= task.used.micros() <= end - most.micros()
+    }
+
+    if queue.status(id) is none { return total }
+    before = queue.run
+    turn = make_call(edit queue, call)
+    if queue.now / period != first_period { return total }
+    if queue.run is some(run) {
+      if turn?.level == level and (run.lender else run.task) == id { slice = turn?.slice }
+    } else if slice.take() is some(most) {
+      length = bill_for(id, call, before, queue.run)
+      if length > most { return total }
+      total += length.micros()
+    }
+  }
+
+  total
 }

@@ -25,3 +25,21 @@ test "a run that's split around a boost costs what the whole one does" {
   expect splitting_saves_nothing(queue, first, each(:yielded, :blocked), 0s, second)
     == Charges { whole: used, split: used }
 }
+
+test "a lender spends just each allowance, however short the borrower's runs are" {
+  var queue = Queue()
+  job = queue.add()
+  _ = queue.next()
+  queue.report(100ms, :yielded)
+  lender = queue.add()
+
+  pause: Outcome = each(:yielded, :blocked)
+  var calls: List<Call> = [:next, :report(4ms, :waiting_on(job))]
+  for _ in 0..150 { calls += [:next, :report(1ms, pause), :wake(job)] }
+  match each(0..4) {
+    0 => expect micros_spent_at(edit queue, lender, 0, calls) == 20_000
+    1 => expect micros_spent_at(edit queue, lender, 1, calls) == 80_000
+    2 => expect micros_billed(edit queue, lender, calls) == 100_000
+    else => expect micros_billed(edit queue, job, calls) == 150_000
+  }
+}
