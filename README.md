@@ -75,7 +75,7 @@ Policy {
 These hold for every policy and every sequence of calls. The claims are in mlfq.stet, and the laws that follow from them are in proved.stet. They speak of tasks as `status` shows them, and trust the lengths that the runner reports.
 - **Splitting a run never avoids demotion.** A run is added in full to the task's time, whether it yields, blocks or waits. If it spans a boost, the task's time is just the part after that. So a run that's split over two turns in a row never costs less than a whole one that's reported at the same time, wherever the boosts fall and however the clock is advanced. It costs the same if no time passes but its own. A task's own level follows from its time alone, and more time never means a higher level.
 - **A slice is its level's full one, or what's left of the allowance if that's less.** On a loan, that's the lender's allowance.
-- **Every turn is paid for by a task that has earned its level:** the one that runs, or else the lender that's chosen as above. The lender pays the whole length, however the run ends, unless it's canceled or a boost comes. The proof takes the order in which waits began as the queue has recorded it.
+- **Every turn is paid for by a task that has earned its level:** the one that runs, or else the lender that's chosen as above. The lender pays the whole length, however the run ends, unless it's canceled or a boost comes.
 - **Nobody overspends an allowance.** Of the turns that begin and end between two boosts, those that a task takes at its own level and those that it pays for as a lender add up, at each level, to no more than its allowance, if they keep to their slices.
 - **Splitting a slice never makes a loan cheaper.** Over such turns, a task's time grows by just the sum of the runs that it made or was the lender of, whether they yield, block or wait.
 - **A report charges no task but the one that ran and its one lender.**
@@ -99,7 +99,6 @@ Building a `Policy` or a `Level` with a time that isn't positive panics, so chec
 ## What's only tested
 - How ready time is divided into waits, which gives `count`, `longest` and `mean()`.
 - The order in which a task's waiters become ready when it goes.
-- The record of which wait began first, by which a lender is chosen.
 - `size()`.
 - Speed: test/scale.stet runs a million tasks, and prints the times. test/shapes.stet checks that waits in several shapes don't take quadratic time.
 

@@ -109,6 +109,8 @@ pub type Queue {
   claim every _, used in @used { used.micros() <= @now.micros() - @last_boost_micros() }
   // No task jumps the line, or loses its place in it.
   claim every method { @keeps_order(old self) }
+  // Nor among the waiters, so the one with the lowest ticket is the one whose wait began first.
+  claim every method { @keeps_waiters_in_order(old self) }
   // All the time that a task spends ready is reported once, at the level where it was spent.
   claim every pub method { @counts_ready_time(old self) }
   // No id is used twice, so an old one can't wake or cancel a newer task.
@@ -489,6 +491,10 @@ fn Queue.remove(edit self, id: TaskId) {
       (old self).ticket(other) is none or @ticket(other) is not none
     }
 
+    invariant every other: TaskId {
+      @waiter_ticket(other) is none or @waiter_ticket(other) == (old self).waiter_ticket(other)
+    }
+
     invariant @run == old @run and @now == old @now and identical(@policy, old @policy)
 
     @enter(waiter, :ready)
@@ -583,6 +589,7 @@ fn Queue.enter(edit self, id: TaskId, state: State) {
   proved require if state is :waiting_on(holder) { @roster.get(holder) is not none }
   proved require if state is :waiting_on(holder) { not @leads_to(holder, id) }
   proved require state is not :ready or @ticket(id) is none
+  proved require state is not :waiting_on(_) or @waiter_ticket(id) is none
   proved require Int(id) < @next_id and @run?.task != id
 
   claim @roster.get(id)?.state == state
@@ -668,6 +675,25 @@ pub spec fn Queue.keeps_order(self, before: Queue) -> Bool {
   @next_ticket >= before.next_ticket and every id: TaskId {
     if @ticket(id) is some(ticket) {
       if before.ticket(id) is some(earlier) {
+        ticket == earlier
+      } else {
+        ticket >= before.next_ticket
+      }
+    }
+  }
+}
+
+// A task's place among those that wait on others, or none if it isn't one.
+pub spec fn Queue.waiter_ticket(self, id: TaskId) -> Int? {
+  task = try @roster.lines.tasks.get(id)
+  if task.state is :waiting_on(_) { task.ticket } else { none }
+}
+
+// Whether each task that was waiting has kept its place, and any that has begun to is behind them.
+pub spec fn Queue.keeps_waiters_in_order(self, before: Queue) -> Bool {
+  every id: TaskId {
+    if @waiter_ticket(id) is some(ticket) {
+      if before.waiter_ticket(id) is some(earlier) {
         ticket == earlier
       } else {
         ticket >= before.next_ticket
