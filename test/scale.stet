@@ -52,6 +52,9 @@ fn chain() {
   urgent = queue.add()
   run(edit queue, 1ms, :waiting_on(last))
   check(queue.status(root)?.level == 0, "the loan reached the end of the chain")
+  queue.wake(root)
+  run(edit queue, 10ms, :blocked)
+  check(queue.status(urgent)?.used == 11ms, "the far end of the chain paid for the turn")
   queue.wake(urgent)
   check(queue.status(root)?.level == 2, "the loan ended")
   queue.advance(1000h)

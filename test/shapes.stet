@@ -1,5 +1,6 @@
-// Checks that the time to start and end waits doesn't grow with the square of their number.
-import mlfq { Outcome, Queue, TaskId }
+// Checks that the time to start, pay for and end waits doesn't grow with the square of their
+// number.
+import mlfq { Outcome, Policy, Queue, TaskId }
 import random
 
 const task_count = 200_000
@@ -66,7 +67,34 @@ fn check(name: Str, holders: [Int], order: [Int]) {
   Console.print("{name}: {(Clock.monotonic() - start).ms()} ms")
 }
 
+// A crowd lends to one job, and each of its turns uses up one lender's allowance.
+fn check_lenders(name: Str) {
+  var queue = Queue(Policy { boost_period: 1000h })
+  job = queue.add()
+  _ = queue.next()
+  queue.report(100ms, :blocked)
+
+  var lenders = List<TaskId>()
+  for at in 0..task_count {
+    lenders.push(queue.add())
+    run(edit queue, lenders[at], :waiting_on(job))
+  }
+
+  queue.wake(job)
+  start = Clock.monotonic()
+  for lender in lenders {
+    _ = queue.next()
+    queue.report(20ms, :yielded)
+    if queue.status(lender)?.level != 1 { panic("expected that the lenders paid in order") }
+    if Clock.monotonic() - start > time_limit { fail TooSlow { name } }
+  }
+
+  Console.print("{name}: {(Clock.monotonic() - start).ms()} ms")
+}
+
 fn main() {
+  check_lenders("a crowd of lenders")
+
   var rng = random.new(1)
   for shape in Shape.all {
     holders = List.filled_by(task_count, at => shape.holder_of(at, edit rng))
