@@ -226,3 +226,27 @@ test "a refused report charges no lender, and a last one charges it before it's 
   queue.advance(each(0s, 1s))
   expect queue.next() == Turn { task: second, level: 0, slice: 10ms }
 }
+
+test "a lender still pays if its chain to the borrower is broken during the turn" {
+  var queue = Queue()
+  job = queue.add()
+  run(edit queue, job, 100ms, :yielded)
+  middle = queue.add()
+  run(edit queue, middle, 30ms, :waiting_on(job))
+  lender = queue.add()
+  run(edit queue, lender, 1ms, :waiting_on(middle))
+  _ = queue.next()
+  if each(true, false) { queue.wake(middle) } else { queue.cancel(middle) }
+  queue.report(10ms, :yielded)
+  expect used_by(queue, lender) == 11ms
+}
+
+test "a woken lender sinks before the borrower's wait lifts it, so its wait for a turn starts again" {
+  var queue = Queue()
+  (_, first, _) = two_lenders(edit queue)
+  _ = queue.next()
+  queue.wake(first)
+  queue.report(16ms, :waiting_on(first))
+  queue.advance(5ms)
+  expect level_of(queue, first) == 0 and queue.waits()[0].longest == 16ms
+}
