@@ -1,17 +1,7 @@
 # Notes
 
 ## Open questions
-- **Should boosts come less often under load?** They don't. With the default policy and 50 long jobs,
-  a boost comes before any runs at a lower level, so a new short job waits 500ms behind them all.
-  With 40 it goes first once they've sunk. The alternative is a period that grows with the number
-  of ready tasks.
-- **Where does time come from?** The queue reads no clock. Its time moves by the lengths that are
-  reported, and by `advance`. A run that's reported as 0s costs nothing and brings no boost closer.
-  So rule 5 relies on the runner: tasks whose runs are all reported as 0s can starve the levels below.
-  The alternative is to count every run as at least a microsecond.
-- **Should an id from another queue be refused?** It isn't: each queue numbers its tasks from 0, so it
-  names whichever task has that number here. The alternative is a tag that the user gives each queue.
-- **May tasks wait on each other in a circle?** No. The report that would close the circle is refused.
+None.
 
 ## Rules that must always hold
 1. Time used at a level adds up across yields and blocks, so splitting a run never avoids demotion.
@@ -26,6 +16,10 @@
 10. A report charges no task but the one that ran and its one lender.
 
 ## Other rules
+- Boosts come at each multiple of the period, whatever the load.
+- The queue reads no clock: its time moves only by reports and `advance`. A run of 0s costs nothing and brings no boost closer, so rule 5 relies on the runner to let time pass.
+- An id from another queue isn't detected. It names whichever task has that number here.
+- A wait that would close a circle is refused.
 - Within a level, the task that's been ready longest goes first. A boost or a loan doesn't change how long that is.
 - Time beyond an allowance counts against the next level's, so one long run can drop a task several levels.
 - A run that spans a boost is charged only for the part after it. A run is taken to begin when its turn does, even if `advance` has taken the clock past its end.

@@ -46,8 +46,6 @@ This prints `click finished at 13ms`, and then `backup finished at 303ms`. demo/
 
 One turn is out at a time. A call out of order, a time that's negative or would overflow the clock, a cancel of the running task, or a wait that would deadlock fails with a `Refusal`, and changes nothing. After `:deadlock` the turn is still out, so report it another way.
 
-Measure a run as the difference of two clock readings, and don't round that down, since a run of 0s costs nothing.
-
 To use this with a lock, report `:waiting_on(owner)` when a task finds it taken. When it's released, wake all of its waiters, so that those who lose the race wait on the new owner.
 
 A turn takes logarithmic time, about 0.2 µs with a million tasks. A new wait is checked for a deadlock, which takes a step for each task in the chain ahead of it or for each that waits behind it, whichever are fewer. A loan that starts or ends visits each task whose level it changes, a boost visits the tasks that were charged since the last one, and `waits()` visits every ready task. Finding and charging a lender takes a logarithmic step for each link between it and the borrower, however many other tasks are waiting.
@@ -70,6 +68,12 @@ Policy {
   boost_period: 1s,
 }
 ```
+
+## Limits
+- **Boosts don't slow down under load.** With the default policy and 50 or more long jobs, each boost comes before any turn below the top level, so a new short job waits behind them all: 500ms for 50, and 10s for 1,000. Choose a period that's well over the top allowance times the number of long jobs.
+- **A run of 0s costs nothing,** and brings no boost closer, so tasks that always report 0s can starve the levels below. The queue reads no clock, so measure a run as the difference of two readings, and don't round that down.
+- **An id from another queue isn't detected.** Each queue numbers its tasks from 0, so the call acts on whichever task has that number here.
+- **Tasks can't wait on each other in a circle,** even if a wake would have broken it. The report that would close one fails with `:deadlock`.
 
 ## What's proved
 These hold for every policy and every sequence of calls. The claims are in mlfq.stet, and the laws that follow from them are in proved.stet. They speak of tasks as `status` shows them, and trust the lengths that the runner reports.
