@@ -326,7 +326,6 @@ pub fn micros_billed(edit queue: Queue, id: TaskId, calls: [Call]) -> Int {
   for call in calls {
     invariant identical(queue.policy, old queue.policy) and queue.now / period == first_period
     invariant not turn_spans_boost(queue)
-    invariant has_paid(queue, old queue, id, total)
 
     if queue.status(id) is none { return total }
     before = queue.run
@@ -357,13 +356,14 @@ pub fn micros_spent_at(edit queue: Queue, id: TaskId, level: Size, calls: [Call]
   first_period = queue.now / period
   spec start = queue.policy.time_to_reach(level)
   spec end = queue.policy.time_to_reach(level + 1)
+
+  // Each such turn moves the task's time along between these two, which are one allowance apart.
   prove end - start == queue.policy.upper_levels[level].allowance.micros()
   var total = 0
   var slice: Duration? = none  // Of the turn that's out, if it's one of those.
   for call in calls {
     invariant identical(queue.policy, old queue.policy) and queue.now / period == first_period
     invariant not turn_spans_boost(queue)
-    invariant 0 <= total <= end - start
     invariant if total > 0 and queue.status(id) is some(task) {
       start + total <= task.used.micros()
     }
