@@ -1,5 +1,5 @@
 # mlfq
-A multilevel feedback queue, for a runner of cooperative tasks that doesn't know which will be quick. Tasks start at the top level, and sink to longer, less frequent turns as they use up their allowances. Periodic boosts lift them again, and a task that waits on another lends it its level, and pays for the turns that it gets there. The queue only decides: it runs nothing, and reads no clock.
+A multilevel feedback queue, for a runner of cooperative tasks that doesn't know which will be quick. Tasks start at the top level, and sink to longer, less frequent turns as they use up their allowances. Periodic boosts lift them again. A task that waits on another lends it its level, and pays for that loan from its own allowance. The queue only decides: it runs nothing, and reads no clock.
 
 Add it with `stet add PATH/TO/mlfq local/mlfq`. Then ask for a turn, run that task, and report how it went:
 
@@ -48,7 +48,7 @@ One turn is out at a time. A call out of order, a time that's negative or would 
 
 To use this with a lock, report `:waiting_on(owner)` when a task finds it taken. When it's released, wake all of its waiters, so that those who lose the race wait on the new owner.
 
-A turn takes logarithmic time, about 0.2 µs with a million tasks. A new wait is checked for a deadlock, which takes a step for each task in the chain ahead of it or for each that waits behind it, whichever are fewer. A loan that starts or ends visits each task whose level it changes, a boost visits the tasks that were charged since the last one, and `waits()` visits every ready task. Finding and charging a lender takes a logarithmic step for each link between it and the borrower, however many other tasks are waiting.
+A turn takes logarithmic time, about 0.2 µs with a million tasks. A new wait is checked for a deadlock, which takes a step for each task in the chain ahead of it or for each that waits behind it, whichever are fewer. A loan that starts or ends visits each task whose level it changes, a boost visits the tasks that were charged since the last one, and `waits()` visits every ready task. Finding and charging a lender takes a logarithmic step for each link between it and the borrower, and visits no other waiters.
 
 ## Who pays for a loan
 Loans pass along a chain of waits. A turn is on a loan if it begins above the task's own level, and then one lender pays for it, as well as the borrower.
