@@ -8,15 +8,20 @@ None.
 2. Between boosts, if tasks keep to their slices, the turns that a task takes at its own level and those that it pays for as a lender add up, at each level, to no more than that level's allowance.
 3. The next task always comes from the highest occupied level, counting loans.
 4. A lent level ends as soon as the wait does.
-5. No ready task starves: a boost lifts every task, and the one that's been ready longest goes first.
+5. No ready task starves, whatever the boost limit: the tasks that a boost picks get the next turns, in the order in which they became ready, unless they're canceled. With no limit, a boost lifts every task.
 6. No task is lost: it stays until it finishes or is canceled, and never waits on a task that's gone.
 7. All the time that a task spends ready is reported once, at the level where it was spent.
 8. Tasks never wait on each other in a circle, and a wait ends only by a wake or when one of its tasks goes.
 9. What a lender pays adds up across the borrower's yields, blocks and waits, so splitting a slice into shorter runs never keeps the loan at its level for longer.
 10. A report charges no task but the one that ran and its one lender.
+11. With a boost limit of N, a boost raises the level of at most N ready tasks, counting loans.
 
 ## Other rules
 - Boosts come at each multiple of the period, whatever the load.
+- With a limit of N, a boost picks the N tasks that have been ready longest. It lifts those, the running task, every blocked task, and each task whose chain of waits ends at one of them. The rest keep their time, level, place and wait.
+- A boost sees the tasks as they are when the clock reaches it, so one that comes during a report is before its charges and outcome.
+- A boost during a turn lets the lender off only if it lifts that lender. It stays let off even if a later boost in the same turn passes it over.
+- A turn is outranked just if a ready task is above the level at which it began, or above the running task's level now. That's only advice.
 - The queue reads no clock: its time moves only by reports and `advance`. A run of 0s costs nothing and brings no boost closer, so rule 5 relies on the runner to let time pass.
 - An id from another queue isn't detected. It names whichever task has that number here.
 - A wait that would close a circle is refused.
