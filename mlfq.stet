@@ -64,6 +64,7 @@ Refusal is Shown {
 internal data Run {
   task: TaskId,
   lender: TaskId?,  // The task that pays for a turn on a loan. It may have been canceled since.
+  level: Size,      // The one at which the turn began.
   started: Duration,
   is_woken: Bool = false,
 }
@@ -119,6 +120,7 @@ pub type Queue {
   claim every pub method except [report, advance] { @now == old @now }
   claim every pub method except [next, report] {
     @run?.task == old @run?.task
+      and @run?.level == old @run?.level
       and @run?.started == old @run?.started
       and @lender() == (old self).lender()
   }
@@ -223,7 +225,7 @@ pub fn Queue.next(edit self) -> Turn? fails Refusal {
   }
 
   claim if succeeds and result is some(turn) {
-    @run == Run { task: turn.task, lender: @lender(), started: @now }
+    @run == Run { task: turn.task, lender: @lender(), level: turn.level, started: @now }
   }
 
   claim every id: TaskId { @status(id)?.used == (old self).status(id)?.used }
@@ -243,8 +245,20 @@ pub fn Queue.next(edit self) -> Turn? fails Refusal {
   // The slice is worked out from the time that the payer has used, which gives the turn's level.
   proof policy.level_is_unique(@policy, @used_by(payer).micros(), level, standing.level)
   @enter(id, :running)
-  @run = Run { task: id, lender: if payer == id { none } else { payer }, started: @now }
+  @run = Run { task: id, lender: if payer == id { none } else { payer }, level, started: @now }
   Turn { task: id, level, slice: standing.slice }
+}
+
+// Whether a ready task is above the level at which the turn began, or above the running task's
+// level now. This is only advice, and a turn that's cut short is reported like any other.
+pub fn Queue.is_outranked(self) -> Bool {
+  claim terminates
+  claim result == any id: TaskId { @outranks_turn(id) }
+
+  run = @run else return false
+  first = @roster.lines.first_ready() else return false
+  level = @roster.lines.tasks[first].level
+  level < run.level or level < @roster.lines.tasks[run.task].level
 }
 
 // Ends the turn. The task is charged for the whole length, even if that's more than its slice. If
@@ -632,6 +646,15 @@ pub spec fn Queue.follows_boosts(self, before: Queue) -> Bool {
         and if @status(id) is some(task) { task.own_level == 0 and task.used == 0s }
     }
   }
+}
+
+// Whether a turn is out, and this task is a reason to cut it short.
+pub spec fn Queue.outranks_turn(self, id: TaskId) -> Bool {
+  @run is some(run)
+    and @status(run.task) is some(running)
+    and @status(id) is some(task)
+    and task.state is :ready
+    and (task.level < run.level or task.level < running.level)
 }
 
 // Whether a task is waiting on this one at a level.

@@ -81,6 +81,7 @@ test "the queue agrees with a plain model after every call" (seed: u64) {
   for _ in 0..300 {
     pair.step(edit rng)
     expect pair.queue.now == pair.model.now
+    expect pair.queue.is_outranked() == pair.model.is_outranked()
     for id in pair.ids { expect pair.queue.status(id) == pair.model.status(id) }
     expect pair.queue.size() == pair.ids.count(id => pair.model.status(id) is not none)
     expect pair.queue.waits()

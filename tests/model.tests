@@ -20,6 +20,7 @@ pub type Model {
   run_so_far: Duration = 0s,
   run_before_boost: Duration = 0s,
   was_woken: Bool = false,
+  turn_level: Size = 0,
   lender: TaskId? = none,  // Of the latest turn, until a boost lets it off.
   ended_waits: List<(Size, Duration)> = [],
 }
@@ -76,7 +77,14 @@ pub fn Model.next(edit self) -> Turn? {
   @run_so_far = 0s
   @run_before_boost = 0s
   @was_woken = false
+  @turn_level = level
   Turn { task: job.id, level, slice }
+}
+
+pub fn Model.is_outranked(self) -> Bool {
+  running = @jobs.first_where(job => job.state is :running) else return false
+  levels = @jobs.filter(job => job.state is :ready).map(job => @level_of(job))
+  levels.any(level => level < @turn_level) or levels.any(level => level < @level_of(running))
 }
 
 pub fn Model.report(edit self, length: Duration, outcome: Outcome) {
