@@ -173,6 +173,39 @@ pub fn Lines.next_waiter(self, id: TaskId) -> TaskId? {
   if found == holder { waiter } else { none }
 }
 
+// Returns this many of the tasks that have been ready longest, whatever their levels, or all of
+// them if there are fewer.
+pub fn Lines.longest_ready(self, most: Int) -> List<TaskId> {
+  var found = List<TaskId>()
+  var last = (-1, TaskId(0))  // Ticket -1 comes before any real one.
+  while found.size < most and @next_ready(last) is some(next) {
+    found.push(next.1)
+    last = next
+  }
+
+  found
+}
+
+// Returns the least (ticket, task) of a ready task that's greater than this one. Each level's line
+// is in that order, so this visits just one task in each.
+fn Lines.next_ready(self, last: (Int, TaskId)) -> (Int, TaskId)? {
+  var least: (Int, TaskId)? = none
+  for level in 0..@ended_waits.size {
+    next = @next_ready_at(level, last) else continue
+    if least is some(other) and other < next { continue }
+    least = next
+  }
+
+  least
+}
+
+// The same, at one level.
+fn Lines.next_ready_at(self, level: Int, last: (Int, TaskId)) -> (Int, TaskId)? {
+  var rest = @ready.iter().greater_than((level, last.0, last.1))
+  (found, ticket, id) = (try rest.next()).key
+  if found == level { (ticket, id) } else { none }
+}
+
 // Whether two tasks wait on the same one, and the first isn't ahead of the second in its line.
 pub spec fn is_at_or_behind(tasks: Map<TaskId, Task>, id: TaskId, front: TaskId) -> Bool {
   tasks.get(id) is some(task)
