@@ -1,0 +1,42 @@
+import ./lines { State }
+
+// The tasks are numbered from 0.
+fn tasks_in(states: [State]) -> Map<TaskId, Task> {
+  var tasks = Map<TaskId, Task>()
+  for at, state in states {
+    tasks[TaskId(at)] = Task { state, own_level: 0, level: 0, ticket: at }
+  }
+
+  tasks
+}
+
+fn on(holder: Int) -> State { :waiting_on(TaskId(holder)) }
+
+fn collected(edit marks: Marks, ends: [Int]) -> List<Int> {
+  marks.collect(ends.map(end => TaskId(end))).map(id => Int(id)).sorted()
+}
+
+test "a chain's marks are collected once, and only from its far end" {
+  tasks = tasks_in([:ready, on(0), on(1), on(0), :ready, on(4)])
+  var marks = Marks()
+  for id in [2, 5] { marks.add(tasks, TaskId(id)) }
+  expect collected(edit marks, [0]) == [0, 1, 2]
+  expect collected(edit marks, [0, 4]) == [0, 4, 5]
+}
+
+test "a blocked task is collected just if it or one of its waiters was marked" {
+  tasks = tasks_in([:blocked, :blocked, :blocked, on(2), on(3), on(0)])
+  var marks = Marks()
+  for id in [1, 4] { marks.add(tasks, TaskId(id)) }
+  expect collected(edit marks, []) == [1, 2, 3, 4]
+  expect collected(edit marks, []) == []
+}
+
+test "a blocked task loses its mark with its last marked waiter, unless it has used time" {
+  tasks = tasks_in([:blocked, on(0), :blocked, on(2), :blocked, on(4), on(4)])
+  used = Map.of([1, 2, 3, 5, 6], id => (TaskId(id), 1ms))
+  var marks = Marks()
+  for id, _ in used { marks.add(tasks, id) }
+  for id in [1, 3, 5] { marks.remove(tasks, used, TaskId(id)) }
+  expect collected(edit marks, []) == [2, 4, 6]
+}
