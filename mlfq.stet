@@ -10,6 +10,7 @@ must only panic explicitly
 
 import ./src/chains
 import ./src/lines
+import ./src/marks { Marks }
 import ./src/policy
 import ./src/roster { Roster }
 import ./src/waits
@@ -17,6 +18,7 @@ import ./src/waits
 pub type Policy = policy.Policy
 pub type Level = policy.Level
 pub type Span = policy.Span
+pub type BoostLimit = policy.BoostLimit
 pub type Standing = policy.Standing
 pub type TaskId = lines.TaskId
 pub type State = lines.State
@@ -36,7 +38,7 @@ pub data Status {
   state: State,
   level: Size,  // Counting loans.
   own_level: Size,
-  used: Duration,  // Since the last boost, counting what it has paid as a lender.
+  used: Duration,  // Since a boost last lifted it, counting what it has paid as a lender.
 }
 
 // A call that's refused changes nothing.
@@ -63,8 +65,9 @@ Refusal is Shown {
 
 internal data Run {
   task: TaskId,
-  lender: TaskId?,  // The task that pays for a turn on a loan. It may have been canceled since.
-  level: Size,      // The one at which the turn began.
+  // The task that pays for a turn on a loan, until a boost lifts it. It may have been canceled.
+  lender: TaskId?,
+  level: Size,  // The one at which the turn began.
   started: Duration,
   is_woken: Bool = false,
 }
@@ -73,8 +76,9 @@ pub type Queue {
   pub readonly policy: Policy,
   pub readonly now: Duration = 0s,   // The time since the queue was made, as it's been told.
   internal readonly roster: Roster,  // The laws in proved.stet read this and the run.
-  // Only the tasks charged since the last boost are here, so a boost needn't visit the rest.
+  // Only the tasks charged since they were last lifted are here, so a boost needn't visit the rest.
   used: Map<TaskId, Duration> = Map(),
+  marks: Marks = Marks(),  // There are none unless boosts have a limit.
   internal readonly run: Run? = none,
   next_id: Size = 0,
   next_ticket: Int = 0,
@@ -361,17 +365,11 @@ pub fn Queue.report(edit self, length: Duration, outcome: Outcome) fails Refusal
   ended = time_after(run.started, length)
   state = @state_after(run, outcome)
   @move_clock(max(@now, ended))
-  @run = none
+  lender = @run.take()?.lender  // A boost may just have let it off.
 
   // A boost forgets the part of the run that came before it, just as if that was a run of its own.
   @charge(run.task, min(length, max(0s, ended - @last_boost())))
-
-  // A boost lets the lender off altogether, since it gives the borrower the top level anyway.
-  if run.lender is some(lender)
-      and @roster.get(lender) is not none
-      and @last_boost() <= run.started {
-    @charge(lender, length)
-  }
+  if lender is some(id) and @roster.get(id) is not none { @charge(id, length) }
 
   proof if state is some(:waiting_on(holder)) {
     chains.stays_apart(
@@ -515,6 +513,7 @@ fn Queue.remove(edit self, id: TaskId) {
     spec left = left.without(waiter)
   }
 
+  if @has_boost_limit() { @marks.remove(@roster.lines.tasks, @used, id) }
   @roster.remove(id, @now)
   @used.swap_remove(id)
 }
@@ -525,11 +524,13 @@ fn time_after(start: Duration, length: Duration) -> Duration fails Refusal {
   Duration.checked_from_micros(start.micros() + length.micros()) else fail :clock_overflow
 }
 
+fn Queue.has_boost_limit(self) -> Bool { @policy.boost_limit is not none }
+
 // Boosts come at each multiple of the period.
 fn Queue.last_boost(self) -> Duration { @now - @now % @policy.boost_period }
 
 // The clock stops at a boost, so that waits move to the top level at the right time. If several
-// boosts fall due, the first leaves nothing for the others to do.
+// boosts fall due, they all pick the same tasks, so the first leaves nothing for the others to do.
 fn Queue.move_clock(edit self, to: Duration) {
   proved require to >= @now
 
@@ -560,7 +561,23 @@ fn Queue.boost(edit self, at: Duration) {
     if @status(id) is some(task) { task.own_level == 0 and task.used == 0s }
   }
 
-  for id, _ in @used {
+  lifted = if @policy.boost_limit is some(limit) {
+    var ends = @roster.lines.longest_ready(limit)
+    if @run is some(run) {
+      ends.push(run.task)
+
+      // The lender may have used no time yet, and we still have to know whether it's lifted.
+      if run.lender is some(lender) and @roster.get(lender) is not none {
+        @marks.add(@roster.lines.tasks, lender)
+      }
+    }
+
+    @marks.collect(ends)
+  } else {
+    @used.keys()
+  }
+
+  for id in lifted {
     invariant every other: TaskId { @roster.get(other)?.state == (old @roster).get(other)?.state }
     invariant every other: TaskId {
       @roster.get(other)?.ticket == (old @roster).get(other)?.ticket
@@ -568,13 +585,17 @@ fn Queue.boost(edit self, at: Duration) {
 
     invariant @roster.lines.keeps_waits(old @roster.lines, at)
     invariant lines.ready_count(@roster.lines.tasks) == (old self).ready_count()
-    invariant every other, task in @roster.lines.tasks { task.own_level == 0 or _rest.has(other) }
 
     task = @roster.lines.tasks[id]
     @roster.put(id, task.state, 0, task.ticket, at)
+    @used.swap_remove(id)
   }
 
-  @used = Map()
+  // A lender that's lifted is let off altogether.
+  if edit @run is some(run) and run.lender is some(lender) {
+    if @policy.boost_limit is none or lifted.has(lender) { run.lender = none }
+  }
+
   @now = at
 }
 
@@ -594,6 +615,8 @@ fn Queue.charge(edit self, id: TaskId, length: Duration) {
   prove every other: TaskId {
     other == id or @roster.get(other)?.own_level == (old @roster).get(other)?.own_level
   }
+
+  if @has_boost_limit() and used > 0s { @marks.add(@roster.lines.tasks, id) }
 }
 
 fn Queue.used_by(self, id: TaskId) -> Duration { @used.get(id) else 0s }
@@ -611,7 +634,9 @@ fn Queue.enter(edit self, id: TaskId, state: State) {
     other == id or @roster.get(other)?.state == (old @roster).get(other)?.state
   }
 
+  if @has_boost_limit() { @marks.remove(@roster.lines.tasks, @used, id) }
   @roster.put(id, state, @policy.standing(@used_by(id)).level, @next_ticket, @now)
+  if @has_boost_limit() and @marks.is_needed(@used, id) { @marks.add(@roster.lines.tasks, id) }
   @next_ticket += 1
 }
 

@@ -3,6 +3,9 @@
 // Zero is ruled out because a turn of no length lets nothing run.
 pub type Span = Duration where it > 0s
 
+// Zero is ruled out because boosts that picked no task would let the lower levels starve.
+pub type BoostLimit = Int where it >= 1
+
 pub data Level {
   slice: Span,      // The longest turn that a task is offered here.
   allowance: Span,  // How long a task may run here, over all of its turns, before it sinks.
@@ -16,7 +19,8 @@ pub data Policy {
     Level { slice: 20ms, allowance: 80ms },
   ],
   bottom_slice: Span = 80ms,
-  boost_period: Span = 1s,  // How often every task is lifted to the top, with its time forgotten.
+  boost_period: Span = 1s,  // How often tasks are lifted to the top, with their time forgotten.
+  boost_limit: BoostLimit? = none,  // How many ready tasks a boost picks, or none for all of them.
 }
 
 pub fn Policy.level_count(self) -> Int { @upper_levels.size + 1 }

@@ -73,9 +73,7 @@ fn Pair.step(edit self, edit rng: random.Rng) {
   }
 }
 
-test "the queue agrees with a plain model after every call" (seed: u64) {
-  var rng = random.new(seed)
-  policy = random_policy(edit rng)
+fn compare(policy: Policy, edit rng: random.Rng) {
   var pair = Pair { queue: Queue(policy), model: Model(policy) }
   for _ in 0..=rng.below(8) { pair.add() }
   for _ in 0..300 {
@@ -87,4 +85,20 @@ test "the queue agrees with a plain model after every call" (seed: u64) {
     expect pair.queue.waits()
       == List.filled_by(policy.upper_levels.size + 1, level => pair.model.waits_at(level))
   }
+}
+
+test "the queue agrees with a plain model after every call" (seed: u64) {
+  var rng = random.new(seed)
+  policy = random_policy(edit rng)
+  compare(policy, edit rng)
+}
+
+test "so does a queue whose boosts have a limit" (seed: u64) {
+  var rng = random.new(seed)
+  var policy = random_policy(edit rng)
+  policy.boost_limit = 1 + rng.below(4)
+
+  // With a short period, one turn or one call often spans several boosts.
+  if rng.below(2) == 0 { policy.boost_period = micros(edit rng, 30) }
+  compare(policy, edit rng)
 }

@@ -121,7 +121,7 @@ test "under any flood of new tasks, a ready task waits one boost at most for eac
   period: Millis,
   count: Millis,
 ) {
-  var queue = Queue(Policy { boost_period: period * 1ms })
+  var queue = Queue(Policy { boost_period: period * 1ms, boost_limit: each(none, 1, 3) })
   regulars = List.filled_by(1 + count % 8, _ => queue.add())
   var last_ran = Map.of(regulars, id => (id, 0s))
   longest_gap = (period * 1ms + queue.policy.bottom_slice) * (regulars.size + 2)

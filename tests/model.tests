@@ -142,9 +142,23 @@ pub fn Model.tick(edit self) {
   if @since_boost == @policy.boost_period {
     @since_boost = 0s
     @run_before_boost = @run_so_far
-    @lender = none
-    for edit job in @jobs { job = Job { ..job, level: 0, used_here: 0s, used: 0s } }
+    lifted = @jobs.map(job => job.id).filter(id => @boost_lifts(id))
+    if @lender is some(lender) and lifted.has(lender) { @lender = none }
+    for edit job in @jobs {
+      if lifted.has(job.id) { job = Job { ..job, level: 0, used_here: 0s, used: 0s } }
+    }
+
     @move_waits()
+  }
+}
+
+fn Model.boost_lifts(self, id: TaskId) -> Bool {
+  limit = @policy.boost_limit else return true
+  at = @position(id)
+  match @jobs[at].state {
+    :ready => @jobs[..at].count(job => job.state is :ready) < limit
+    :running | :blocked => true
+    :waiting_on(holder) => @boost_lifts(holder)
   }
 }
 
