@@ -1,6 +1,6 @@
 // Times the queue with a million tasks, in the shapes that are hardest for it, and checks the
 // answers.
-import mlfq { Outcome, Policy, Queue, TaskId }
+import mlfq { BoostLimit, Outcome, Policy, Queue, TaskId }
 
 const task_count = 1_000_000
 
@@ -14,19 +14,17 @@ fn check(holds: Bool, what: Str) {
   if not holds { panic("expected that {what}") }
 }
 
-fn without_boosts() -> Queue { Queue(Policy { boost_period: 1000h }) }
-
 // Each task takes four turns, and a boost comes every hundred turns.
-fn take_turns(size: Size) {
-  var queue = Queue()
+fn take_turns(size: Size, boost_limit: BoostLimit?) {
+  var queue = Queue(Policy { boost_limit })
   for _ in 0..size { _ = queue.add() }
   for _ in 0..3 * task_count { run(edit queue, 10ms, :yielded) }
   for _ in 0..size { run(edit queue, 1ms, :finished) }
   check(queue.size() == 0, "every task finished")
 }
 
-fn crowd() {
-  var queue = Queue()
+fn crowd(boost_limit: BoostLimit?) {
+  var queue = Queue(Policy { boost_limit })
   holder = queue.add()
   run(edit queue, 100ms, :blocked)
   for _ in 0..task_count {
@@ -39,8 +37,8 @@ fn crowd() {
   check(queue.size() == 0, "every waiter was woken")
 }
 
-fn chain() {
-  var queue = without_boosts()
+fn chain(boost_limit: BoostLimit?) {
+  var queue = Queue(Policy { boost_period: 1000h, boost_limit })
   root = queue.add()
   run(edit queue, 100ms, :blocked)
   var last = root
@@ -67,9 +65,15 @@ fn timed<E>(name: Str, work: fn() fails E) fails E {
   Console.print("{name}: {(Clock.monotonic() - start).ms()} ms")
 }
 
+fn time_all(heading: Str, limit: BoostLimit?) {
+  Console.print(heading)
+  timed("3 million turns among 100 tasks", () => take_turns(100, limit))
+  timed("4 million turns among a million tasks", () => take_turns(task_count, limit))
+  timed("a million tasks wait on one", () => crowd(limit))
+  timed("a million tasks wait in a chain", () => chain(limit))
+}
+
 fn main() {
-  timed("3 million turns among 100 tasks", () => take_turns(100))
-  timed("4 million turns among a million tasks", () => take_turns(task_count))
-  timed("a million tasks wait on one", () => crowd())
-  timed("a million tasks wait in a chain", () => chain())
+  time_all("With no boost limit:", none)
+  time_all("With a boost limit of 2:", 2)
 }

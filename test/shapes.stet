@@ -1,6 +1,6 @@
 // Checks that the time to start, pay for and end waits doesn't grow with the square of their
 // number.
-import mlfq { Outcome, Policy, Queue, TaskId }
+import mlfq { BoostLimit, Outcome, Policy, Queue, TaskId }
 import random
 
 const task_count = 200_000
@@ -45,8 +45,8 @@ fn run(edit queue: Queue, task: TaskId, outcome: Outcome) {
 }
 
 // Each task but the first waits on its holder, in this order. Then they're canceled in that order.
-fn check(name: Str, holders: [Int], order: [Int]) {
-  var queue = Queue(), tasks = List<TaskId>()
+fn check(name: Str, holders: [Int], order: [Int], boost_limit: BoostLimit?) {
+  var queue = Queue(Policy { boost_limit }), tasks = List<TaskId>()
   for at in 0..task_count {
     tasks.push(queue.add())
     run(edit queue, tasks[at], :blocked)
@@ -99,7 +99,9 @@ fn main() {
   for shape in Shape.all {
     holders = List.filled_by(task_count, at => shape.holder_of(at, edit rng))
     for order in Order.all {
-      check("{shape.name}, {order.name}", holders, order.tasks(edit rng))
+      tasks = order.tasks(edit rng)
+      check("{shape.name}, {order.name}", holders, tasks, none)
+      check("{shape.name}, {order.name}, with a boost limit", holders, tasks, 1)
     }
   }
 }
