@@ -9,8 +9,10 @@ pub module
 must only panic explicitly
 
 import ./src/chains
+import ./src/lifts { Boost }
 import ./src/lines
 import ./src/marks { Marks }
+import ./src/places
 import ./src/policy
 import ./src/roster { Roster }
 import ./src/waits
@@ -81,7 +83,7 @@ pub type Queue {
   marks: Marks = Marks(),  // There are none unless boosts have a limit.
   internal readonly run: Run? = none,
   next_id: Size = 0,
-  next_ticket: Int = 0,
+  next_ticket: Size = 0,
 }
   // A task's own level follows from the total time that it has used.
   claim every id, task in @roster.lines.tasks {
@@ -101,17 +103,18 @@ pub type Queue {
   claim @roster.lines.began_by(@now) and @roster.lines.level_count() == @policy.level_count()
   // The running task isn't charged until its report, so a boost during its run leaves it at 0s.
   claim if @run is some(run) {
-    (@used.get(run.task) else 0s).micros() <= max(0, run.started.micros() - @last_boost_micros())
+    (@used.get(run.task) else 0s).micros()
+      <= if run.started.micros() < @last_boost_micros() { 0 } else { @most_used_at(run.started) }
   }
   // Nor is its lender.
   claim if @run is some(run) and run.lender is some(lender) {
     lender != run.task
       and Int(lender) < @next_id
-      and (@used.get(lender) else 0s).micros()
-        <= max(0, run.started.micros() - @last_boost_micros())
+      and (@used.get(lender) else 0s).micros() <= @most_used_at(run.started)
   }
-  // No task has used more time than has passed since the last boost, so a sum is never clamped.
-  claim every _, used in @used { used.micros() <= @now.micros() - @last_boost_micros() }
+  // No task has used more time than has passed, so a sum is never clamped.
+  claim every _, used in @used { used.micros() <= @most_used_at(@now) }
+  claim @policy.boost_limit is none or @marks.is_complete(@roster.lines.tasks, @used)
   // No task jumps the line, or loses its place in it.
   claim every method { @keeps_order(old self) }
   // Nor among the waiters, so the one with the lowest ticket is the one whose wait began first.
@@ -126,8 +129,8 @@ pub type Queue {
     @run?.task == old @run?.task
       and @run?.level == old @run?.level
       and @run?.started == old @run?.started
-      and @lender() == (old self).lender()
   }
+  claim every pub method except [next, report, advance] { @lender() == (old self).lender() }
   claim every pub method except [next, report, wake] { @run?.is_woken == old @run?.is_woken }
 
 pub fn Queue.new(take policy: Policy = Policy {}) -> Queue {
@@ -304,17 +307,16 @@ pub fn Queue.report(edit self, length: Duration, outcome: Outcome) fails Refusal
     }
   }
 
-  // All of the run is added to the lender's time too, or none of it if a boost came during the
-  // turn.
+  // All of the run is added to the lender's time too, or none of it if a boost lifts the lender.
   claim if succeeds
       and old @run is some(run)
       and run.lender is some(id)
       and @status(id) is some(lender) {
-    if @boosts_by(@now) == @boosts_by(run.started) {
+    if @has_lifted(old self, id) {
+      lender.own_level == 0 and lender.used == 0s
+    } else {
       (old self).status(id) is some(before)
         and lender.used.micros() == before.used.micros() + length.micros()
-    } else {
-      lender.own_level == 0 and lender.used == 0s
     }
   }
 
@@ -324,10 +326,10 @@ pub fn Queue.report(edit self, length: Duration, outcome: Outcome) fails Refusal
         and old @run?.task != id
         and (old self).lender() != id
         and @status(id) is some(task) {
-      if @boosts_by(@now) == @boosts_by(old @now) {
-        task.used == (old self).status(id)?.used
-      } else {
+      if @has_lifted(old self, id) {
         task.own_level == 0 and task.used == 0s
+      } else {
+        task.used == (old self).status(id)?.used
       }
     }
   }
@@ -513,7 +515,7 @@ fn Queue.remove(edit self, id: TaskId) {
     spec left = left.without(waiter)
   }
 
-  if @has_boost_limit() { @marks.remove(@roster.lines.tasks, @used, id) }
+  if @policy.limits_boosts() { @marks.remove(@roster.lines.tasks, @used, id) }
   @roster.remove(id, @now)
   @used.swap_remove(id)
 }
@@ -524,8 +526,6 @@ fn time_after(start: Duration, length: Duration) -> Duration fails Refusal {
   Duration.checked_from_micros(start.micros() + length.micros()) else fail :clock_overflow
 }
 
-fn Queue.has_boost_limit(self) -> Bool { @policy.boost_limit is not none }
-
 // Boosts come at each multiple of the period.
 fn Queue.last_boost(self) -> Duration { @now - @now % @policy.boost_period }
 
@@ -534,7 +534,7 @@ fn Queue.last_boost(self) -> Duration { @now - @now % @policy.boost_period }
 fn Queue.move_clock(edit self, to: Duration) {
   proved require to >= @now
 
-  claim @now == to and @run == old @run and identical(@policy, old @policy)
+  claim @now == to and @keeps_turn(old self) and identical(@policy, old @policy)
   claim @follows_boosts(old self) and @counts_ready_time(old self)
 
   if to - @last_boost() >= @policy.boost_period { @boost(@last_boost() + @policy.boost_period) }
@@ -547,49 +547,28 @@ fn Queue.move_clock(edit self, to: Duration) {
 fn Queue.boost(edit self, at: Duration) {
   proved require at >= @now
 
-  claim @now == at and @used.is_empty()
+  claim @now == at and @keeps_turn(old self) and @is_boosted(old self)
+  claim if @run is some(run) { @used_by(run.task) == 0s }
   claim every level: Int {
     @micros_waited(level) == (old @roster.lines).micros_waited(level, at)
   }
 
-  claim every level: Int {
-    @ready_count_at(level) == if level == 0 { (old self).ready_count() } else { 0 }
+  claim every level: Int { @ready_count_at(level) == (old self).boosted_count_at(level) } by {
+    counts_follow_boost(self, old self, level)
   }
 
-  claim every id: TaskId { @status(id)?.state == (old self).status(id)?.state }
-  claim every id: TaskId {
-    if @status(id) is some(task) { task.own_level == 0 and task.used == 0s }
+  lifted = match @policy.boost_limit {
+    some(limit) => find_lifted(edit @marks, @roster, @run, limit)
+    none => @used.keys()
   }
 
-  lifted = if @policy.boost_limit is some(limit) {
-    var ends = @roster.lines.longest_ready(limit)
-    if @run is some(run) {
-      ends.push(run.task)
-
-      // The lender may have used no time yet, and we still have to know whether it's lifted.
-      if run.lender is some(lender) and @roster.get(lender) is not none {
-        @marks.add(@roster.lines.tasks, lender)
-      }
-    }
-
-    @marks.collect(ends)
-  } else {
-    @used.keys()
+  proof if @policy.boost_limit is some(limit) and @run is some(run) {
+    lifts.follows_holder(Boost { limit, running: run.task }, @roster.lines.tasks, run.task)
   }
 
-  for id in lifted {
-    invariant every other: TaskId { @roster.get(other)?.state == (old @roster).get(other)?.state }
-    invariant every other: TaskId {
-      @roster.get(other)?.ticket == (old @roster).get(other)?.ticket
-    }
-
-    invariant @roster.lines.keeps_waits(old @roster.lines, at)
-    invariant lines.ready_count(@roster.lines.tasks) == (old self).ready_count()
-
-    task = @roster.lines.tasks[id]
-    @roster.put(id, task.state, 0, task.ticket, at)
-    @used.swap_remove(id)
-  }
+  prove every id in lifted { @roster.lines.tasks.has(id) and (old self).boost_lifts(id) }
+  prove every id, used in @used { used <= 0s or lifted.has(id) == (old self).boost_lifts(id) }
+  lift(edit @roster, edit @used, lifted, at)
 
   // A lender that's lifted is let off altogether.
   if edit @run is some(run) and run.lender is some(lender) {
@@ -597,11 +576,125 @@ fn Queue.boost(edit self, at: Duration) {
   }
 
   @now = at
+  prove every id: TaskId {
+    if not (old self).boost_lifts(id) { @roster.get(id)?.level == (old @roster).get(id)?.level }
+  } by {
+    if @policy.boost_limit is some(limit) {
+      lifts.level_stands(
+        Boost { limit, running: @run?.task },
+        @roster.lines.tasks,
+        old @roster.lines.tasks,
+        id,
+        0,
+        old @roster.chain_limit.count,
+      )
+    }
+  }
+}
+
+// Returns the tasks that a boost with a limit lifts, and unmarks them. It may leave out those that
+// have used no time, except for the lender.
+fn find_lifted(edit marked: Marks, roster: Roster, run: Run?, limit: BoostLimit) -> List<TaskId> {
+  proved require marked.fits(roster.lines.tasks)
+  proved require if run is some(turn) { roster.get(turn.task)?.state == :running }
+
+  spec tasks = roster.lines.tasks
+  spec boost = Boost { limit, running: run?.task }
+
+  claim marked.fits(tasks)
+  claim every id in result { tasks.has(id) and boost.lifts(tasks, id) }
+  claim every id: TaskId {
+    if (old marked).covers(tasks, id) or run?.lender == id {
+      if boost.lifts(tasks, id) { result.has(id) } else { marked.covers(tasks, id) }
+    }
+  }
+
+  var ends = roster.lines.longest_ready(limit)
+  if run?.task is some(running) { ends.push(running) }
+  if run?.lender is some(lender) and roster.get(lender) is not none {
+    marked.add(roster.lines.tasks, lender)
+  }
+
+  spec before = marked
+  lifted = marked.collect(ends)
+  prove every id: TaskId {
+    lifted.has(id) == (before.covers(tasks, id) and boost.lifts(tasks, id))
+  } by {
+    marks.lead_to_lifted(before, boost, tasks, ends, lifted, id, roster.chain_limit.count)
+  }
+
+  lifted
+}
+
+// Forgets these tasks' time, and puts them at the top level.
+fn lift(edit roster: Roster, edit used: Map<TaskId, Duration>, ids: [TaskId], now: Duration) {
+  proved require every id in ids { roster.lines.tasks.has(id) }
+
+  claim roster.lines.keeps_waits(old roster.lines, now)
+  claim has_raised(roster, old roster, ids)
+  claim every id: TaskId {
+    used.get(id) == if ids.has(id) { none } else { (old used).get(id) }
+  }
+
+  for done, id in ids {
+    invariant roster.lines.keeps_waits(old roster.lines, now)
+    invariant has_raised(roster, old roster, ids[..done])
+    invariant every other: TaskId {
+      used.get(other) == if ids[..done].has(other) { none } else { (old used).get(other) }
+    }
+
+    task = roster.lines.tasks[id]
+    roster.put(id, task.state, 0, task.ticket, now)
+    used.swap_remove(id)
+  }
+}
+
+// Whether these tasks' own levels are now the top one, and nothing else has changed but loans.
+spec fn has_raised(after: Roster, before: Roster, ids: [TaskId]) -> Bool {
+  every id: TaskId {
+    after.get(id)?.state == before.get(id)?.state
+      and after.get(id)?.ticket == before.get(id)?.ticket
+      and if after.get(id) is some(task) {
+        if ids.has(id) { task.own_level == 0 } else { task.own_level == before.get(id)?.own_level }
+      }
+  }
+}
+
+// A boost lifts a ready task just if it picks it.
+pub proof fn lifts_picked(queue: Queue) {
+  claim every id: TaskId {
+    queue.ticket(id) is none or queue.boost_lifts(id) == queue.boost_picks(id)
+  } by {
+    if queue.policy.boost_limit is some(limit) {
+      lifts.follows_holder(Boost { limit, running: queue.run?.task }, queue.roster.lines.tasks, id)
+    }
+  }
+}
+
+proof fn counts_follow_boost(after: Queue, before: Queue, level: Int) {
+  require after.is_boosted(before)
+
+  claim after.ready_count_at(level) == before.boosted_count_at(level)
+
+  lifts_picked(before)
+  places.counts_no_more(
+    after.roster.lines.tasks,
+    before.roster.lines.tasks,
+    (_, task) => task.state is :ready and task.level == level,
+    (id, task) => before.is_boosted_to(id, task, level),
+  )
+
+  places.counts_no_more(
+    before.roster.lines.tasks,
+    after.roster.lines.tasks,
+    (id, task) => before.is_boosted_to(id, task, level),
+    (_, task) => task.state is :ready and task.level == level,
+  )
 }
 
 fn Queue.charge(edit self, id: TaskId, length: Duration) {
   proved require @run is none and @roster.get(id) is not none and length >= 0s
-  proved require @used_by(id).micros() + length.micros() <= @now.micros() - @last_boost_micros()
+  proved require @used_by(id).micros() + length.micros() <= @most_used_at(@now)
 
   claim @used_by(id).micros() == (old self).used_by(id).micros() + length.micros()
   claim every other: TaskId { other == id or @used_by(other) == (old self).used_by(other) }
@@ -616,7 +709,7 @@ fn Queue.charge(edit self, id: TaskId, length: Duration) {
     other == id or @roster.get(other)?.own_level == (old @roster).get(other)?.own_level
   }
 
-  if @has_boost_limit() and used > 0s { @marks.add(@roster.lines.tasks, id) }
+  if @policy.limits_boosts() and used > 0s { @marks.add(@roster.lines.tasks, id) }
 }
 
 fn Queue.used_by(self, id: TaskId) -> Duration { @used.get(id) else 0s }
@@ -634,9 +727,14 @@ fn Queue.enter(edit self, id: TaskId, state: State) {
     other == id or @roster.get(other)?.state == (old @roster).get(other)?.state
   }
 
-  if @has_boost_limit() { @marks.remove(@roster.lines.tasks, @used, id) }
-  @roster.put(id, state, @policy.standing(@used_by(id)).level, @next_ticket, @now)
-  if @has_boost_limit() and @marks.is_needed(@used, id) { @marks.add(@roster.lines.tasks, id) }
+  own_level = @policy.standing(@used_by(id)).level
+  if @policy.limits_boosts() { @marks.remove(@roster.lines.tasks, @used, id) }
+  @roster.put(id, state, own_level, @next_ticket, @now)
+  proof if @policy.limits_boosts() {
+    marks.still_fit(@marks, @roster.lines.tasks, old @roster.lines.tasks, id)
+  }
+
+  if @policy.limits_boosts() and @marks.is_needed(@used, id) { @marks.add(@roster.lines.tasks, id) }
   @next_ticket += 1
 }
 
@@ -661,16 +759,53 @@ pub spec fn Queue.last_boost_micros(self) -> Int {
   @boosts_by(@now) * @policy.boost_period.micros()
 }
 
-// Whether every task has been lifted if a boost fell due, and nothing else has happened to any.
+// The microseconds up to a time from the last boost, or from the start if boosts can pass tasks
+// over.
+pub spec fn Queue.most_used_at(self, time: Duration) -> Int {
+  time.micros() - if @policy.boost_limit is none { @last_boost_micros() } else { 0 }
+}
+
+// Whether a task is ready, and a boost that came now would pick it.
+pub spec fn Queue.boost_picks(self, id: TaskId) -> Bool {
+  @ticket(id) is not none and if @policy.boost_limit is some(limit) { @count_ahead(id) < limit }
+}
+
+// Whether a boost that came now would lift a task.
+pub spec fn Queue.boost_lifts(self, id: TaskId) -> Bool {
+  limit = @policy.boost_limit else return true
+  Boost { limit, running: @run?.task }.lifts(@roster.lines.tasks, id)
+}
+
+// Whether a boost has fallen due, and this is a task that it had to lift.
+pub spec fn Queue.has_lifted(self, before: Queue, id: TaskId) -> Bool {
+  @boosts_by(@now) != @boosts_by(before.now) and before.boost_lifts(id)
+}
+
+// Whether those tasks have been lifted and let off any loan, and nothing else has happened to any.
 pub spec fn Queue.follows_boosts(self, before: Queue) -> Bool {
-  every id: TaskId {
-    if @boosts_by(@now) == @boosts_by(before.now) {
-      @status(id) == before.status(id)
-    } else {
+  if @boosts_by(@now) == @boosts_by(before.now) {
+    @lender() == before.lender() and every id: TaskId { @status(id) == before.status(id) }
+  } else {
+    @is_boosted(before)
+  }
+}
+
+// The same, given that a boost has come.
+pub spec fn Queue.is_boosted(self, before: Queue) -> Bool {
+  is_let_off = before.lender() is some(lender) and before.boost_lifts(lender)
+  (if is_let_off { @lender() is none } else { @lender() == before.lender() }) and every id: TaskId {
+    if before.boost_lifts(id) {
       @status(id)?.state == before.status(id)?.state
         and if @status(id) is some(task) { task.own_level == 0 and task.used == 0s }
+    } else {
+      @status(id) == before.status(id)
     }
   }
+}
+
+// Whether the same turn is out, whoever pays for it.
+spec fn Queue.keeps_turn(self, before: Queue) -> Bool {
+  if before.run is some(run) { @run == Run { ..run, lender: @lender() } } else { @run is none }
 }
 
 // Whether a turn is out, and this task is a reason to cut it short.
@@ -694,13 +829,8 @@ pub spec fn Queue.leads_to(self, start: TaskId, goal: TaskId) -> Bool {
   chains.reaches(@roster.lines.tasks, start, goal)
 }
 
-// The task that was chosen to pay for the turn that's out, if that's on a loan.
+// The task that was chosen to pay for the turn that's out, unless a boost has let it off.
 pub spec fn Queue.lender(self) -> TaskId? { (try @run).lender }
-
-// Whether this is that task, and no boost has let it off.
-pub spec fn Queue.is_due_to_pay(self, id: TaskId) -> Bool {
-  @run is some(run) and run.lender == id and @boosts_by(@now) == @boosts_by(run.started)
-}
 
 // Whether `source` is the one task that has to pay for a turn at this task's level.
 pub spec fn Queue.owes_level_to(self, id: TaskId, source: TaskId) -> Bool {
@@ -715,7 +845,12 @@ pub spec fn Queue.ticket(self, id: TaskId) -> Int? {
 
 // Whether both tasks are ready, and the first has the earlier place.
 pub spec fn Queue.has_waited_longer(self, first: TaskId, second: TaskId) -> Bool {
-  @ticket(first) is some(earlier) and @ticket(second) is some(later) and earlier < later
+  places.is_ahead(@roster.lines.tasks, first, second)
+}
+
+// The number of tasks that have been ready for longer than this one.
+pub spec fn Queue.count_ahead(self, id: TaskId) -> Int {
+  places.count_ahead(@roster.lines.tasks, id)
 }
 
 // Whether each task that was ready has kept its place, and any that has become so is behind them.
@@ -757,19 +892,30 @@ pub spec fn Queue.ready_count_at(self, level: Int) -> Int {
   lines.ready_count_at(@roster.lines.tasks, level)
 }
 
+// What that count would be just after a boost.
+pub spec fn Queue.boosted_count_at(self, level: Int) -> Int {
+  opaque
+  @roster.lines.tasks.entry_list().count(entry => @is_boosted_to(entry.key, entry.value, level))
+}
+
+// Whether a boost would leave a task ready at this level.
+spec fn Queue.is_boosted_to(self, id: TaskId, task: lines.Task, level: Int) -> Bool {
+  task.state is :ready and level == if @boost_picks(id) { 0 } else { task.level }
+}
+
 // The total that `waits` reports for a level.
 pub spec fn Queue.micros_waited(self, level: Int) -> Int {
   @roster.lines.micros_waited(level, @now)
 }
 
 // Whether each level's total has grown by just the time that tasks have spent ready there. They
-// stay at their levels until a boost comes, and are all at the top after it.
+// stay at their levels until a boost comes, and those that it picks are at the top after it.
 pub spec fn Queue.counts_ready_time(self, before: Queue) -> Bool {
   boost = min(@now.micros(), before.last_boost_micros() + @policy.boost_period.micros())
   every level: Int {
     @micros_waited(level)
       == before.micros_waited(level)
         + before.ready_count_at(level) * (boost - before.now.micros())
-        + if level == 0 { before.ready_count() * (@now.micros() - boost) } else { 0 }
+        + before.boosted_count_at(level) * (@now.micros() - boost)
   }
 }

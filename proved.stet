@@ -64,11 +64,16 @@ fn wake_after(edit queue: Queue, gap: Duration, task: TaskId) {
   claim if succeeds {
     gap >= 0s
       and queue.now.micros() == (old queue.now).micros() + gap.micros()
-      and is_charged(queue, old queue, task, 0s)
+      and (is_charged(queue, old queue, task, 0s) or is_passed_over(queue, old queue, task))
   }
 
   queue.advance(gap)
   queue.wake(task)
+}
+
+// Whether a boost has come, and left a task's time as it was.
+spec fn is_passed_over(after: Queue, before: Queue, id: TaskId) -> Bool {
+  after.last_boost_micros() > before.now.micros() and has_paid(after, before, id, 0)
 }
 
 // Whether a task has been charged for a run from `before.now`, less what a boost has forgotten.
@@ -207,10 +212,11 @@ fn make_call(edit queue: Queue, call: Call) -> Turn? {
   // A ready task is only charged for a turn that it was already due to pay for.
   claim every id: TaskId {
     if (old queue).ticket(id) is not none and queue.status(id) is some(task) {
-      if queue.boosts_by(queue.now) != queue.boosts_by(old queue.now) {
-        task.used == 0s and not queue.is_due_to_pay(id)
-      } else if not (old queue).is_due_to_pay(id) {
-        task.used == (old queue).status(id)?.used and not queue.is_due_to_pay(id)
+      if queue.boosts_by(queue.now) != queue.boosts_by(old queue.now)
+          and (old queue).boost_picks(id) {
+        task.used == 0s and queue.lender() != id
+      } else if (old queue).lender() != id {
+        task.used == (old queue).status(id)?.used and queue.lender() != id
       }
     }
   }
@@ -234,7 +240,10 @@ fn make_call(edit queue: Queue, call: Call) -> Turn? {
   }
 
   claim if old queue.run is some(before) and queue.run is some(run) {
-    run.task == before.task and run.lender == before.lender and run.started == before.started
+    run.task == before.task
+      and run.started == before.started
+      and (run.lender == before.lender
+        or queue.boosts_by(queue.now) != queue.boosts_by(old queue.now))
   }
 
   claim if old queue.run is none and result is none { queue.run is none }
@@ -249,6 +258,7 @@ fn make_call(edit queue: Queue, call: Call) -> Turn? {
 
   claim every id: TaskId { bill_for(id, call, old queue.run, queue.run) >= 0s }
 
+  proof mlfq.lifts_picked(queue)
   match call {
     :add => _ = queue.add()
     :next => return queue.next() catch _ { none }
@@ -267,7 +277,8 @@ spec fn turn_spans_boost(queue: Queue) -> Bool {
 }
 
 // No ready task starves. This makes any calls for as long as a task stays ready, and returns the
-// tasks that are given turns ahead of it from the next boost on.
+// tasks that are given turns ahead of it once a boost has picked it. With no limit, that's the next
+// boost.
 pub fn overtakers(edit queue: Queue, id: TaskId, calls: [Call]) -> List<TaskId> {
   // Each of them was in line before it, and none gets a second turn.
   claim every other in result {
@@ -278,8 +289,7 @@ pub fn overtakers(edit queue: Queue, id: TaskId, calls: [Call]) -> List<TaskId> 
 
   if queue.status(id)?.state != :ready { return [] }
   period = queue.policy.boost_period
-  first_period = queue.now / period
-  var served = List<TaskId>()
+  var served = List<TaskId>(), is_boosted = false
   for call in calls {
     invariant queue.ticket(id) is not none and queue.ticket(id) == (old queue).ticket(id)
     invariant every other: TaskId {
@@ -289,8 +299,7 @@ pub fn overtakers(edit queue: Queue, id: TaskId, calls: [Call]) -> List<TaskId> 
     }
 
     invariant identical(queue.policy, old queue.policy) and queue.now >= old queue.now
-    invariant queue.boosts_by(queue.now) == first_period
-      or (queue.status(id)?.used == 0s and not queue.is_due_to_pay(id))
+    invariant if is_boosted { queue.status(id)?.used == 0s and queue.lender() != id }
     invariant every other in served {
       (old queue).ticket(other) is not none and not (old queue).has_waited_longer(id, other)
     }
@@ -301,13 +310,21 @@ pub fn overtakers(edit queue: Queue, id: TaskId, calls: [Call]) -> List<TaskId> 
 
     invariant every other in served { served.count_of(other) == 1 }
 
-    is_boosted = queue.now / period != first_period
+    (began, is_due) = (queue.now, would_pick(queue, id))
     chosen = make_call(edit queue, call)?.task
     if queue.status(id)?.state != :ready { return served }
     if is_boosted and chosen is some(other) { served.push(other) }
+    if is_due and queue.now / period != began / period { is_boosted = true }
   }
 
   served
+}
+
+fn would_pick(queue: Queue, id: TaskId) -> Bool {
+  claim result == queue.boost_picks(id)
+
+  limit = queue.policy.boost_limit else return queue.status(id)?.state == :ready
+  queue.roster.lines.longest_ready(limit).has(id)
 }
 
 // Makes any calls, for as long as no boost comes and the task is there. Returns the microseconds

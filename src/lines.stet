@@ -1,6 +1,7 @@
 // The table of tasks, and the lines in which they stand: one for a turn, and one behind each task
 // that others wait on. It also measures how long tasks stand in the first.
 import sorted { Entry, SortedMap }
+import ./places { count_ahead, is_ahead, is_among_first }
 import ./waits { Waits, record }
 
 // A queue numbers its tasks from 0, and never uses a number twice.
@@ -11,8 +12,8 @@ pub type State = ready | running | blocked | waiting_on(TaskId)
 pub data Task {
   state: State,
   own_level: Size,
-  level: Size,  // Counting loans.
-  ticket: Int,  // Within a level, the lowest ticket goes first.
+  level: Size,   // Counting loans.
+  ticket: Size,  // Within a level, the lowest ticket goes first.
 }
 
 pub type Lines {
@@ -130,10 +131,8 @@ pub fn Lines.first_ready(self) -> TaskId? {
     if other.state is :ready { result is some(id) and @tasks[id].level <= other.level }
   }
 
-  claim every _, other in @tasks {
-    if other.state is :ready and result is some(id) and @tasks[id].level == other.level {
-      @tasks[id].ticket <= other.ticket
-    }
+  claim every other, task in @tasks {
+    if result is some(id) and @tasks[id].level == task.level { not is_ahead(@tasks, other, id) }
   }
 
   (try @ready.first()).key.2
@@ -176,9 +175,31 @@ pub fn Lines.next_waiter(self, id: TaskId) -> TaskId? {
 // Returns this many of the tasks that have been ready longest, whatever their levels, or all of
 // them if there are fewer.
 pub fn Lines.longest_ready(self, most: Int) -> List<TaskId> {
+  claim every id: TaskId { result.has(id) == is_among_first(@tasks, most, id) }
+
   var found = List<TaskId>()
   var last = (-1, TaskId(0))  // Ticket -1 comes before any real one.
   while found.size < most and @next_ready(last) is some(next) {
+    invariant found.all_distinct(id => id)
+    invariant every id: TaskId {
+      found.has(id)
+        == (@tasks.get(id) is some(task) and task.state is :ready and (task.ticket, id) <= last)
+    }
+
+    invariant every id in found { count_ahead(@tasks, id) < most }
+    invariant every id, task in @tasks {
+      if task.state is :ready and last < (task.ticket, id) { count_ahead(@tasks, id) >= found.size }
+    }
+
+    decreases most - found.size
+
+    proof places.counts_list(@tasks, next.1, found)
+    prove every id: TaskId {
+      if is_ahead(@tasks, next.1, id) { count_ahead(@tasks, id) > found.size }
+    } by {
+      places.has_fewer_ahead(@tasks, next.1, id)
+    }
+
     found.push(next.1)
     last = next
   }
@@ -189,8 +210,22 @@ pub fn Lines.longest_ready(self, most: Int) -> List<TaskId> {
 // Returns the least (ticket, task) of a ready task that's greater than this one. Each level's line
 // is in that order, so this visits just one task in each.
 fn Lines.next_ready(self, last: (Int, TaskId)) -> (Int, TaskId)? {
+  claim if result is some(next) { last < next and @is_ready_with(next.0, next.1) }
+  claim every id, task in @tasks {
+    if task.state is :ready and last < (task.ticket, id) {
+      result is some(next) and next <= (task.ticket, id)
+    }
+  }
+
   var least: (Int, TaskId)? = none
   for level in 0..@ended_waits.size {
+    invariant if least is some(next) { last < next and @is_ready_with(next.0, next.1) }
+    invariant every id, task in @tasks {
+      if task.state is :ready and task.level < level and last < (task.ticket, id) {
+        least is some(next) and next <= (task.ticket, id)
+      }
+    }
+
     next = @next_ready_at(level, last) else continue
     if least is some(other) and other < next { continue }
     least = next
@@ -201,9 +236,20 @@ fn Lines.next_ready(self, last: (Int, TaskId)) -> (Int, TaskId)? {
 
 // The same, at one level.
 fn Lines.next_ready_at(self, level: Int, last: (Int, TaskId)) -> (Int, TaskId)? {
+  claim if result is some(next) { last < next and @is_ready_with(next.0, next.1) }
+  claim every id, task in @tasks {
+    if task.state is :ready and task.level == level and last < (task.ticket, id) {
+      result is some(next) and next <= (task.ticket, id)
+    }
+  }
+
   var rest = @ready.iter().greater_than((level, last.0, last.1))
   (found, ticket, id) = (try rest.next()).key
   if found == level { (ticket, id) } else { none }
+}
+
+spec fn Lines.is_ready_with(self, ticket: Int, id: TaskId) -> Bool {
+  @tasks.get(id) is some(task) and task.state is :ready and task.ticket == ticket
 }
 
 // Whether two tasks wait on the same one, and the first isn't ahead of the second in its line.

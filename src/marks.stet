@@ -5,20 +5,42 @@
 // chain that it passes over, or to a crowd that has no time to forget. Ready and running tasks have
 // no marks, since a boost finds those anyway.
 import sorted { SortedMap }
+import ./chains { Links, all_end_within, ends_within, holder_of }
+import ./lifts { Boost }
 import ./lines { Task, TaskId }
+import ./roster { holders_exist }
 
 pub type Marks {
   blocked: Set<TaskId> = Set(),
   waiters: SortedMap<(TaskId, TaskId), ()> = SortedMap.new(),  // The keys are (holder, waiter).
 }
+  claim @waiters.is_valid()
 
 pub fn Marks.new() -> Marks { Marks {} }
 
 // Marks a task, and its chain as far as the first task that's marked already.
 pub fn Marks.add(edit self, tasks: Map<TaskId, Task>, id: TaskId) {
+  proved require tasks.has(id) and holders_exist(tasks)
+
+  claim if (old self).fits_but_for(tasks, id) { @fits(tasks) }
+  claim every other: TaskId {
+    if other == id or (old self).covers(tasks, other) { @covers(tasks, other) }
+  }
+
   var at = id
+  spec var unmarked = SpecMap.of(tasks)
   while tasks[at].state is :waiting_on(holder) {
+    invariant tasks.has(at)
+    invariant if (old self).fits_but_for(tasks, id) { @fits_but_for(tasks, at) }
+    invariant every other: TaskId {
+      if other == id or (old self).covers(tasks, other) { other == at or @covers(tasks, other) }
+    }
+
+    invariant every other: TaskId { unmarked.has(other) or @covers(tasks, other) }
+    decreases unmarked.size()
+
     if @waiters.put((holder, at), ()) is not none { return }
+    spec unmarked = unmarked.without(at)
     at = holder
   }
 
@@ -30,6 +52,13 @@ pub fn Marks.add(edit self, tasks: Map<TaskId, Task>, id: TaskId) {
 // The waiters ahead of it keep their marks until they're lifted, or else each short wait on a long
 // chain would walk all of it. A blocked holder doesn't, since a crowd of those would slow a boost.
 pub fn Marks.remove(edit self, tasks: Map<TaskId, Task>, used: Map<TaskId, Duration>, id: TaskId) {
+  proved require @fits(tasks)
+
+  claim @fits_but_for(tasks, id) and not @is_marked(id)
+  claim every other, time in used {
+    if other != id and time > 0s and (old self).covers(tasks, other) { @covers(tasks, other) }
+  }
+
   match tasks.get(id)?.state {
     some(:blocked) => @blocked.swap_remove(id)
     some(:waiting_on(holder)) => {
@@ -42,16 +71,45 @@ pub fn Marks.remove(edit self, tasks: Map<TaskId, Task>, used: Map<TaskId, Durat
 
 // Whether a task has to be marked while it's blocked or waiting.
 pub fn Marks.is_needed(self, used: Map<TaskId, Duration>, id: TaskId) -> Bool {
+  claim result == ((used.get(id) else 0s) > 0s or @has_waiter(id))
+
   (used.get(id) else 0s) > 0s or @first_waiter(id) is not none
 }
 
 // Returns these tasks, and each marked one whose chain ends at one of them or at a blocked task.
 // None of them is marked afterward.
 pub fn Marks.collect(edit self, ends: [TaskId]) -> List<TaskId> {
+  claim (old self).leads_to_just(ends, result)
+  claim @blocked.is_empty()
+  claim every link: (TaskId, TaskId) {
+    @waiters.has(link) == ((old @waiters).has(link) and not result.has(link.0))
+  }
+
   var found = ends + @blocked.keys()
   @blocked = Set()
   var done = 0
   while done < found.size {
+    invariant 0 <= done <= found.size
+    invariant every id: TaskId {
+      if ends.has(id) or (old @blocked).has(id) { found.has(id) }
+    }
+
+    invariant every id in found {
+      ends.has(id)
+        or (old @blocked).has(id)
+        or any holder in found { (old @waiters).has((holder, id)) }
+    }
+
+    invariant every link: (TaskId, TaskId) {
+      if @waiters.has(link) {
+        (old @waiters).has(link) and not found[..done].has(link.0)
+      } else if (old @waiters).has(link) {
+        found.has(link.0) and found.has(link.1)
+      }
+    }
+
+    decreases (@waiters.size, found.size - done)
+
     if @first_waiter(found[done]) is some(waiter) {
       _ = @waiters.remove((found[done], waiter))
       found.push(waiter)
@@ -65,7 +123,101 @@ pub fn Marks.collect(edit self, ends: [TaskId]) -> List<TaskId> {
 
 // Returns a marked task that waits on this one.
 fn Marks.first_waiter(self, holder: TaskId) -> TaskId? {
+  claim if result is some(waiter) { @waiters.has((holder, waiter)) }
+  claim every entry in @waiters.entries() { entry.key.0 != holder or result is not none }
+
   var rest = @waiters.iter().at_least((holder, TaskId(Int.min_value())))
   (found, waiter) = (try rest.next()).key
   if found == holder { waiter } else { none }
+}
+
+// Whether a task is marked, or is in a state that has no marks.
+pub spec fn Marks.covers(self, tasks: Map<TaskId, Task>, id: TaskId) -> Bool {
+  match tasks.get(id)?.state {
+    some(:blocked) => @blocked.has(id)
+    some(:waiting_on(holder)) => @waiters.has((holder, id))
+    else => true
+  }
+}
+
+pub spec fn Marks.is_marked(self, id: TaskId) -> Bool {
+  @blocked.has(id) or any entry in @waiters.entries() { entry.key.1 == id }
+}
+
+pub spec fn Marks.has_waiter(self, id: TaskId) -> Bool {
+  any entry in @waiters.entries() { entry.key.0 == id }
+}
+
+// Whether each mark is right for its task's state, and they run on to the end of each chain.
+pub spec fn Marks.fits(self, tasks: Map<TaskId, Task>) -> Bool { @fits_but_for(tasks, none) }
+
+// The same, though one task's mark may be missing.
+pub spec fn Marks.fits_but_for(self, tasks: Map<TaskId, Task>, gap: TaskId?) -> Bool {
+  (every id in @blocked { tasks.get(id)?.state == :blocked })
+    and every entry in @waiters.entries() {
+      holder_of(tasks, entry.key.1) == entry.key.0
+        and (gap == entry.key.0 or @covers(tasks, entry.key.0))
+    }
+}
+
+// Whether they fit, and cover every task that has used time.
+pub spec fn Marks.is_complete(self, tasks: Map<TaskId, Task>, used: Map<TaskId, Duration>) -> Bool {
+  opaque
+  @fits(tasks) and every id, time in used { time <= 0s or @covers(tasks, id) }
+}
+
+// Whether `found` has just these ends, the marked blocked tasks, and the marked waiters of its
+// tasks.
+pub spec fn Marks.leads_to_just(self, ends: [TaskId], found: [TaskId]) -> Bool {
+  (every id: TaskId {
+    if ends.has(id) or @blocked.has(id) { found.has(id) }
+  })
+    and (every entry in @waiters.entries() {
+      if found.has(entry.key.0) { found.has(entry.key.1) }
+    })
+    and every id in found {
+      ends.has(id) or @blocked.has(id) or any holder in found { @waiters.has((holder, id)) }
+    }
+}
+
+// A task that has no mark can change its state.
+pub proof fn still_fit(
+  marks: Marks,
+  after: Map<TaskId, Task>,
+  before: Map<TaskId, Task>,
+  id: TaskId,
+) {
+  require marks.fits_but_for(before, id), not marks.is_marked(id)
+  require every other: TaskId {
+    other == id or after.get(other)?.state == before.get(other)?.state
+  }
+
+  claim marks.fits_but_for(after, id)
+  claim marks.has_waiter(id) or marks.fits(after)
+}
+
+// From the picked tasks and the running one, the marks lead to just the covered tasks that are
+// lifted.
+pub proof fn lead_to_lifted(
+  marks: Marks,
+  boost: Boost,
+  tasks: Map<TaskId, Task>,
+  ends: [TaskId],
+  found: [TaskId],
+  id: TaskId,
+  links: Int,
+) {
+  require marks.fits(tasks), marks.leads_to_just(ends, found), ends_within(tasks, id, links)
+  require every end: TaskId {
+    ends.has(end) == (boost.lifts_end(tasks, end) and tasks.get(end)?.state != :blocked)
+  }
+
+  decreases max(links, 0)
+
+  claim found.has(id) == (marks.covers(tasks, id) and boost.lifts(tasks, id))
+
+  lifts.follows_holder(boost, tasks, id)
+  if holder_of(tasks, id) is some(holder) {
+    lead_to_lifted(marks, boost, tasks, ends, found, holder, links - 1)
+  }
 }

@@ -25,6 +25,8 @@ pub data Policy {
 
 pub fn Policy.level_count(self) -> Int { @upper_levels.size + 1 }
 
+pub fn Policy.limits_boosts(self) -> Bool { @boost_limit is not none }
+
 // Returns the length of a full turn at a level.
 pub fn Policy.slice_at(self, level: Size) -> Span {
   require level < @level_count()

@@ -25,7 +25,7 @@ pub fn Roster.put(
   id: TaskId,
   state: State,
   own_level: Size,
-  ticket: Int,
+  ticket: Size,
   now: Duration,
 ) {
   proved require own_level < @lines.level_count()
@@ -146,11 +146,13 @@ pub fn Roster.source_of_level(self, id: TaskId) -> TaskId {
   proved require @lines.tasks.has(id)
 
   claim chains.owes_level_to(@lines.tasks, id, result)
+  claim (result == id) == (@get(id)?.level == @get(id)?.own_level)
 
   var at = id
   spec var links = Links { count: 0 }
   loop {
     invariant @lines.tasks.has(at) and @get(at)?.level == @get(id)?.level
+    invariant at == id or @get(id)?.level != @get(id)?.own_level
     invariant links.count >= 0 and chains.lends_first(@lines.tasks, at, id, links.count)
     invariant reaches(@lines.tasks, at, id)
     invariant not chains.ends_within(@lines.tasks, at, links.count - 1)

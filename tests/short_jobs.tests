@@ -1,0 +1,78 @@
+// How long short jobs take among long ones, with a runner that works a millisecond at a time.
+import mlfq { BoostLimit, Policy, Queue, TaskId }
+
+type Job { added: Duration, work_left: Duration }
+
+// Returns how long each of 100 short jobs took, shortest first. They begin to come once the long
+// jobs have sunk, and fall evenly between the boosts.
+fn delays(
+  long_jobs: Size,
+  work: Duration,
+  boost_limit: BoostLimit?,
+  cuts_turns: Bool = true,
+) -> List<Duration> {
+  var queue = Queue(Policy { boost_limit }), jobs = Map<TaskId, Job>()
+  for _ in 0..long_jobs { _ = queue.add() }
+
+  var taken = List<Duration>(), next_arrival = 30s
+  while taken.size < 100 {
+    turn = queue.next() else panic("the long jobs never finish")
+    var length = 0s
+    most = min(turn.slice, jobs.get(turn.task)?.work_left else turn.slice)
+    while length < most and not (cuts_turns and queue.is_outranked()) {
+      queue.advance(1ms)
+      length += 1ms
+      if queue.now == next_arrival {
+        jobs[queue.add()] = Job { added: queue.now, work_left: work }
+        next_arrival += 1010ms
+      }
+    }
+
+    if edit jobs.get(turn.task) is some(job) { job.work_left -= length }
+    is_done = jobs.get(turn.task)?.work_left == 0s
+    if is_done { taken.push(queue.now - jobs[turn.task].added) }
+    queue.report(length, if is_done { :finished } else { :yielded })
+  }
+
+  taken.sorted()
+}
+
+test "a limit keeps short jobs quick among 100 long ones" {
+  (limit, usual_click, worst_click, usual_job) = each(
+    (1, 2ms, 12ms, 50ms),
+    (2, 2ms, 22ms, 50ms),
+    (5, 2ms, 52ms, 180ms),
+    (10, 2ms, 102ms, 4030ms),
+  )
+
+  clicks = delays(100, 2ms, limit)
+  expect clicks[50] == usual_click and clicks.last() == worst_click
+  expect delays(100, 50ms, limit)[50] == usual_job
+}
+
+test "with no limit, they wait behind every long job" {
+  expect delays(100, 2ms, none)[50] == 996ms
+  expect delays(100, 50ms, none)[50] == 5290ms
+}
+
+test "cutting turns short saves a click from waiting for a bottom slice to end" {
+  expect delays(1, 2ms, none, cuts_turns: false)[50] > 20ms
+  expect delays(1, 2ms, none)[50] == 2ms
+}
+
+test "the price of a limit is that long jobs get their turns further apart" {
+  (boost_limit, expected) = each<(BoostLimit?, Duration)>((none, 990ms), (2, 9s))
+  var queue = Queue(Policy { boost_limit })
+  var last_ran = Map.of(List.filled_by(100, _ => queue.add()), id => (id, 0s))
+  var longest_gap = 0s
+  while queue.now < 2m and queue.next() is some(turn) {
+    if queue.now > 1m {
+      longest_gap = max(longest_gap, queue.now - last_ran[turn.task])
+    }
+
+    queue.report(turn.slice, :yielded)
+    last_ran[turn.task] = queue.now
+  }
+
+  expect longest_gap == expected
+}
