@@ -557,6 +557,11 @@ fn Queue.boost(edit self, at: Duration) {
     counts_follow_boost(self, old self, level)
   }
 
+  // It raises no more ready tasks than the limit, counting loans.
+  claim if @policy.boost_limit is some(limit) { @moved_count(old self) <= limit } by {
+    moves_few(self, old self)
+  }
+
   lifted = match @policy.boost_limit {
     some(limit) => find_lifted(edit @marks, @roster, @run, limit)
     none => @used.keys()
@@ -692,6 +697,17 @@ proof fn counts_follow_boost(after: Queue, before: Queue, level: Int) {
   )
 }
 
+proof fn moves_few(after: Queue, before: Queue) {
+  require after.is_boosted(before)
+
+  claim if before.policy.boost_limit is some(limit) { after.moved_count(before) <= limit }
+
+  lifts_picked(before)
+  if before.policy.boost_limit is some(limit) {
+    places.first_are_few(before.roster.lines.tasks, limit, id => after.has_moved(before, id))
+  }
+}
+
 fn Queue.charge(edit self, id: TaskId, length: Duration) {
   proved require @run is none and @roster.get(id) is not none and length >= 0s
   proved require @used_by(id).micros() + length.micros() <= @most_used_at(@now)
@@ -801,6 +817,16 @@ pub spec fn Queue.is_boosted(self, before: Queue) -> Bool {
       @status(id) == before.status(id)
     }
   }
+}
+
+// Whether a task was ready, and is now at another level.
+pub spec fn Queue.has_moved(self, before: Queue, id: TaskId) -> Bool {
+  before.status(id)?.state == :ready and @status(id)?.level != before.status(id)?.level
+}
+
+pub spec fn Queue.moved_count(self, before: Queue) -> Int {
+  opaque
+  before.roster.lines.tasks.entry_list().count(entry => @has_moved(before, entry.key))
 }
 
 // Whether the same turn is out, whoever pays for it.

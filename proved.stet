@@ -2,6 +2,8 @@
 // proved.
 import ./mlfq { Outcome, Policy, Queue, Run, TaskId, Turn }
 import ./src/chains
+import ./src/lifts { Boost }
+import ./src/places
 
 // However two tasks' runs were split, the one that has used more time is never at a higher level.
 pub proof fn more_time_never_ranks_higher(queue: Queue, a: TaskId, b: TaskId) {
@@ -196,6 +198,31 @@ proof fn find_lender(queue: Queue, goal: TaskId, at: TaskId, depth: Int) {
   }
 }
 
+// A boost lifts the tasks that it picks, the running one and the blocked ones. It lifts a waiter
+// just if it lifts the task that it waits on.
+pub proof fn who_is_lifted(queue: Queue, id: TaskId) {
+  claim match queue.status(id)?.state {
+    some(:ready) => queue.boost_lifts(id) == queue.boost_picks(id)
+    some(:blocked) => queue.boost_lifts(id)
+    some(:waiting_on(holder)) => queue.boost_lifts(id) == queue.boost_lifts(holder)
+    some(:running) | none => queue.run?.task != id or queue.boost_lifts(id)
+  }
+
+  if queue.policy.boost_limit is some(limit) {
+    lifts.follows_holder(Boost { limit, running: queue.run?.task }, queue.roster.lines.tasks, id)
+  }
+}
+
+// Each task that's ahead of a picked one is picked too. So, by `overtakers`, the picked tasks get
+// the next turns, in order.
+pub proof fn picks_are_in_front(queue: Queue, first: TaskId, second: TaskId) {
+  claim if queue.has_waited_longer(first, second) and queue.boost_picks(second) {
+    queue.boost_picks(first)
+  }
+
+  places.has_fewer_ahead(queue.roster.lines.tasks, first, second)
+}
+
 pub type Call =
   | add
   | next
@@ -325,6 +352,48 @@ fn would_pick(queue: Queue, id: TaskId) -> Bool {
 
   limit = queue.policy.boost_limit else return queue.status(id)?.state == :ready
   queue.roster.lines.longest_ready(limit).has(id)
+}
+
+// Nor does a task that's passed over starve. This makes any calls for as long as a task stays
+// ready, and returns true once a boost has been followed by a turn.
+pub fn sees_boost_and_turn(edit queue: Queue, id: TaskId, calls: [Call]) -> Bool {
+  // The task never loses ground, and it has gained some by then.
+  claim if queue.status(id)?.state == :ready {
+    queue.count_ahead(id) <= (old queue).count_ahead(id)
+  }
+
+  claim if result { queue.count_ahead(id) < (old queue).count_ahead(id) }
+
+  if queue.status(id)?.state != :ready { return false }
+  period = queue.policy.boost_period
+  var is_boosted = false
+  spec var front = id  // The first task that the boost picked.
+  for call in calls {
+    invariant queue.ticket(id) is not none and identical(queue.policy, old queue.policy)
+    invariant queue.count_ahead(id) <= (old queue).count_ahead(id)
+    invariant if is_boosted {
+      queue.count_ahead(id) < (old queue).count_ahead(id) or goes_next(queue, front)
+    }
+
+    spec before = queue
+    spec front = if is_boosted { front } else { places.front(queue.roster.lines.tasks, id) }
+    began = queue.now
+    turn = make_call(edit queue, call)
+    if queue.status(id)?.state != :ready { return false }
+    proof places.moves_up(queue.roster.lines.tasks, before.roster.lines.tasks, id, front)
+    if is_boosted and turn is not none { return true }
+    if queue.now / period != began / period { is_boosted = true }
+  }
+
+  false
+}
+
+// Whether a task is at the front of the top level, and nothing can move it from there.
+spec fn goes_next(queue: Queue, id: TaskId) -> Bool {
+  queue.ticket(id) is not none
+    and queue.status(id)?.used == 0s
+    and queue.lender() != id
+    and every other: TaskId { not queue.has_waited_longer(other, id) }
 }
 
 // Makes any calls, for as long as no boost comes and the task is there. Returns the microseconds

@@ -15,6 +15,24 @@ test "after a boost, only the tasks that were in line first overtake one, and ju
   expect queue.status(tasks[2])?.state == :running
 }
 
+test "with a limit, each boost that's followed by a turn moves a task up, until one picks it" {
+  var queue = Queue(Policy { boost_limit: 2 })
+  tasks = List.filled_by(4, _ => queue.add())
+  for _ in tasks {
+    _ = queue.next()
+    queue.report(100ms, :yielded)
+  }
+
+  var calls: List<Call> = [:add, :advance(1s)]
+  for _ in 0..9 { calls += [:add, :next, :report(1ms, :yielded)] }
+  if each(true, false) {
+    expect sees_boost_and_turn(edit queue, tasks[3], calls)
+  } else {
+    expect overtakers(edit queue, tasks[3], calls + calls) == [tasks[2]]
+    expect queue.status(tasks[3])?.state == :running
+  }
+}
+
 test "a run that's split around a boost costs what the whole one does" {
   var queue = Queue()
   _ = queue.add()

@@ -25,6 +25,20 @@ pub spec fn is_among_first(tasks: Map<TaskId, Task>, most: Int, id: TaskId) -> B
   tasks.get(id)?.state == :ready and count_ahead(tasks, id) < most
 }
 
+// The task that's been ready longest, given any that's ready.
+pub spec fn front(tasks: Map<TaskId, Task>, id: TaskId) -> TaskId {
+  opaque
+
+  claim result == id or is_ahead(tasks, result, id)
+  claim count_ahead(tasks, result) == 0
+    and every other: TaskId { not is_ahead(tasks, other, result) }
+  decreases count_ahead(tasks, id)
+
+  ahead = tasks.entry_list().first_where(entry => is_ahead(tasks, entry.key, id)) else return id
+  proof has_fewer_ahead(tasks, ahead.key, id)
+  front(tasks, ahead.key)
+}
+
 // If each task that's counted in one table is counted in another, that count is no smaller.
 pub proof fn counts_no_more(
   few: Map<TaskId, Task>,
@@ -60,4 +74,47 @@ pub proof fn counts_list(tasks: Map<TaskId, Task>, id: TaskId, ahead: [TaskId]) 
 
 pub proof fn has_fewer_ahead(tasks: Map<TaskId, Task>, first: TaskId, second: TaskId) {
   claim if is_ahead(tasks, first, second) { count_ahead(tasks, first) < count_ahead(tasks, second) }
+}
+
+// No two ready tasks have the same number ahead, so there are no more of the first than there
+// should be.
+pub proof fn first_are_few(tasks: Map<TaskId, Task>, most: Int, is_counted: fn(TaskId) -> Bool) {
+  require most >= 0, every id, _ in tasks { not is_counted(id) or is_among_first(tasks, most, id) }
+
+  claim tasks.entry_list().count(entry => is_counted(entry.key)) <= most
+
+  prove every first: TaskId {
+    every second: TaskId {
+      if is_ahead(tasks, first, second) { count_ahead(tasks, first) < count_ahead(tasks, second) }
+    }
+  } by {
+    has_fewer_ahead(tasks, first, second)
+  }
+
+  counted = tasks.entry_list().filter(entry => is_counted(entry.key))
+  pigeonhole_in_range(counted, entry => count_ahead(tasks, entry.key), 0, most)
+}
+
+// If no task has come in ahead of this one, and one that was ahead has left, it has moved up.
+pub proof fn moves_up(
+  after: Map<TaskId, Task>,
+  before: Map<TaskId, Task>,
+  id: TaskId,
+  left: TaskId,
+) {
+  require every other: TaskId {
+    not is_ahead(after, other, id) or is_ahead(before, other, id)
+  }
+
+  claim count_ahead(after, id) <= count_ahead(before, id)
+  claim if is_ahead(before, left, id) and not is_ahead(after, left, id) {
+    count_ahead(after, id) < count_ahead(before, id)
+  }
+
+  counts_no_more(
+    after,
+    before,
+    (other, _) => is_ahead(after, other, id),
+    (other, _) => is_ahead(after, other, id),
+  )
 }
