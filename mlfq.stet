@@ -367,6 +367,10 @@ pub fn Queue.report(edit self, length: Duration, outcome: Outcome) fails Refusal
   ended = time_after(run.started, length)
   state = @state_after(run, outcome)
   @move_clock(max(@now, ended))
+
+  // A boost has come during the turn just if the last one is later than the turn's start.
+  prove (@boosts_by(@now) != @boosts_by(run.started))
+    == (@last_boost_micros() > run.started.micros())
   lender = @run.take()?.lender  // A boost may just have let it off.
 
   // A boost forgets the part of the run that came before it, just as if that was a run of its own.
@@ -515,8 +519,16 @@ fn Queue.remove(edit self, id: TaskId) {
     spec left = left.without(waiter)
   }
 
+  spec with_task = @roster.lines.tasks
   if @policy.limits_boosts() { @marks.remove(@roster.lines.tasks, @used, id) }
   @roster.remove(id, @now)
+
+  // It had no waiters left, so no mark leads to it.
+  proof if @policy.limits_boosts() {
+    marks.still_fit(@marks, @roster.lines.tasks, with_task, id)
+    prove not @marks.has_waiter(id)
+  }
+
   @used.swap_remove(id)
 }
 
@@ -642,7 +654,6 @@ fn lift(edit roster: Roster, edit used: Map<TaskId, Duration>, ids: [TaskId], no
   }
 
   for done, id in ids {
-    invariant roster.lines.keeps_waits(old roster.lines, now)
     invariant has_raised(roster, old roster, ids[..done])
     invariant every other: TaskId {
       used.get(other) == if ids[..done].has(other) { none } else { (old used).get(other) }
@@ -725,6 +736,14 @@ fn Queue.charge(edit self, id: TaskId, length: Duration) {
     other == id or @roster.get(other)?.own_level == (old @roster).get(other)?.own_level
   }
 
+  // No state has changed, so only this task's mark can be missing.
+  prove not @policy.limits_boosts() or @marks.fits(@roster.lines.tasks)
+  prove every other, time in @used {
+    if @policy.limits_boosts() and other != id and time > 0s {
+      @marks.covers(@roster.lines.tasks, other)
+    }
+  }
+
   if @policy.limits_boosts() and used > 0s { @marks.add(@roster.lines.tasks, id) }
 }
 
@@ -748,6 +767,13 @@ fn Queue.enter(edit self, id: TaskId, state: State) {
   @roster.put(id, state, own_level, @next_ticket, @now)
   proof if @policy.limits_boosts() {
     marks.still_fit(@marks, @roster.lines.tasks, old @roster.lines.tasks, id)
+  }
+
+  // Only this task's mark can be missing now.
+  prove every other, used in @used {
+    if @policy.limits_boosts() and other != id and used > 0s {
+      @marks.covers(@roster.lines.tasks, other)
+    }
   }
 
   if @policy.limits_boosts() and @marks.is_needed(@used, id) { @marks.add(@roster.lines.tasks, id) }

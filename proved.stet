@@ -219,8 +219,6 @@ pub proof fn picks_are_in_front(queue: Queue, first: TaskId, second: TaskId) {
   claim if queue.has_waited_longer(first, second) and queue.boost_picks(second) {
     queue.boost_picks(first)
   }
-
-  places.has_fewer_ahead(queue.roster.lines.tasks, first, second)
 }
 
 pub type Call =

@@ -66,7 +66,7 @@ pub proof fn level_stands(
     prove every waiter: TaskId {
       if holder_of(before, waiter) == id { after.get(waiter)?.level == before.get(waiter)?.level }
     } by {
-      follows_holder(boost, before, waiter)
+      follows_holder(boost, before, waiter)  // So the waiter is passed over too.
       level_stands(boost, after, before, waiter, depth + 1, links)
     }
   }

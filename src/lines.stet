@@ -180,13 +180,11 @@ pub fn Lines.longest_ready(self, most: Int) -> List<TaskId> {
   var found = List<TaskId>()
   var last = (-1, TaskId(0))  // Ticket -1 comes before any real one.
   while found.size < most and @next_ready(last) is some(next) {
-    invariant found.all_distinct(id => id)
     invariant every id: TaskId {
       found.has(id)
         == (@tasks.get(id) is some(task) and task.state is :ready and (task.ticket, id) <= last)
     }
 
-    invariant every id in found { count_ahead(@tasks, id) < most }
     invariant every id, task in @tasks {
       if task.state is :ready and last < (task.ticket, id) { count_ahead(@tasks, id) >= found.size }
     }
@@ -219,7 +217,6 @@ fn Lines.next_ready(self, last: (Int, TaskId)) -> (Int, TaskId)? {
 
   var least: (Int, TaskId)? = none
   for level in 0..@ended_waits.size {
-    invariant if least is some(next) { last < next and @is_ready_with(next.0, next.1) }
     invariant every id, task in @tasks {
       if task.state is :ready and task.level < level and last < (task.ticket, id) {
         least is some(next) and next <= (task.ticket, id)

@@ -88,7 +88,7 @@ pub proof fn first_are_few(tasks: Map<TaskId, Task>, most: Int, is_counted: fn(T
       if is_ahead(tasks, first, second) { count_ahead(tasks, first) < count_ahead(tasks, second) }
     }
   } by {
-    has_fewer_ahead(tasks, first, second)
+    has_fewer_ahead(tasks, first, second)  // Of any two ready tasks, one is ahead.
   }
 
   counted = tasks.entry_list().filter(entry => is_counted(entry.key))
