@@ -37,10 +37,11 @@ This prints `click finished at 13ms`, and then `backup finished at 303ms`. demo/
 | `add()` | Adds a task at the top level, and returns an id that means something only to this queue. |
 | `next()` | Starts a turn, and returns its `task`, `level` and `slice`, or none if no task is ready. |
 | `report(length, outcome)` | Ends the turn with `:finished`, `:yielded`, `:blocked` or `:waiting_on(other)`, which blocks and lends. |
+| `is_outranked()` | Says whether a turn is out and a ready task is above the level at which it began, or above the running task's level now. It changes nothing, and is never refused. |
 | `wake(task)` | Ends a block or a wait. A wait also ends when the other task finishes or is canceled. |
 | `advance(elapsed)` | Moves the clock, as when the runner has slept. During a turn, call it before `add` or `wake` to say how far into the run that happened. |
 | `cancel(task)` | Removes a task that isn't running. |
-| `status(task)` | Returns its `state`, its `level` counting loans, its `own_level`, and the time it has `used` since the last boost, counting what it has paid as a lender. |
+| `status(task)` | Returns its `state`, its `level` counting loans, its `own_level`, and the time it has `used` since a boost last lifted it, counting what it has paid as a lender. |
 | `waits()` | Returns each level's `count`, `longest`, `total_micros` and `mean()` of the waits for a turn. |
 | `size()`, `now`, `policy` | The number of tasks, the queue's clock, and its policy. |
 
@@ -48,7 +49,58 @@ One turn is out at a time. A call out of order, a time that's negative or would 
 
 To use this with a lock, report `:waiting_on(owner)` when a task finds it taken. When it's released, wake all of its waiters, so that those who lose the race wait on the new owner.
 
-A turn takes logarithmic time, about 0.2 µs with a million tasks. A new wait is checked for a deadlock, which takes a step for each task in the chain ahead of it or for each that waits behind it, whichever are fewer. A loan that starts or ends visits each task whose level it changes, a boost visits the tasks that were charged since the last one, and `waits()` visits every ready task. Finding and charging a lender takes a logarithmic step for each link between it and the borrower, and visits no other waiters.
+A turn takes logarithmic time, about 0.2 µs with a million tasks. A new wait is checked for a deadlock, which takes a step for each task in the chain ahead of it or for each that waits behind it, whichever are fewer. A loan that starts or ends visits each task whose level it changes, a boost with no limit visits the tasks that were charged since the last one, `is_outranked()` looks at two tasks, and `waits()` visits every ready task. Finding and charging a lender takes a logarithmic step for each link between it and the borrower, and visits no other waiters.
+
+## Keeping short jobs quick
+Among many long jobs, each boost floods the top level, and a new job waits behind them all. Even with one, it waits for a long slice to end. So limit the boosts, and cut a turn short when it's outranked:
+
+```stet
+import local/mlfq { Policy, Queue, TaskId }
+
+fn main() {
+  var queue = Queue(Policy { boost_limit: 2 }), work_left = Map<TaskId, Duration>()
+  for _ in 0..100 { work_left[queue.add()] = 1s }
+
+  var click: TaskId? = none
+  while queue.next() is some(turn) {
+    var length = 0s
+    while length < min(turn.slice, work_left[turn.task]) and not queue.is_outranked() {
+      length += 1ms  // A real runner would run a step of the job, and time it.
+      queue.advance(1ms)
+      if queue.now == 30.45s {
+        task = queue.add()
+        work_left[task] = 2ms
+        click = task
+      }
+    }
+
+    work_left[turn.task] -= length
+    queue.report(length, if work_left[turn.task] > 0s { :yielded } else { :finished })
+    if turn.task == click { Console.print("the click took {queue.now - 30.45s}") }
+  }
+}
+```
+
+This prints `the click took 2ms`. `is_outranked()` is only advice. An equal level is no reason, the run so far doesn't count, and a turn that's cut short is reported and charged like any other.
+
+With a `boost_limit` of N, a boost picks the N tasks that have been ready longest, whatever their levels. It lifts those, the running task and every blocked task. A task that waits on another is lifted just if the far end of its chain is. The rest are passed over, and keep their time, level and place in line.
+
+**To choose a limit,** keep N times the sum of the allowances well under the period, so that the lifted jobs have sunk again long before the next boost. With the default times, that's 1 to 3. A click that comes just after a boost waits for about N top slices. This is how long jobs take among 100 long ones, with a runner like the one above:
+
+| Limit | 2ms click, median | 2ms click, worst | 50ms job, median |
+|-|-|-|-|
+| 1 | 2ms | 12ms | 50ms |
+| 2 | 2ms | 22ms | 50ms |
+| 5 | 2ms | 52ms | 180ms |
+| 10 | 2ms | 102ms | 4s |
+| none | 1s | 1s | 5.3s |
+
+**A limit has a price.**
+- Long jobs get their turns further apart. Each of those 100 waits up to 9s with a limit of 2, and 1s with none.
+- A long job that has become interactive may be passed over for a while. It stays low until a boost picks it, or finds it running or blocked.
+- A crowd of tasks that are new, or were blocked at a boost, can still fill the top level.
+
+**The cost of a boost** with a limit is a logarithmic step at each level for each task that it picks. Then it takes one for each task whose time it forgets, and for each link ahead of a waiter that had used time or is the lender, in the chains that it lifts. It doesn't visit the tasks that it passes over, or blocked ones that have used no time and aren't in such a chain. Beside 500,000 of either, a boost with a limit of 2 takes microseconds. To make that possible, a new wait marks the chain ahead of it, which takes a step for each link that hasn't been marked since it was last lifted.
 
 ## Who pays for a loan
 Loans pass along a chain of waits. A turn is on a loan if it begins above the task's own level, and then one lender pays for it, as well as the borrower.
@@ -56,21 +108,22 @@ Loans pass along a chain of waits. A turn is on a loan if it begins above the ta
 - **The slice** is the lent level's, or what's left of the lender's allowance there if that's less.
 - **The report adds the whole length to the lender's time,** whatever the outcome, and even beyond the slice. The lender sinks as if it had run, and then lends only the level that it has. If the borrower finishes, that comes before its waiters are woken.
 - **A lender that's woken during the turn still pays,** and keeps its place among the ready tasks. If it's canceled, nobody pays in its stead.
-- **A boost lets the lender off,** if it comes after the turn begins and by the end of its report.
+- **A boost that lifts the lender lets it off,** if it comes after the turn begins and by the end of its report. A lender that's passed over pays the whole length.
 
 ## The policy
-Level 0 is the highest. The bottom level has no allowance, and every time has to be positive. This is the default:
+Level 0 is the highest. The bottom level has no allowance, and every time has to be positive, as does a boost limit. This is the default:
 
 ```stet
 Policy {
   upper_levels: [Level { slice: 10ms, allowance: 20ms }, Level { slice: 20ms, allowance: 80ms }],
   bottom_slice: 80ms,
   boost_period: 1s,
+  boost_limit: none,
 }
 ```
 
 ## Limits
-- **Boosts don't slow down under load.** With the default policy and 50 or more long jobs, each boost comes before any turn below the top level, so a new short job waits behind them all: 500ms for 50, and 10s for 1,000. Choose a period that's well over the top allowance times the number of long jobs.
+- **Boosts don't slow down under load.** With the default policy and 50 or more long jobs, each boost comes before any turn below the top level, so a new short job waits behind them all: 500ms for 50, and 10s for 1,000. Set a boost limit, or choose a period that's well over the top allowance times the number of long jobs.
 - **A run of 0s costs nothing,** and brings no boost closer, so tasks that always report 0s can starve the levels below. The queue reads no clock, so measure a run as the difference of two readings, and don't round that down.
 - **An id from another queue isn't detected.** Each queue numbers its tasks from 0, so the call acts on whichever task has that number here.
 - **Tasks can't wait on each other in a circle,** even if a wake would have broken it. The report that would close one fails with `:deadlock`.
@@ -79,17 +132,19 @@ Policy {
 These hold for every policy and every sequence of calls. The claims are in mlfq.stet, and the laws that follow from them are in proved.stet. They speak of tasks as `status` shows them, and trust the lengths that the runner reports.
 - **Splitting a run never avoids demotion.** A run is added in full to the task's time, whether it yields, blocks or waits. If it spans a boost, the task's time is just the part after that. So a run that's split over two turns in a row never costs less than a whole one that's reported at the same time, wherever the boosts fall and however the clock is advanced. It costs the same if no time passes but its own. A task's own level follows from its time alone, and more time never means a higher level.
 - **A slice is its level's full one, or what's left of the allowance if that's less.** On a loan, that's the lender's allowance.
-- **Every turn is paid for by a task that has earned its level:** the one that runs, or else the lender that's chosen as above. The lender pays the whole length, however the run ends, unless it's canceled or a boost comes.
+- **Every turn is paid for by a task that has earned its level:** the one that runs, or else the lender that's chosen as above. The lender pays the whole length, however the run ends, unless it's canceled or a boost lifts it.
 - **Nobody overspends an allowance.** Of the turns that begin and end between two boosts, those that a task takes at its own level and those that it pays for as a lender add up, at each level, to no more than its allowance, if they keep to their slices.
 - **Splitting a slice never makes a loan cheaper.** Over such turns, a task's time grows by just the sum of the runs that it made or was the lender of, whether they yield, block or wait.
 - **A report charges no task but the one that ran and its one lender.**
 - **The next task comes from the highest level that has a ready one,** counting loans, and there's a turn whenever a task is ready and no turn is out.
 - **Within a level, the task that's been ready longest goes first.** Neither a boost nor a loan changes that order. The proof leaves open the order of tasks that became ready in the same call.
-- **No ready task starves.** From the next boost until its turn, only tasks that were in line already can go ahead of it, and each just once. That boost only comes if the runner lets time pass, so runs that are all reported as 0s can hold the lower levels up forever.
+- **No ready task starves.** From the boost that picks it until its turn, only tasks that were ahead of it and were picked too can go first, and each just once. With no limit, that's the next boost. With any limit, the number of tasks that have been ready for longer never grows, and it falls whenever a boost is followed by another task's turn. A boost only comes if the runner lets time pass, so runs that are all reported as 0s can hold the lower levels up forever.
 - **A loan lasts just as long as its wait.** A task is never below one that waits on it. It's above its own level only while a task that has earned that level waits on it, directly or through others.
 - **Tasks never wait in a circle.** The report that would close one is refused, and no other wait is refused as a deadlock.
 - **A wait ends when the waiter is woken or the task that it waits on goes, and never sooner.** Apart from that, a call changes the state of no task but the one that it's about, and a refused call changes nothing.
-- **A boost comes at each multiple of the period, and at no other time.** It lifts every task to the top, though the running one is then charged for the rest of its run.
+- **A boost comes at each multiple of the period, and at no other time.** It lifts to the top every task if there's no limit, and otherwise just those that are named above, as they stood before the call. The running one is then charged for the rest of its run. The boost leaves the others' times and levels as they were.
+- **With a limit of N, a boost raises at most N ready tasks,** counting loans.
+- **`is_outranked()` says yes just when the table of calls says that it does.**
 - **No task is lost.** It stays until it finishes or is canceled, and never waits on a task that's gone. Its id is never given out again.
 - **A call is refused just for the reasons under Calls,** and with the `Refusal` that says which.
 - **All the time that a task spends ready is reported once, at the level where it was spent.** This is about each level's `total_micros`.
@@ -98,12 +153,14 @@ These hold for every policy and every sequence of calls. The claims are in mlfq.
 ## What's checked at run time
 The counters of ids, turns and waits panic if they overflow, which none does below 2^56. `mean()` panics on a `Waits` of your own making whose mean doesn't fit in an Int.
 
-Building a `Policy` or a `Level` with a time that isn't positive panics, so check one that comes from outside with `Span.of(time)`. A policy's `slice_at` panics on a level that it doesn't have, and its `standing` on a negative time.
+Building a `Policy` or a `Level` with a time that isn't positive panics, and so does a boost limit below 1. Check one that comes from outside with `Span.of(time)` or `BoostLimit.of(n)`. A policy's `slice_at` panics on a level that it doesn't have, and its `standing` on a negative time.
 
 ## What's only tested
 - How ready time is divided into waits, which gives `count`, `longest` and `mean()`.
 - The order in which a task's waiters become ready when it goes.
+- That advancing over several boosts at once is the same as advancing to each in turn.
+- How long short jobs take among long ones, and how far apart the long ones' turns are.
 - `size()`.
-- Speed: test/scale.stet runs a million tasks, and prints the times. test/shapes.stet checks that waits in several shapes don't take quadratic time.
+- Speed: test/scale.stet runs a million tasks, and prints the times. test/shapes.stet checks that waits in several shapes don't take quadratic time, and test/crowds.stet that a boost with a limit and `is_outranked()` visit no crowd.
 
-Besides the example tests, the queue is compared with a plain model after every call, on random policies and calls. Another test floods it with new tasks, and times the gaps between the old ones' turns.
+Besides the example tests, the queue is compared with a plain model after every call, on random policies and calls, with and without a boost limit. Another test floods it with new tasks, and times the gaps between the old ones' turns.
