@@ -585,7 +585,10 @@ fn Queue.boost(edit self, at: Duration) {
 
   prove every id in lifted { @roster.lines.tasks.has(id) and (old self).boost_lifts(id) }
   prove every id, used in @used { used <= 0s or lifted.has(id) == (old self).boost_lifts(id) }
-  lift(edit @roster, edit @used, lifted, at)
+  raise(edit @roster, lifted, at)
+
+  // Emptying the map an entry at a time could double the cost of a boost that has no limit.
+  if @policy.limits_boosts() { forget(edit @used, lifted) } else { @used = Map() }
 
   // A lender that's lifted is let off altogether.
   if edit @run is some(run) and run.lender is some(lender) {
@@ -643,24 +646,31 @@ fn find_lifted(edit marked: Marks, roster: Roster, run: Run?, limit: BoostLimit)
   lifted
 }
 
-// Forgets these tasks' time, and puts them at the top level.
-fn lift(edit roster: Roster, edit used: Map<TaskId, Duration>, ids: [TaskId], now: Duration) {
+// Puts these tasks at the top level.
+fn raise(edit roster: Roster, ids: [TaskId], now: Duration) {
   proved require every id in ids { roster.lines.tasks.has(id) }
 
   claim roster.lines.keeps_waits(old roster.lines, now)
   claim has_raised(roster, old roster, ids)
+
+  for done, id in ids {
+    invariant has_raised(roster, old roster, ids[..done])
+
+    task = roster.lines.tasks[id]
+    roster.put(id, task.state, 0, task.ticket, now)
+  }
+}
+
+fn forget(edit used: Map<TaskId, Duration>, ids: [TaskId]) {
   claim every id: TaskId {
     used.get(id) == if ids.has(id) { none } else { (old used).get(id) }
   }
 
   for done, id in ids {
-    invariant has_raised(roster, old roster, ids[..done])
     invariant every other: TaskId {
       used.get(other) == if ids[..done].has(other) { none } else { (old used).get(other) }
     }
 
-    task = roster.lines.tasks[id]
-    roster.put(id, task.state, 0, task.ticket, now)
     used.swap_remove(id)
   }
 }
