@@ -666,13 +666,7 @@ fn forget(edit used: Map<TaskId, Duration>, ids: [TaskId]) {
     used.get(id) == if ids.has(id) { none } else { (old used).get(id) }
   }
 
-  for done, id in ids {
-    invariant every other: TaskId {
-      used.get(other) == if ids[..done].has(other) { none } else { (old used).get(other) }
-    }
-
-    used.swap_remove(id)
-  }
+  for id in ids { used.swap_remove(id) }
 }
 
 // Whether these tasks' own levels are now the top one, and nothing else has changed but loans.
