@@ -1,7 +1,7 @@
 # Notes
 
 ## Open questions
-None.
+- **May an interrupted task go ahead of the tasks that a boost picked during its turn?** The ticket gives it back its place, but rule 5 gives those tasks the next turns, and the ticket doesn't name that rule. So rule 5 stands: the task goes behind them, and stays ahead of every other task that it was ahead of. It still keeps the rest of its slice. To put it first, rule 5 would need an exception.
 
 ## Rules that must always hold
 1. Time used at a level adds up across yields and blocks, so splitting a run never avoids demotion.
@@ -15,6 +15,8 @@ None.
 9. What a lender pays adds up across the borrower's yields, blocks and waits, so splitting a slice into shorter runs never keeps the loan at its level for longer.
 10. A report charges no task but the one that ran and its one lender.
 11. With a boost limit of N, a boost raises the level of at most N ready tasks, counting loans.
+12. However often a task is interrupted, the turns that it takes from one place in line add up to no more than the first one's slice, if they keep to their slices.
+13. A runner that never reports `:interrupted` gets the answers that it would if there were no such outcome, and as quickly.
 
 ## Other rules
 - Boosts come at each multiple of the period, whatever the load.
@@ -22,6 +24,9 @@ None.
 - A boost sees the tasks as they are when the clock reaches it, so one that comes during a report is before its charges and outcome.
 - A boost during a turn lets the lender off only if it lifts that lender. It stays let off even if a later boost in the same turn passes it over.
 - A turn is outranked just if a ready task is above the level at which it began, or above the running task's level now. That's only advice.
+- `:interrupted` is charged and refused just like a yield. It's simply a yield unless the length is less than the turn's slice, and the turn was outranked just before the report, so before any boost that the report brings.
+- Otherwise the task gets back its place in line, though behind any task that a boost picked during the turn or its report. It counts as ready since it took that place, for a boost's picks too, but a new wait for a turn begins at the report.
+- That task's next turn, at any level, is what was left of the slice, or the slice that it would otherwise get if that's less. A boost or a loan doesn't forget what was left, and the turn after that isn't affected, unless this one is interrupted too.
 - The queue reads no clock: its time moves only by reports and `advance`. A run of 0s costs nothing and brings no boost closer, so rule 5 relies on the runner to let time pass.
 - An id from another queue isn't detected. It names whichever task has that number here.
 - A wait that would close a circle is refused.
