@@ -10,7 +10,7 @@ must only panic explicitly
 
 import ./src/chains
 import ./src/lifts { Boost }
-import ./src/lines
+import ./src/lines { Task }
 import ./src/marks { Marks }
 import ./src/places
 import ./src/policy
@@ -33,8 +33,9 @@ pub data Turn { task: TaskId, level: Size, slice: Duration }
 pub type Outcome =
   | finished
   | yielded
-  | blocked             // Until it's woken.
+  | blocked  // Until it's woken.
   | waiting_on(TaskId)  // Until it's woken or that task is gone. Meanwhile it lends its level.
+  | interrupted  // The runner stopped it. That's a yield, unless it was cut short while outranked.
 
 pub data Status {
   state: State,
@@ -70,7 +71,9 @@ internal data Run {
   // The task that pays for a turn on a loan, until a boost lifts it. It may have been canceled.
   lender: TaskId?,
   level: Size,  // The one at which the turn began.
+  slice: Duration,
   started: Duration,
+  place: Size,  // The ticket that the task gets back if the turn is cut short.
   is_woken: Bool = false,
 }
 
@@ -80,6 +83,8 @@ pub type Queue {
   internal readonly roster: Roster,  // The laws in proved.stet read this and the run.
   // Only the tasks charged since they were last lifted are here, so a boost needn't visit the rest.
   used: Map<TaskId, Duration> = Map(),
+  // What's left of the slice of each ready task whose last turn was cut short.
+  slices_left: Map<TaskId, Span> = Map(),
   marks: Marks = Marks(),  // There are none unless boosts have a limit.
   internal readonly run: Run? = none,
   next_id: Size = 0,
@@ -232,7 +237,13 @@ pub fn Queue.next(edit self) -> Turn? fails Refusal {
   }
 
   claim if succeeds and result is some(turn) {
-    @run == Run { task: turn.task, lender: @lender(), level: turn.level, started: @now }
+    @run is some(run)
+      and run.task == turn.task
+      and run.level == turn.level
+      and run.slice == turn.slice
+      and run.started == @now
+      and run.place == (old self).ticket(turn.task)
+      and not run.is_woken
   }
 
   claim every id: TaskId { @status(id)?.used == (old self).status(id)?.used }
@@ -245,19 +256,21 @@ pub fn Queue.next(edit self) -> Turn? fails Refusal {
 
   if @run is not none { fail :turn_in_progress }
   id = try @roster.lines.first_ready()
-  level = @roster.lines.tasks[id].level
+  Task { level, ticket: place, .. } = @roster.lines.tasks[id]
   payer = @roster.source_of_level(id)
   standing = @policy.standing(@used_by(payer))
 
   // The slice is worked out from the time that the payer has used, which gives the turn's level.
   proof policy.level_is_unique(@policy, @used_by(payer).micros(), level, standing.level)
+  slice = min(standing.slice, @slices_left.swap_remove(id) else standing.slice)
+  lender: TaskId? = if payer == id { none } else { payer }
   @enter(id, :running)
-  @run = Run { task: id, lender: if payer == id { none } else { payer }, level, started: @now }
-  Turn { task: id, level, slice: standing.slice }
+  @run = Run { task: id, lender, level, slice, started: @now, place }
+  Turn { task: id, level, slice }
 }
 
 // Whether a ready task is above the level at which the turn began, or above the running task's
-// level now. This is only advice, and a turn that's cut short is reported like any other.
+// level now. This is only advice. A runner that takes it reports the turn as interrupted.
 pub fn Queue.is_outranked(self) -> Bool {
   claim terminates
   claim result == any id: TaskId { @outranks_turn(id) }
@@ -270,6 +283,9 @@ pub fn Queue.is_outranked(self) -> Bool {
 
 // Ends the turn. The task is charged for the whole length, even if that's more than its slice. If
 // it ran on a lent level, so is its lender.
+//
+// A turn is cut short if it's interrupted before its slice ends, and while it's outranked. Then the
+// task gets back its place in line, and its next turn is no longer than the rest of that slice.
 pub fn Queue.report(edit self, length: Duration, outcome: Outcome) fails Refusal {
   claim terminates
   claim if succeeds { @run is none } else { identical(self, old self) }
@@ -366,6 +382,7 @@ pub fn Queue.report(edit self, length: Duration, outcome: Outcome) fails Refusal
   run = @run else fail :no_turn_in_progress
   ended = time_after(run.started, length)
   state = @state_after(run, outcome)
+  is_cut_short = outcome is :interrupted and length < run.slice and @is_outranked()
   @move_clock(max(@now, ended))
 
   // A boost has come during the turn just if the last one is later than the turn's start.
@@ -391,14 +408,21 @@ pub fn Queue.report(edit self, length: Duration, outcome: Outcome) fails Refusal
 
   // The charges took no time. Saying so here saves the prover a long search.
   prove @counts_ready_time(old self)
-  if state is some(next) { @enter(run.task, next) } else { @remove(run.task) }
+  if is_cut_short {
+    @slices_left[run.task] = run.slice - length
+    @enter(run.task, :ready, run.place)
+  } else if state is some(next) {
+    @enter(run.task, next)
+  } else {
+    @remove(run.task)
+  }
 }
 
 // Returns none for a task that has finished.
 fn Queue.state_after(self, run: Run, outcome: Outcome) -> State? fails Refusal {
   match outcome {
     :finished => none
-    :yielded => :ready
+    :yielded | :interrupted => :ready
     :blocked | :waiting_on(_) if run.is_woken => :ready
     :blocked => :blocked
     :waiting_on(holder) if @roster.get(holder) is none => :ready  // That wait is over already.
@@ -530,6 +554,7 @@ fn Queue.remove(edit self, id: TaskId) {
   }
 
   @used.swap_remove(id)
+  @slices_left.swap_remove(id)
 }
 
 // A sum of Durations would be clamped, which would stop the clock and so the boosts.
@@ -753,8 +778,9 @@ fn Queue.charge(edit self, id: TaskId, length: Duration) {
 
 fn Queue.used_by(self, id: TaskId) -> Duration { @used.get(id) else 0s }
 
-// Puts a task in a state, at the back of the level that it has earned or been lent.
-fn Queue.enter(edit self, id: TaskId, state: State) {
+// Puts a task in a state, at the level that it has earned or been lent. It goes to the back, unless
+// it's given a place.
+fn Queue.enter(edit self, id: TaskId, state: State, place: Size? = none) {
   proved require if state is :waiting_on(holder) { @roster.get(holder) is not none }
   proved require if state is :waiting_on(holder) { not @leads_to(holder, id) }
   proved require state is not :ready or @ticket(id) is none
@@ -768,7 +794,7 @@ fn Queue.enter(edit self, id: TaskId, state: State) {
 
   own_level = @policy.standing(@used_by(id)).level
   if @policy.limits_boosts() { @marks.remove(@roster.lines.tasks, @used, id) }
-  @roster.put(id, state, own_level, @next_ticket, @now)
+  @roster.put(id, state, own_level, place else @next_ticket, @now)
   proof if @policy.limits_boosts() {
     marks.still_fit(@marks, @roster.lines.tasks, old @roster.lines.tasks, id)
   }
@@ -955,7 +981,7 @@ pub spec fn Queue.boosted_count_at(self, level: Int) -> Int {
 }
 
 // Whether a boost would leave a task ready at this level.
-spec fn Queue.is_boosted_to(self, id: TaskId, task: lines.Task, level: Int) -> Bool {
+spec fn Queue.is_boosted_to(self, id: TaskId, task: Task, level: Int) -> Bool {
   task.state is :ready and level == if @boost_picks(id) { 0 } else { task.level }
 }
 

@@ -34,7 +34,7 @@ fn main() {
     ending = match outcome {
       :finished => ", finished"
       :waiting_on(_) => ", waits"
-      :yielded | :blocked => ""
+      :yielded | :blocked | :interrupted => ""
     }
 
     start = "{queue.now.ms()}".pad_start(3)

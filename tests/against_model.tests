@@ -1,4 +1,4 @@
-import mlfq { Level, Outcome, Policy, Queue, TaskId }
+import mlfq { BoostLimit, Level, Outcome, Policy, Queue, TaskId }
 import random
 import ./model { Model }
 
@@ -73,11 +73,17 @@ fn Pair.step(edit self, edit rng: random.Rng) {
   }
 }
 
-fn compare(policy: Policy, edit rng: random.Rng) {
+// Stops any turn that's out, often for a new task and often before its slice ends.
+fn Pair.interrupt(edit self, edit rng: random.Rng) {
+  if @queue.size() < 10 and rng.below(3) == 0 { @add() }
+  @report(micros(edit rng, 4) - 1us, :interrupted)
+}
+
+fn compare(policy: Policy, edit rng: random.Rng, interrupts: Bool) {
   var pair = Pair { queue: Queue(policy), model: Model(policy) }
   for _ in 0..=rng.below(8) { pair.add() }
   for _ in 0..300 {
-    pair.step(edit rng)
+    if interrupts and rng.below(5) == 0 { pair.interrupt(edit rng) } else { pair.step(edit rng) }
     expect pair.queue.now == pair.model.now
     expect pair.queue.is_outranked() == pair.model.is_outranked()
     for id in pair.ids { expect pair.queue.status(id) == pair.model.status(id) }
@@ -90,7 +96,7 @@ fn compare(policy: Policy, edit rng: random.Rng) {
 test "the queue agrees with a plain model after every call" (seed: u64) {
   var rng = random.new(seed)
   policy = random_policy(edit rng)
-  compare(policy, edit rng)
+  compare(policy, edit rng, interrupts: false)
 }
 
 test "so does a queue whose boosts have a limit" (seed: u64) {
@@ -100,5 +106,13 @@ test "so does a queue whose boosts have a limit" (seed: u64) {
 
   // With a short period, one turn or one call often spans several boosts.
   if rng.below(2) == 0 { policy.boost_period = micros(edit rng, 30) }
-  compare(policy, edit rng)
+  compare(policy, edit rng, interrupts: false)
+}
+
+test "so does a queue whose turns are interrupted" (seed: u64) {
+  var rng = random.new(seed)
+  var policy = random_policy(edit rng)
+  policy.boost_limit = BoostLimit.of(rng.below(4))
+  if rng.below(2) == 0 { policy.boost_period = micros(edit rng, 60) }
+  compare(policy, edit rng, interrupts: true)
 }

@@ -10,17 +10,21 @@ type Job {
   used: Duration = 0s,
   wait_level: Size = 0,
   waited: Duration = 0s,
+  slice_left: Duration? = none,
 }
 
 pub type Model {
   policy: Policy,
-  jobs: List<Job> = [],  // In the order that they last changed state.
+  jobs: List<Job> = [],  // In the order that they last changed state, unless interrupted.
   pub readonly now: Duration = 0s,
   since_boost: Duration = 0s,
   run_so_far: Duration = 0s,
   run_before_boost: Duration = 0s,
   was_woken: Bool = false,
   turn_level: Size = 0,
+  turn_slice: Duration = 0s,
+  // The tasks that the running one goes behind if it gets its place back.
+  ahead: List<TaskId> = [],
   lender: TaskId? = none,  // Of the latest turn, until a boost lets it off.
   ended_waits: List<(Size, Duration)> = [],
 }
@@ -67,17 +71,20 @@ pub fn Model.next(edit self) -> Turn? {
   level = @level_of(job)
   payer = @payer_for(job, level)
   @lender = if level < job.level { payer.id } else { none }
-  slice = match @policy.upper_levels.get(level) {
+  var slice = match @policy.upper_levels.get(level) {
     none => @policy.bottom_slice
     some(limits) => min(limits.slice, limits.allowance - payer.used_here)
   }
 
+  if @jobs[@position(job.id)].slice_left.take() is some(left) and left < slice { slice = left }
+  @ahead = @jobs[..@position(job.id)].filter(other => other.state is :ready).map(other => other.id)
   @ended_waits.push((level, job.waited))
   @set_state(job.id, :running)
   @run_so_far = 0s
   @run_before_boost = 0s
   @was_woken = false
   @turn_level = level
+  @turn_slice = slice
   Turn { task: job.id, level, slice }
 }
 
@@ -89,6 +96,7 @@ pub fn Model.is_outranked(self) -> Bool {
 
 pub fn Model.report(edit self, length: Duration, outcome: Outcome) {
   id = @running() else panic("no turn")
+  was_outranked = @is_outranked()
   while @run_so_far < length { @tick() }
   for _ in @run_before_boost.micros()..length.micros() { @charge_microsecond(id) }
   if @lender is some(lender) and @status(lender) is not none {
@@ -101,8 +109,16 @@ pub fn Model.report(edit self, length: Duration, outcome: Outcome) {
     :blocked if not @was_woken => @set_state(id, :blocked)
     :waiting_on(holder) if not @was_woken and @status(holder) is not none =>
       @set_state(id, :waiting_on(holder))
+    :interrupted if was_outranked and length < @turn_slice => @put_back(id, @turn_slice - length)
     else => @set_state(id, :ready)
   }
+}
+
+fn Model.put_back(edit self, id: TaskId, slice_left: Duration) {
+  @set_state(id, :ready)
+  job = @jobs.remove(@position(id))
+  at = @jobs.find_last_where(other => @ahead.has(other.id)) else -1
+  @jobs.insert(at + 1, Job { ..job, slice_left })
 }
 
 fn Model.charge_microsecond(edit self, id: TaskId) {

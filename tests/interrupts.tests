@@ -1,0 +1,154 @@
+// These use the default times, so a boost comes every second.
+import mlfq { Outcome, Policy, Queue, TaskId, Turn }
+import ./helpers { run }
+
+// Two jobs sink to the bottom level, and the first one's turn begins at 200ms.
+fn two_jobs(edit queue: Queue) -> (TaskId, TaskId) {
+  (a, b) = (queue.add(), queue.add())
+  for job in [a, b] { run(edit queue, job, 100ms, :yielded) }
+  expect queue.next() == Turn { task: a, level: 2, slice: 80ms }
+  (a, b)
+}
+
+// Interrupts the turn for a new task, and returns that.
+fn interrupt_after(edit queue: Queue, length: Duration) -> TaskId {
+  queue.advance(length)
+  task = queue.add()
+  queue.report(length, :interrupted)
+  task
+}
+
+fn click_after(edit queue: Queue, length: Duration) {
+  click = interrupt_after(edit queue, length)
+  run(edit queue, click, 2ms, :finished)
+}
+
+// Both jobs get a full slice, and the one that ran last goes second.
+fn expect_lost_place(edit queue: Queue, a: TaskId, b: TaskId) {
+  expect run(edit queue, b, 80ms, :yielded).slice == 80ms
+  expect queue.next() == Turn { task: a, level: 2, slice: 80ms }
+}
+
+test "an interrupted task finishes its slice, and begins a new wait meanwhile" {
+  var queue = Queue()
+  (a, b) = two_jobs(edit queue)
+  click_after(edit queue, 30ms)
+  expect queue.status(a)?.used == 130ms
+  expect queue.next() == Turn { task: a, level: 2, slice: 50ms }
+  expect queue.waits()[2].count == 3 and queue.waits()[2].total_micros == 134_000
+
+  queue.report(50ms, :yielded)
+  expect_lost_place(edit queue, a, b)
+}
+
+test "it can be interrupted again, until its slice is used up" {
+  var queue = Queue()
+  (a, b) = two_jobs(edit queue)
+  click_after(edit queue, 30ms)
+  expect queue.next() == Turn { task: a, level: 2, slice: 50ms }
+  click_after(edit queue, 20ms)
+  expect queue.next() == Turn { task: a, level: 2, slice: 30ms }
+  click_after(edit queue, each(30ms, 31ms))
+  expect_lost_place(edit queue, a, b)
+}
+
+test "interrupting a turn that isn't outranked is a yield" {
+  var queue = Queue()
+  (a, b) = two_jobs(edit queue)
+  queue.report(30ms, :interrupted)
+  expect_lost_place(edit queue, a, b)
+}
+
+test "a task that yields loses its place, even if it's outranked" {
+  var queue = Queue()
+  (a, b) = two_jobs(edit queue)
+  click = queue.add()
+  queue.report(30ms, :yielded)
+  run(edit queue, click, 2ms, :finished)
+  expect_lost_place(edit queue, a, b)
+}
+
+test "what's left of a slice is for one turn only" {
+  var queue = Queue()
+  (a, b) = two_jobs(edit queue)
+  click_after(edit queue, 30ms)
+  expect run(edit queue, a, 10ms, :blocked).slice == 50ms
+  queue.wake(a)
+  expect_lost_place(edit queue, a, b)
+}
+
+test "a turn on a loan is what's left of the slice, or the lent level's if that's less" {
+  var queue = Queue()
+  (a, _) = two_jobs(edit queue)
+  (length, slice) = each((75ms, 5ms), (30ms, 10ms))
+  lender = interrupt_after(edit queue, length)
+  run(edit queue, lender, 1ms, :waiting_on(a))
+  expect queue.next() == Turn { task: a, level: 0, slice }
+}
+
+test "a boost counts an interrupted task as ready since it took its place" {
+  var queue = Queue(Policy { boost_limit: 1 })
+  (a, b) = two_jobs(edit queue)
+  (length, slice) = each((30ms, 10ms), (75ms, 5ms))
+  click_after(edit queue, length)
+  expect queue.now == 202ms + length
+
+  queue.advance(1s - queue.now)
+  expect queue.status(a)?.used == 0s and queue.status(b)?.used == 100ms
+  expect queue.next() == Turn { task: a, level: 0, slice }
+}
+
+test "a task whose loan has ended finishes its slice at its own level" {
+  var queue = Queue()
+  (j, k) = (queue.add(), queue.add())
+  for job in [j, k] { run(edit queue, job, 100ms, :yielded) }
+  p = queue.add()
+  run(edit queue, p, 4ms, :waiting_on(j))
+  expect queue.next() == Turn { task: j, level: 0, slice: 10ms }
+
+  d = queue.add()
+  queue.cancel(p)
+  queue.report(4ms, :interrupted)
+  run(edit queue, d, 2ms, :finished)
+  expect queue.next() == Turn { task: j, level: 2, slice: 6ms }
+}
+
+test "a lender pays for an interrupted turn as it does for a yield" {
+  var queue = Queue()
+  job = queue.add()
+  run(edit queue, job, 100ms, :yielded)
+  lender = queue.add()
+  run(edit queue, lender, 30ms, :waiting_on(job))
+  expect queue.next()?.level == 1
+
+  _ = queue.add()
+  queue.report(5ms, each<Outcome>(:yielded, :interrupted))
+  expect queue.status(job)?.used == 105ms and queue.status(lender)?.used == 35ms
+}
+
+test "a boost that the report itself brings doesn't make the turn outranked" {
+  var queue = Queue()
+  (a, b) = two_jobs(edit queue)
+  queue.report(720ms, :yielded)
+  expect queue.next()?.task == b
+  queue.report(1ms, :yielded)
+  expect queue.next()?.task == a
+
+  // With 1ms left of the slice, a's next turn would be that long.
+  queue.report(79ms, :interrupted)
+  run(edit queue, b, 10ms, :yielded)
+  expect queue.next() == Turn { task: a, level: 0, slice: 10ms }
+}
+
+test "an interruption is refused where a yield is, and that changes nothing" {
+  var queue = Queue()
+  expect queue.report(1ms, :interrupted) fails :no_turn_in_progress
+  (a, _) = two_jobs(edit queue)
+  click = queue.add()
+  expect queue.report(-1us, :interrupted) fails :negative_time
+  expect queue.report(Duration.from_seconds(Int.max_value()), :interrupted) fails :clock_overflow
+
+  queue.report(0s, :interrupted)
+  queue.cancel(click)
+  expect queue.next() == Turn { task: a, level: 2, slice: 80ms }
+}
