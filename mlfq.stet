@@ -33,9 +33,9 @@ pub data Turn { task: TaskId, level: Size, slice: Duration }
 pub type Outcome =
   | finished
   | yielded
-  | blocked  // Until it's woken.
+  | blocked             // Until it's woken.
   | waiting_on(TaskId)  // Until it's woken or that task is gone. Meanwhile it lends its level.
-  | interrupted  // The runner stopped it. That's a yield, unless it was cut short while outranked.
+  | interrupted         // The runner stopped it. That's a yield, unless the turn was cut short.
 
 pub data Status {
   state: State,
@@ -73,7 +73,8 @@ internal data Run {
   level: Size,  // The one at which the turn began.
   slice: Duration,
   started: Duration,
-  place: Size,  // The ticket that the task gets back if the turn is cut short.
+  // The ticket that the task gets back if the turn is cut short. A boost moves it behind its picks.
+  place: Size,
   is_woken: Bool = false,
 }
 
@@ -88,7 +89,7 @@ pub type Queue {
   marks: Marks = Marks(),  // There are none unless boosts have a limit.
   internal readonly run: Run? = none,
   next_id: Size = 0,
-  next_ticket: Size = 0,
+  next_ticket: Size = 0,  // These go up in twos, to leave a place just behind each.
 }
   // A task's own level follows from the total time that it has used.
   claim every id, task in @roster.lines.tasks {
@@ -100,7 +101,8 @@ pub type Queue {
   }
   claim every id, used in @used { used >= 0s and @roster.lines.tasks.has(id) }
   claim every id, _ in @roster.lines.tasks { Int(id) < @next_id }
-  claim every _, task in @roster.lines.tasks { task.ticket < @next_ticket }
+  claim every _, task in @roster.lines.tasks { task.ticket + 1 < @next_ticket }
+  claim if @run is some(run) { run.place < @next_ticket }
   claim if @run is some(run) {
     @roster.get(run.task)?.state == :running and 0s <= run.started <= @now
   }
@@ -286,6 +288,7 @@ pub fn Queue.is_outranked(self) -> Bool {
 //
 // A turn is cut short if it's interrupted before its slice ends, and while it's outranked. Then the
 // task gets back its place in line, and its next turn is no longer than the rest of that slice.
+// The tasks that a boost picked during the turn still go first.
 pub fn Queue.report(edit self, length: Duration, outcome: Outcome) fails Refusal {
   claim terminates
   claim if succeeds { @run is none } else { identical(self, old self) }
@@ -388,7 +391,9 @@ pub fn Queue.report(edit self, length: Duration, outcome: Outcome) fails Refusal
   // A boost has come during the turn just if the last one is later than the turn's start.
   prove (@boosts_by(@now) != @boosts_by(run.started))
     == (@last_boost_micros() > run.started.micros())
-  lender = @run.take()?.lender  // A boost may just have let it off.
+
+  // A boost may just have let the lender off, or moved the task's place.
+  Run { lender, place, .. } = @run.take() else never
 
   // A boost forgets the part of the run that came before it, just as if that was a run of its own.
   @charge(run.task, min(length, max(0s, ended - @last_boost())))
@@ -410,7 +415,7 @@ pub fn Queue.report(edit self, length: Duration, outcome: Outcome) fails Refusal
   prove @counts_ready_time(old self)
   if is_cut_short {
     @slices_left[run.task] = run.slice - length
-    @enter(run.task, :ready, run.place)
+    @enter(run.task, :ready, place)
   } else if state is some(next) {
     @enter(run.task, next)
   } else {
@@ -599,9 +604,17 @@ fn Queue.boost(edit self, at: Duration) {
     moves_few(self, old self)
   }
 
+  // The tasks that it picks get the next turns, so the running one can't come back ahead of them.
   lifted = match @policy.boost_limit {
-    some(limit) => find_lifted(edit @marks, @roster, @run, limit)
-    none => @used.keys()
+    some(limit) => {
+      picks = @roster.lines.longest_ready(limit)
+      if edit @run is some(run) { run.place = place_behind(@roster, picks, run.place) }
+      find_lifted(edit @marks, @roster, @run, picks, limit)
+    }
+    none => {
+      if edit @run is some(run) { run.place = @next_ticket - 1 }
+      @used.keys()
+    }
   }
 
   proof if @policy.boost_limit is some(limit) and @run is some(run) {
@@ -637,9 +650,28 @@ fn Queue.boost(edit self, at: Duration) {
   }
 }
 
+// Returns this place, or the one just behind the last of these tasks if that's later.
+fn place_behind(roster: Roster, ids: [TaskId], place: Size) -> Size {
+  proved require every id in ids { roster.lines.tasks.has(id) }
+
+  var behind = place
+  for id in ids { behind = max(behind, roster.lines.tasks[id].ticket + 1) }
+  behind
+}
+
 // Returns the tasks that a boost with a limit lifts, and unmarks them. It may leave out those that
 // have used no time, except for the lender.
-fn find_lifted(edit marked: Marks, roster: Roster, run: Run?, limit: BoostLimit) -> List<TaskId> {
+fn find_lifted(
+  edit marked: Marks,
+  roster: Roster,
+  run: Run?,
+  take picks: List<TaskId>,
+  limit: BoostLimit,
+) -> List<TaskId> {
+  proved require every id: TaskId {
+    picks.has(id) == places.is_among_first(roster.lines.tasks, limit, id)
+  }
+
   proved require marked.fits(roster.lines.tasks)
   proved require if run is some(turn) { roster.get(turn.task)?.state == :running }
 
@@ -654,7 +686,7 @@ fn find_lifted(edit marked: Marks, roster: Roster, run: Run?, limit: BoostLimit)
     }
   }
 
-  var ends = roster.lines.longest_ready(limit)
+  var ends = picks
   if run?.task is some(running) { ends.push(running) }
   if run?.lender is some(lender) and roster.get(lender) is not none {
     marked.add(roster.lines.tasks, lender)
@@ -807,7 +839,7 @@ fn Queue.enter(edit self, id: TaskId, state: State, place: Size? = none) {
   }
 
   if @policy.limits_boosts() and @marks.is_needed(@used, id) { @marks.add(@roster.lines.tasks, id) }
-  @next_ticket += 1
+  @next_ticket += 2
 }
 
 // Whether a task is as it was, apart from the loans that it gets.
@@ -885,9 +917,13 @@ pub spec fn Queue.moved_count(self, before: Queue) -> Int {
   before.roster.lines.tasks.entry_list().count(entry => @has_moved(before, entry.key))
 }
 
-// Whether the same turn is out, whoever pays for it.
+// Whether the same turn is out, whoever pays for it and wherever its task would go back to.
 spec fn Queue.keeps_turn(self, before: Queue) -> Bool {
-  if before.run is some(run) { @run == Run { ..run, lender: @lender() } } else { @run is none }
+  if before.run is some(run) {
+    @run == Run { ..run, lender: @lender(), place: @run?.place else 0 }
+  } else {
+    @run is none
+  }
 }
 
 // Whether a turn is out, and this task is a reason to cut it short.

@@ -152,3 +152,52 @@ test "an interruption is refused where a yield is, and that changes nothing" {
   queue.cancel(click)
   expect queue.next() == Turn { task: a, level: 2, slice: 80ms }
 }
+
+// Jobs sink to the bottom level, and the first one's turn begins at 990ms.
+fn jobs_before_boost(edit queue: Queue, count: Size) -> List<TaskId> {
+  jobs = List.filled_by(count, _ => queue.add())
+  for job in jobs { run(edit queue, job, 100ms, :yielded) }
+  queue.advance(990ms - queue.now)
+  expect queue.next() == Turn { task: jobs[0], level: 2, slice: 80ms }
+  jobs
+}
+
+test "the tasks that a boost picks get the next turns, ahead of one that it interrupts" {
+  var queue = Queue()
+  jobs = jobs_before_boost(edit queue, 3)
+  queue.advance(10ms)
+  late = queue.add()
+  queue.report(10ms, :interrupted)
+  for task in [jobs[1], jobs[2], jobs[0], late] { run(edit queue, task, 1ms, :finished) }
+}
+
+test "the interrupted task stays ahead of those that the boost passed over" {
+  var queue = Queue(Policy { boost_limit: 1 })
+  jobs = jobs_before_boost(edit queue, 3)
+
+  // The boost comes either during the turn or during its report.
+  queue.advance(each(5ms, 10ms))
+  click = queue.add()
+  queue.report(15ms, :interrupted)
+  for task in [jobs[1], jobs[0], click] { run(edit queue, task, 100ms, :yielded) }
+  expect queue.next()?.task == jobs[2]
+}
+
+test "a task that goes behind a boost's picks still has only the rest of its slice" {
+  var queue = Queue(Policy { boost_limit: each(none, 1) })
+  jobs = jobs_before_boost(edit queue, 2)
+  queue.advance(75ms)
+  queue.report(75ms, :interrupted)
+  run(edit queue, jobs[1], 1ms, :finished)
+  expect queue.next() == Turn { task: jobs[0], level: 1, slice: 5ms }
+}
+
+test "the next boost picks that task next, and not the ones that it was ahead of" {
+  var queue = Queue(Policy { boost_limit: 1 })
+  jobs = jobs_before_boost(edit queue, 3)
+  queue.advance(40ms)
+  queue.report(40ms, :interrupted)
+  run(edit queue, jobs[1], 1ms, :finished)
+  queue.advance(1s)
+  expect queue.status(jobs[0])?.used == 0s and queue.status(jobs[2])?.used == 100ms
+}

@@ -159,6 +159,7 @@ pub fn Model.tick(edit self) {
     @since_boost = 0s
     @run_before_boost = @run_so_far
     lifted = @jobs.map(job => job.id).filter(id => @boost_lifts(id))
+    @ahead += @jobs.filter(job => job.state is :ready and lifted.has(job.id)).map(job => job.id)
     if @lender is some(lender) and lifted.has(lender) { @lender = none }
     for edit job in @jobs {
       if lifted.has(job.id) { job = Job { ..job, level: 0, used_here: 0s, used: 0s } }
