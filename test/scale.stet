@@ -1,6 +1,6 @@
 // Times the queue with a million tasks, in the shapes that are hardest for it, and checks the
 // answers.
-import mlfq { BoostLimit, Outcome, Policy, Queue, TaskId }
+import mlfq { BoostLimit, Outcome, Policy, Queue, TaskId, Turn }
 
 const task_count = 1_000_000
 
@@ -59,6 +59,31 @@ fn chain(boost_limit: BoostLimit?) {
   check(queue.status(root)?.level == 0, "the boost lifted the chain")
 }
 
+// Each task is interrupted as its loan ends, so all of them have part of a slice left at once.
+fn interrupt_all(boost_limit: BoostLimit?) {
+  var queue = Queue(Policy { boost_period: 1000h, boost_limit }), jobs = List<TaskId>()
+  for _ in 0..task_count {
+    job = queue.add()
+    jobs.push(job)
+    run(edit queue, 100ms, :yielded)
+    lender = queue.add()
+    run(edit queue, 1ms, :waiting_on(job))
+    _ = queue.next()
+    _ = queue.add()
+    queue.cancel(lender)
+    queue.report(4ms, :interrupted)
+    run(edit queue, 2ms, :finished)
+  }
+
+  for job in jobs {
+    check(
+      queue.next() == Turn { task: job, level: 2, slice: 6ms },
+      "each got the rest of its slice",
+    )
+    queue.report(6ms, :finished)
+  }
+}
+
 fn timed<E>(name: Str, work: fn() fails E) fails E {
   start = Clock.monotonic()
   work()
@@ -71,6 +96,7 @@ fn time_all(heading: Str, limit: BoostLimit?) {
   timed("4 million turns among a million tasks", () => take_turns(task_count, limit))
   timed("a million tasks wait on one", () => crowd(limit))
   timed("a million tasks wait in a chain", () => chain(limit))
+  timed("a million tasks are interrupted", () => interrupt_all(limit))
 }
 
 fn main() {
