@@ -36,7 +36,7 @@ This prints `click finished at 13ms`, and then `backup finished at 303ms`. demo/
 | `Queue(policy)` | Makes a queue. The policy is optional. |
 | `add()` | Adds a task at the top level, and returns an id that means something only to this queue. |
 | `next()` | Starts a turn, and returns its `task`, `level` and `slice`, or none if no task is ready. |
-| `report(length, outcome)` | Ends the turn with `:finished`, `:yielded`, `:blocked` or `:waiting_on(other)`, which blocks and lends. |
+| `report(length, outcome)` | Ends the turn with `:finished`, `:yielded`, `:blocked`, `:waiting_on(other)`, which blocks and lends, or `:interrupted`, for a run that the runner stopped. |
 | `is_outranked()` | Says whether a turn is out and a ready task is above the level at which it began, or above the running task's level now. It changes nothing, and is never refused. |
 | `wake(task)` | Ends a block or a wait. A wait also ends when the other task finishes or is canceled. |
 | `advance(elapsed)` | Moves the clock, as when the runner has slept. During a turn, call it before `add` or `wake` to say how far into the run that happened. |
@@ -75,24 +75,31 @@ fn main() {
     }
 
     work_left[turn.task] -= length
-    queue.report(length, if work_left[turn.task] > 0s { :yielded } else { :finished })
+    queue.report(length, if work_left[turn.task] > 0s { :interrupted } else { :finished })
     if turn.task == click { Console.print("the click took {queue.now - 30.45s}") }
   }
 }
 ```
 
-This prints `the click took 2ms`. `is_outranked()` is only advice. An equal level is no reason, the run so far doesn't count, and a turn that's cut short is reported and charged like any other.
+This prints `the click took 2ms`. `is_outranked()` is only advice. An equal level is no reason, and the run so far doesn't count.
+
+**Report `:interrupted` for any run that you stop.** It's charged and refused just like a yield. It's simply a yield, unless the length is less than the slice and `is_outranked()` would have said yes just before the report. Then the turn was cut short, and:
+- **The task gets back its place in line,** and counts as ready since it took that place, for a boost's picks too. If a boost came during the turn or its report, the tasks that it picked still go first.
+- **Its next turn is what was left of the slice,** or the slice that it would otherwise get if that's less. That goes for any level, and for that one turn, which can be interrupted in the same way.
+- **A new wait begins at the report,** as it does after a yield.
+
+A task that yields loses its place and the rest of its slice, and the same job can lose every time. With a 2ms click every 100ms, two equal long jobs get 44.4s and 14.4s of a minute if the cuts are reported as yields, and 30s and 28.8s if they're reported as interruptions.
 
 With a `boost_limit` of N, a boost picks the N tasks that have been ready longest, whatever their levels. It lifts those, the running task and every blocked task. A task that waits on another is lifted just if the far end of its chain is. The rest are passed over, and keep their time, level and place in line.
 
-**To choose a limit,** keep N times the sum of the allowances well under the period, so that the lifted jobs have sunk again long before the next boost. With the default times, that's 1 to 3. A click that comes just after a boost waits for about N top slices. This is how long jobs take among 100 long ones, with a runner like the one above:
+**To choose a limit,** keep N times the sum of the allowances well under the period, so that the lifted jobs have sunk again long before the next boost. With the default times, that's 1 to 3. A click that comes just after a boost waits for about N top slices, and at most one more for the job that was running. This is how long jobs take among 100 long ones, with a runner like the one above:
 
 | Limit | 2ms click, median | 2ms click, worst | 50ms job, median |
 |-|-|-|-|
-| 1 | 2ms | 12ms | 50ms |
-| 2 | 2ms | 22ms | 50ms |
-| 5 | 2ms | 52ms | 180ms |
-| 10 | 2ms | 102ms | 4s |
+| 1 | 2ms | 14ms | 50ms |
+| 2 | 2ms | 32ms | 50ms |
+| 5 | 2ms | 54ms | 180ms |
+| 10 | 2ms | 104ms | 4s |
 | none | 1s | 1s | 5.3s |
 
 **A limit has a price.**
@@ -105,7 +112,7 @@ With a `boost_limit` of N, a boost picks the N tasks that have been ready longes
 ## Who pays for a loan
 Loans pass along a chain of waits. A turn is on a loan if it begins above the task's own level, and then one lender pays for it, as well as the borrower.
 - **The lender is chosen as the turn begins.** Of the task's direct waiters at the lent level, counting loans, it's the one whose present wait began first. If that level isn't its own, it pays nothing, and one of its waiters is chosen in the same way.
-- **The slice** is the lent level's, or what's left of the lender's allowance there if that's less.
+- **The slice** is the lent level's, or what's left of the lender's allowance there if that's less, or of a turn that was cut short.
 - **The report adds the whole length to the lender's time,** whatever the outcome, and even beyond the slice. The lender sinks as if it had run, and then lends only the level that it has. If the borrower finishes, that comes before its waiters are woken.
 - **A lender that's woken during the turn still pays,** and keeps its place among the ready tasks. If it's canceled, nobody pays in its stead.
 - **A boost that lifts the lender lets it off,** if it comes after the turn begins and by the end of its report. A lender that's passed over pays the whole length.
@@ -151,7 +158,7 @@ These hold for every policy and every sequence of calls. The claims are in mlfq.
 - **Every call on a queue ends, and no lookup or index in it fails.** That says nothing of how long a call takes.
 
 ## What's checked at run time
-The counters of ids, turns and waits panic if they overflow, which none does below 2^56. `mean()` panics on a `Waits` of your own making whose mean doesn't fit in an Int.
+The counters of ids, turns and waits panic if they overflow, which none does below 2^55. `mean()` panics on a `Waits` of your own making whose mean doesn't fit in an Int.
 
 Building a `Policy` or a `Level` with a time that isn't positive panics, and so does a boost limit below 1. Check one that comes from outside with `Span.of(time)` or `BoostLimit.of(n)`. A policy's `slice_at` panics on a level that it doesn't have, and its `standing` on a negative time.
 

@@ -1,5 +1,5 @@
 // How long short jobs take among long ones, with a runner that works a millisecond at a time.
-import mlfq { BoostLimit, Policy, Queue, TaskId }
+import mlfq { BoostLimit, Outcome, Policy, Queue, TaskId }
 
 type Job { added: Duration, work_left: Duration }
 
@@ -9,6 +9,7 @@ fn delays(
   long_jobs: Size,
   work: Duration,
   boost_limit: BoostLimit?,
+  stopped: Outcome = :yielded,
   cuts_turns: Bool = true,
 ) -> List<Duration> {
   var queue = Queue(Policy { boost_limit }), jobs = Map<TaskId, Job>()
@@ -31,28 +32,34 @@ fn delays(
     if edit jobs.get(turn.task) is some(job) { job.work_left -= length }
     is_done = jobs.get(turn.task)?.work_left == 0s
     if is_done { taken.push(queue.now - jobs[turn.task].added) }
-    queue.report(length, if is_done { :finished } else { :yielded })
+    queue.report(length, if is_done { :finished } else { stopped })
   }
 
   taken.sorted()
 }
 
 test "a limit keeps short jobs quick among 100 long ones" {
-  (limit, usual_click, worst_click, usual_job) = each(
-    (1, 2ms, 12ms, 50ms),
-    (2, 2ms, 22ms, 50ms),
-    (5, 2ms, 52ms, 180ms),
-    (10, 2ms, 102ms, 4030ms),
+  (limit, stopped, usual_click, worst_click, usual_job) = each(
+    (1, Outcome.yielded, 2ms, 12ms, 50ms),
+    (2, Outcome.yielded, 2ms, 22ms, 50ms),
+    (5, Outcome.yielded, 2ms, 52ms, 180ms),
+    (10, Outcome.yielded, 2ms, 102ms, 4030ms),
+    // A click that comes with a boost also waits for the job that it interrupts.
+    (1, Outcome.interrupted, 2ms, 14ms, 50ms),
+    (2, Outcome.interrupted, 2ms, 32ms, 50ms),
+    (5, Outcome.interrupted, 2ms, 54ms, 180ms),
+    (10, Outcome.interrupted, 2ms, 104ms, 4010ms),
   )
 
-  clicks = delays(100, 2ms, limit)
+  clicks = delays(100, 2ms, limit, stopped)
   expect clicks[50] == usual_click and clicks.last() == worst_click
-  expect delays(100, 50ms, limit)[50] == usual_job
+  expect delays(100, 50ms, limit, stopped)[50] == usual_job
 }
 
 test "with no limit, they wait behind every long job" {
-  expect delays(100, 2ms, none)[50] == 996ms
-  expect delays(100, 50ms, none)[50] == 5290ms
+  stopped = each<Outcome>(:yielded, :interrupted)
+  expect delays(100, 2ms, none, stopped)[50] == 996ms
+  expect delays(100, 50ms, none, stopped)[50] == 5290ms
 }
 
 test "cutting turns short saves a click from waiting for a bottom slice to end" {
@@ -75,4 +82,32 @@ test "the price of a limit is that long jobs get their turns further apart" {
   }
 
   expect longest_gap == expected
+}
+
+// Returns the time that each of two long jobs gets in a minute, while a 2ms click comes every
+// 100ms. A run that the runner stops is reported with this outcome.
+fn shares(boost_limit: BoostLimit?, stopped: Outcome) -> (Duration, Duration) {
+  var queue = Queue(Policy { boost_limit })
+  (a, b) = (queue.add(), queue.add())
+  var time_run = Map.of([a, b], id => (id, 0s))
+  while queue.now < 1m and queue.next() is some(turn) {
+    is_click = not time_run.has(turn.task)
+    var length = 0s
+    while length < (if is_click { 2ms } else { turn.slice }) and not queue.is_outranked() {
+      queue.advance(1ms)
+      length += 1ms
+      if queue.now % 100ms == 0s { _ = queue.add() }
+    }
+
+    if not is_click { time_run[turn.task] += length }
+    queue.report(length, if is_click { :finished } else { stopped })
+  }
+
+  (time_run[a], time_run[b])
+}
+
+test "reporting interruptions keeps clicks from costing the same job its slice every time" {
+  boost_limit = each<BoostLimit?>(none, 1, 2)
+  expect shares(boost_limit, :yielded) == (44.4s, 14.402s)
+  expect shares(boost_limit, :interrupted) == (30s, 28.802s)
 }
