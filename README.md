@@ -138,14 +138,15 @@ Policy {
 ## What's proved
 These hold for every policy and every sequence of calls. The claims are in mlfq.stet, and the laws that follow from them are in proved.stet. They speak of tasks as `status` shows them, and trust the lengths that the runner reports.
 - **Splitting a run never avoids demotion.** A run is added in full to the task's time, whether it yields, blocks or waits. If it spans a boost, the task's time is just the part after that. So a run that's split over two turns in a row never costs less than a whole one that's reported at the same time, wherever the boosts fall and however the clock is advanced. It costs the same if no time passes but its own. A task's own level follows from its time alone, and more time never means a higher level.
-- **A slice is its level's full one, or what's left of the allowance if that's less.** On a loan, that's the lender's allowance.
+- **A slice is its level's full one, or what's left of the allowance if that's less.** On a loan, that's the lender's allowance. After a turn that was cut short, it's what was left of that turn's slice if that's less still, and for one turn only.
 - **Every turn is paid for by a task that has earned its level:** the one that runs, or else the lender that's chosen as above. The lender pays the whole length, however the run ends, unless it's canceled or a boost lifts it.
 - **Nobody overspends an allowance.** Of the turns that begin and end between two boosts, those that a task takes at its own level and those that it pays for as a lender add up, at each level, to no more than its allowance, if they keep to their slices.
 - **Splitting a slice never makes a loan cheaper.** Over such turns, a task's time grows by just the sum of the runs that it made or was the lender of, whether they yield, block or wait.
 - **A report charges no task but the one that ran and its one lender.**
 - **The next task comes from the highest level that has a ready one,** counting loans, and there's a turn whenever a task is ready and no turn is out.
 - **Within a level, the task that's been ready longest goes first.** Neither a boost nor a loan changes that order. The proof leaves open the order of tasks that became ready in the same call.
-- **No ready task starves.** From the boost that picks it until its turn, only tasks that were ahead of it and were picked too can go first, and each just once. With no limit, that's the next boost. With any limit, the number of tasks that have been ready for longer never grows, and it falls whenever a boost is followed by another task's turn. A boost only comes if the runner lets time pass, so runs that are all reported as 0s can hold the lower levels up forever.
+- **A task that becomes ready goes to the back, unless its turn was cut short.** Then it gets back just the place that it had, if no boost came. If one did, it goes no further forward than that, behind the tasks that the boost picked, and ahead of those that became ready after the boost. That it stays ahead of the ones that were passed over is only tested.
+- **No ready task starves.** From the boost that picks it until its turn, only tasks that were ahead of it and were picked too can go first, and each just once. With no limit, that's the next boost. With any limit, the number of tasks that have been ready for longer, counting a running one that could get its place back, never grows, and it falls whenever a boost is followed by another task's turn. A boost only comes if the runner lets time pass, so runs that are all reported as 0s can hold the lower levels up forever.
 - **A loan lasts just as long as its wait.** A task is never below one that waits on it. It's above its own level only while a task that has earned that level waits on it, directly or through others.
 - **Tasks never wait in a circle.** The report that would close one is refused, and no other wait is refused as a deadlock.
 - **A wait ends when the waiter is woken or the task that it waits on goes, and never sooner.** Apart from that, a call changes the state of no task but the one that it's about, and a refused call changes nothing.
@@ -164,10 +165,11 @@ Building a `Policy` or a `Level` with a time that isn't positive panics, and so 
 
 ## What's only tested
 - How ready time is divided into waits, which gives `count`, `longest` and `mean()`.
+- That a task whose turn was cut short stays ahead of those that it was ahead of and that a boost during the turn passed over.
 - The order in which a task's waiters become ready when it goes.
 - That advancing over several boosts at once is the same as advancing to each in turn.
-- How long short jobs take among long ones, and how far apart the long ones' turns are.
+- How long short jobs take among long ones, how far apart the long ones' turns are, and how they share the time when clicks interrupt them.
 - `size()`.
 - Speed: test/scale.stet runs a million tasks, and prints the times. test/shapes.stet checks that waits in several shapes don't take quadratic time, and test/crowds.stet that a boost with a limit and `is_outranked()` visit no crowd.
 
-Besides the example tests, the queue is compared with a plain model after every call, on random policies and calls, with and without a boost limit. Another test floods it with new tasks, and times the gaps between the old ones' turns.
+Besides the example tests, the queue is compared with a plain model after every call, on random policies and calls, with and without a boost limit and interruptions. Another test floods it with new tasks, and times the gaps between the old ones' turns.

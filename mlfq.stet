@@ -103,6 +103,7 @@ pub type Queue {
   claim every id, _ in @roster.lines.tasks { Int(id) < @next_id }
   claim every _, task in @roster.lines.tasks { task.ticket + 1 < @next_ticket }
   claim if @run is some(run) { run.place < @next_ticket }
+  claim every id, _ in @slices_left { @ticket(id) is not none }
   claim if @run is some(run) {
     @roster.get(run.task)?.state == :running and 0s <= run.started <= @now
   }
@@ -122,8 +123,8 @@ pub type Queue {
   // No task has used more time than has passed, so a sum is never clamped.
   claim every _, used in @used { used.micros() <= @most_used_at(@now) }
   claim @policy.boost_limit is none or @marks.is_complete(@roster.lines.tasks, @used)
-  // No task jumps the line, or loses its place in it.
-  claim every method { @keeps_order(old self) }
+  // No task jumps the line, or loses its place in it. The two that can give one back say when.
+  claim every method except [report, enter] { @keeps_order(old self) }
   // Nor among the waiters, so the one with the lowest ticket is the one whose wait began first.
   claim every method { @keeps_waiters_in_order(old self) }
   // All the time that a task spends ready is reported once, at the level where it was spent.
@@ -135,10 +136,19 @@ pub type Queue {
   claim every pub method except [next, report] {
     @run?.task == old @run?.task
       and @run?.level == old @run?.level
+      and @run?.slice == old @run?.slice
       and @run?.started == old @run?.started
   }
-  claim every pub method except [next, report, advance] { @lender() == (old self).lender() }
+  claim every pub method except [next, report, advance] {
+    @lender() == (old self).lender() and @run?.place == old @run?.place
+  }
   claim every pub method except [next, report, wake] { @run?.is_woken == old @run?.is_woken }
+  // What's left of a slice stands for as long as its task is ready.
+  claim every method {
+    every id: TaskId {
+      @ticket(id) is none or old @run?.task == id or @slice_left(id) == (old self).slice_left(id)
+    }
+  }
 
 pub fn Queue.new(take policy: Policy = Policy {}) -> Queue {
   claim terminates
@@ -228,14 +238,17 @@ pub fn Queue.next(edit self) -> Turn? fails Refusal {
   }
 
   // It's a full slice, unless the allowance ends sooner, and then it's all that's left of that.
+  // After a turn that was cut short, it's what was left of that one if that's less.
   claim if succeeds
       and result is some(turn)
       and (old self).status(@lender() else turn.task) is some(payer) {
-    turn.slice.micros() == match @policy.upper_levels.get(turn.level) {
+    usual = match @policy.upper_levels.get(turn.level) {
       none => @policy.bottom_slice.micros()
       some(limits) =>
         min(limits.slice.micros(), @policy.time_to_reach(turn.level + 1) - payer.used.micros())
     }
+
+    turn.slice.micros() == min(usual, (old self).slice_left(turn.task)?.micros() else usual)
   }
 
   claim if succeeds and result is some(turn) {
@@ -363,6 +376,19 @@ pub fn Queue.report(edit self, length: Duration, outcome: Outcome) fails Refusal
     }
   }
 
+  // A task that's ready afterward goes to the back, unless its turn was cut short. Then it gets its
+  // place back, and keeps the rest of its slice.
+  claim if succeeds and old @run is some(run) {
+    if (old self).is_cut_short(length, outcome) {
+      @keeps_order_but_for(old self, run.task)
+        and @ticket(run.task) is some(place)
+        and @is_due_place(old self, place)
+        and @slice_left(run.task) == run.slice - length
+    } else {
+      @keeps_order(old self) and @slice_left(run.task) is none
+    }
+  }
+
   // Only a task that finishes leaves the queue.
   claim every id: TaskId {
     if succeeds and old @run is some(run) and (old self).status(id) is not none {
@@ -386,6 +412,7 @@ pub fn Queue.report(edit self, length: Duration, outcome: Outcome) fails Refusal
   ended = time_after(run.started, length)
   state = @state_after(run, outcome)
   is_cut_short = outcome is :interrupted and length < run.slice and @is_outranked()
+  prove is_cut_short == @is_cut_short(length, outcome)
   @move_clock(max(@now, ended))
 
   // A boost has come during the turn just if the last one is later than the turn's start.
@@ -394,6 +421,7 @@ pub fn Queue.report(edit self, length: Duration, outcome: Outcome) fails Refusal
 
   // A boost may just have let the lender off, or moved the task's place.
   Run { lender, place, .. } = @run.take() else never
+  prove @is_due_place(old self, place)
 
   // A boost forgets the part of the run that came before it, just as if that was a run of its own.
   @charge(run.task, min(length, max(0s, ended - @last_boost())))
@@ -413,9 +441,11 @@ pub fn Queue.report(edit self, length: Duration, outcome: Outcome) fails Refusal
 
   // The charges took no time. Saying so here saves the prover a long search.
   prove @counts_ready_time(old self)
+  prove @keeps_order(old self) and @keeps_waiters_in_order(old self)
+  prove identical(@slices_left, old @slices_left)
   if is_cut_short {
-    @slices_left[run.task] = run.slice - length
     @enter(run.task, :ready, place)
+    @slices_left[run.task] = run.slice - length
   } else if state is some(next) {
     @enter(run.task, next)
   } else {
@@ -450,6 +480,7 @@ pub fn Queue.advance(edit self, elapsed: Duration) fails Refusal {
 
   claim if succeeds { @now == old @now + elapsed } else { identical(self, old self) }
   claim @follows_boosts(old self)
+  claim if @run is some(run) { @is_due_place(old self, run.place) }
 
   @move_clock(time_after(@now, elapsed))
 }
@@ -542,6 +573,7 @@ fn Queue.remove(edit self, id: TaskId) {
       @waiter_ticket(other) is none or @waiter_ticket(other) == (old self).waiter_ticket(other)
     }
 
+    invariant identical(@slices_left, old @slices_left)
     invariant @run == old @run and @now == old @now and identical(@policy, old @policy)
 
     @enter(waiter, :ready)
@@ -578,6 +610,7 @@ fn Queue.move_clock(edit self, to: Duration) {
 
   claim @now == to and @keeps_turn(old self) and identical(@policy, old @policy)
   claim @follows_boosts(old self) and @counts_ready_time(old self)
+  claim if @run is some(run) { @is_due_place(old self, run.place) }
 
   if to - @last_boost() >= @policy.boost_period { @boost(@last_boost() + @policy.boost_period) }
   proof lines.waits_grow(old @roster.lines, old @now, @now)
@@ -590,7 +623,10 @@ fn Queue.boost(edit self, at: Duration) {
   proved require at >= @now
 
   claim @now == at and @keeps_turn(old self) and @is_boosted(old self)
-  claim if @run is some(run) { @used_by(run.task) == 0s }
+  claim if @run is some(run) {
+    @used_by(run.task) == 0s and (old self).is_behind_picks(run.place)
+  }
+
   claim every level: Int {
     @micros_waited(level) == (old @roster.lines).micros_waited(level, at)
   }
@@ -652,7 +688,10 @@ fn Queue.boost(edit self, at: Duration) {
 
 // Returns this place, or the one just behind the last of these tasks if that's later.
 fn place_behind(roster: Roster, ids: [TaskId], place: Size) -> Size {
-  proved require every id in ids { roster.lines.tasks.has(id) }
+  proved require every id in ids { roster.get(id) is some(task) and task.ticket < 1 << 56 }
+
+  claim result >= place and every id in ids { roster.lines.tasks[id].ticket < result }
+  claim result == place or any id in ids { result == roster.lines.tasks[id].ticket + 1 }
 
   var behind = place
   for id in ids { behind = max(behind, roster.lines.tasks[id].ticket + 1) }
@@ -818,6 +857,18 @@ fn Queue.enter(edit self, id: TaskId, state: State, place: Size? = none) {
   proved require state is not :ready or @ticket(id) is none
   proved require state is not :waiting_on(_) or @waiter_ticket(id) is none
   proved require Int(id) < @next_id and @run?.task != id
+  proved require not @slices_left.has(id)
+  proved require if place is some(ticket) { state is :ready and ticket < @next_ticket }
+
+  claim if place is none { @keeps_order(old self) } else { @keeps_order_but_for(old self, id) }
+  claim place is none or @ticket(id) == place
+  claim @roster.lines.keeps_waits(old @roster.lines, @now)
+  claim identical(@used, old @used) and identical(@slices_left, old @slices_left)
+  claim @now == old @now and @run == old @run and identical(@policy, old @policy)
+  claim every other: TaskId {
+    (old @roster).get(other) is none
+      or @roster.get(other)?.own_level == (old @roster).get(other)?.own_level
+  }
 
   claim @roster.get(id)?.state == state
   claim every other: TaskId {
@@ -839,7 +890,7 @@ fn Queue.enter(edit self, id: TaskId, state: State, place: Size? = none) {
   }
 
   if @policy.limits_boosts() and @marks.is_needed(@used, id) { @marks.add(@roster.lines.tasks, id) }
-  @next_ticket += 2
+  @next_ticket = Size.of(@next_ticket + 2) else panic("the queue has run out of tickets")
 }
 
 // Whether a task is as it was, apart from the loans that it gets.
@@ -972,15 +1023,48 @@ pub spec fn Queue.count_ahead(self, id: TaskId) -> Int {
 }
 
 // Whether each task that was ready has kept its place, and any that has become so is behind them.
-pub spec fn Queue.keeps_order(self, before: Queue) -> Bool {
+pub spec fn Queue.keeps_order(self, before: Queue) -> Bool { @keeps_order_but_for(before, none) }
+
+// The same, though one task may have become ready at an earlier place.
+pub spec fn Queue.keeps_order_but_for(self, before: Queue, returned: TaskId?) -> Bool {
   @next_ticket >= before.next_ticket and every id: TaskId {
     if @ticket(id) is some(ticket) {
       if before.ticket(id) is some(earlier) {
         ticket == earlier
       } else {
-        ticket >= before.next_ticket
+        ticket >= before.next_ticket or returned == id
       }
     }
+  }
+}
+
+// Whether this report would give the running task its place back.
+pub spec fn Queue.is_cut_short(self, length: Duration, outcome: Outcome) -> Bool {
+  opaque
+  outcome is :interrupted
+    and @run is some(run)
+    and length < run.slice
+    and any id: TaskId { @outranks_turn(id) }
+}
+
+// What's left of the slice of a ready task whose last turn was cut short.
+pub spec fn Queue.slice_left(self, id: TaskId) -> Duration? { try @slices_left.get(id) }
+
+// Whether this is the place that the running task had, unless a boost has moved that.
+pub spec fn Queue.is_due_place(self, before: Queue, place: Int) -> Bool {
+  if @boosts_by(@now) == @boosts_by(before.now) {
+    before.run?.place == place
+  } else {
+    before.is_behind_picks(place)
+  }
+}
+
+// Whether a place is behind each task that a boost would pick, and no earlier than the running
+// task's, but ahead of any task that becomes ready later.
+pub spec fn Queue.is_behind_picks(self, place: Int) -> Bool {
+  opaque
+  @run is some(run) and run.place <= place < @next_ticket and every id: TaskId {
+    if @ticket(id) is some(ticket) and @boost_picks(id) { ticket < place }
   }
 }
 

@@ -231,7 +231,20 @@ pub type Call =
 
 // Makes any call, and returns the turn that it began, if any. A refusal is ignored.
 fn make_call(edit queue: Queue, call: Call) -> Turn? {
-  claim queue.keeps_order(old queue)
+  claim queue.keeps_order_but_for(old queue, old queue.run?.task)
+  claim every id: TaskId {
+    (old queue).ticket(id) is none or has_lost_no_ground(queue, old queue, id)
+  }
+
+  // The task that was running can't come back in front of one that a boost has picked.
+  claim every id: TaskId {
+    if old queue.run is some(run)
+        and queue.boosts_by(queue.now) != queue.boosts_by(old queue.now)
+        and (old queue).boost_picks(id) {
+      not is_in_front(queue, run.task, id)
+    }
+  }
+
   claim identical(queue.policy, old queue.policy) and queue.now >= old queue.now
 
   // A ready task is only charged for a turn that it was already due to pay for.
@@ -256,10 +269,16 @@ fn make_call(edit queue: Queue, call: Call) -> Turn? {
     }
   }
 
+  // A task that has used no time can't be outranked, so it leaves the line when its turn begins.
+  claim if result?.task is some(chosen) and (old queue).status(chosen)?.used == 0s {
+    place_of(queue, chosen) is none
+  }
+
   // A turn fits in its payer's allowance, and is paid for when it ends.
   claim if result is some(turn) {
     old queue.run is none
       and queue.run is some(run)
+      and run.task == turn.task
       and run.started == queue.now
       and can_afford(old queue, run.lender else run.task, turn)
   }
@@ -301,48 +320,113 @@ spec fn turn_spans_boost(queue: Queue) -> Bool {
   queue.run is some(run) and queue.boosts_by(run.started) != queue.boosts_by(queue.now)
 }
 
-// No ready task starves. This makes any calls for as long as a task stays ready, and returns the
-// tasks that are given turns ahead of it once a boost has picked it. With no limit, that's the next
-// boost.
-pub fn overtakers(edit queue: Queue, id: TaskId, calls: [Call]) -> List<TaskId> {
-  // Each of them was in line before it, and none gets a second turn.
+// A ready task's place in line, or the one that the running task would get back. That has none if
+// nothing can outrank it.
+spec fn place_of(queue: Queue, id: TaskId) -> Int? {
+  if queue.run is some(run) and run.task == id {
+    if run.level == 0 and queue.status(id)?.used == 0s { none } else { run.place }
+  } else {
+    queue.ticket(id)
+  }
+}
+
+// Whether the second task is ready, and the first has an earlier place or may get one back.
+spec fn is_in_front(queue: Queue, first: TaskId, second: TaskId) -> Bool {
+  place_of(queue, first) is some(earlier)
+    and queue.ticket(second) is some(later)
+    and (earlier, first) < (later, second)
+}
+
+// The number of tasks that are in front of this one.
+pub spec fn count_in_front(queue: Queue, id: TaskId) -> Int {
+  opaque
+  queue.roster.lines.tasks.entry_list().count(entry => is_in_front(queue, entry.key, id))
+}
+
+// Whether each task that's in front of this one was before.
+pub spec fn has_lost_no_ground(after: Queue, before: Queue, id: TaskId) -> Bool {
+  every other: TaskId {
+    not is_in_front(after, other, id) or is_in_front(before, other, id)
+  }
+}
+
+// If no task has come in front of this one, and one that was there has left, it has moved up.
+proof fn moves_up(after: Queue, before: Queue, id: TaskId, left: TaskId) {
+  require has_lost_no_ground(after, before, id)
+
+  claim count_in_front(after, id) <= count_in_front(before, id)
+  claim if is_in_front(before, left, id) and not is_in_front(after, left, id) {
+    count_in_front(after, id) < count_in_front(before, id)
+  }
+
+  places.counts_no_more(
+    after.roster.lines.tasks,
+    before.roster.lines.tasks,
+    (other, _) => is_in_front(after, other, id),
+    (other, _) => is_in_front(after, other, id),
+  )
+}
+
+// No ready task starves. If the first call brings a boost that picks a task, this makes the rest
+// for as long as that task stays ready, and returns the tasks that are given turns ahead of it.
+// With no limit, every boost picks it.
+pub fn overtakers(edit queue: Queue, id: TaskId, first: Call, calls: [Call]) -> List<TaskId> {
+  // Each of them was ready and in line before it, and none gets a second turn. So the task that was
+  // running at the boost isn't one, even if it's interrupted.
   claim every other in result {
     (old queue).ticket(other) is not none and not (old queue).has_waited_longer(id, other)
   }
 
   claim every other in result { result.count_of(other) == 1 }
 
-  if queue.status(id)?.state != :ready { return [] }
-  period = queue.policy.boost_period
-  var served = List<TaskId>(), is_boosted = false
+  if not would_pick(queue, id) { return [] }
+  (began, period) = (queue.now, queue.policy.boost_period)
+  prove every other: TaskId {
+    not queue.has_waited_longer(other, id) or queue.boost_picks(other)
+  } by {
+    picks_are_in_front(queue, other, id)
+  }
+
+  _ = make_call(edit queue, first)
+  if queue.now / period == began / period or queue.status(id)?.state != :ready { return [] }
+
+  prove queue.boosts_by(queue.now) != queue.boosts_by(began)
+  prove has_lost_no_ground(queue, old queue, id)
+  prove if old queue.run is some(run) { not is_in_front(queue, run.task, id) }
+  prove every other: TaskId {
+    if is_in_front(queue, other, id) {
+      (old queue).has_waited_longer(other, id) and queue.ticket(other) is not none
+    }
+  }
+
+  var served = List<TaskId>()
   for call in calls {
-    invariant queue.ticket(id) is not none and queue.ticket(id) == (old queue).ticket(id)
+    invariant stays_at_top(queue, id)
     invariant every other: TaskId {
-      queue.ticket(other) is none
-        or queue.has_waited_longer(id, other)
-        or queue.ticket(other) == (old queue).ticket(other)
-    }
-
-    invariant identical(queue.policy, old queue.policy) and queue.now >= old queue.now
-    invariant if is_boosted { queue.status(id)?.used == 0s and queue.lender() != id }
-    invariant every other in served {
-      (old queue).ticket(other) is not none and not (old queue).has_waited_longer(id, other)
+      if is_in_front(queue, other, id) {
+        stays_at_top(queue, other) and (old queue).has_waited_longer(other, id)
+      }
     }
 
     invariant every other in served {
-      queue.ticket(other) is none or queue.has_waited_longer(id, other)
+      (old queue).has_waited_longer(other, id) and not is_in_front(queue, other, id)
     }
 
     invariant every other in served { served.count_of(other) == 1 }
 
-    (began, is_due) = (queue.now, would_pick(queue, id))
+    spec before = queue
     chosen = make_call(edit queue, call)?.task
     if queue.status(id)?.state != :ready { return served }
-    if is_boosted and chosen is some(other) { served.push(other) }
-    if is_due and queue.now / period != began / period { is_boosted = true }
+    prove if chosen is some(other) { is_in_front(before, other, id) and not served.has(other) }
+    if chosen is some(other) { served.push(other) }
   }
 
   served
+}
+
+// Whether a task is ready at the top level, and nothing can move it from there.
+spec fn stays_at_top(queue: Queue, id: TaskId) -> Bool {
+  queue.ticket(id) is not none and queue.status(id)?.used == 0s and queue.lender() != id
 }
 
 fn would_pick(queue: Queue, id: TaskId) -> Bool {
@@ -357,10 +441,11 @@ fn would_pick(queue: Queue, id: TaskId) -> Bool {
 pub fn sees_boost_and_turn(edit queue: Queue, id: TaskId, calls: [Call]) -> Bool {
   // The task never loses ground, and it has gained some by then.
   claim if queue.status(id)?.state == :ready {
-    queue.count_ahead(id) <= (old queue).count_ahead(id)
+    has_lost_no_ground(queue, old queue, id)
+      and count_in_front(queue, id) <= count_in_front(old queue, id)
   }
 
-  claim if result { queue.count_ahead(id) < (old queue).count_ahead(id) }
+  claim if result { count_in_front(queue, id) < count_in_front(old queue, id) }
 
   if queue.status(id)?.state != :ready { return false }
   period = queue.policy.boost_period
@@ -368,9 +453,10 @@ pub fn sees_boost_and_turn(edit queue: Queue, id: TaskId, calls: [Call]) -> Bool
   spec var front = id  // The first task that the boost picked.
   for call in calls {
     invariant queue.ticket(id) is not none and identical(queue.policy, old queue.policy)
-    invariant queue.count_ahead(id) <= (old queue).count_ahead(id)
+    invariant has_lost_no_ground(queue, old queue, id)
+    invariant count_in_front(queue, id) <= count_in_front(old queue, id)
     invariant if is_boosted {
-      queue.count_ahead(id) < (old queue).count_ahead(id) or goes_next(queue, front)
+      count_in_front(queue, id) < count_in_front(old queue, id) or goes_next(queue, front)
     }
 
     spec before = queue
@@ -378,7 +464,17 @@ pub fn sees_boost_and_turn(edit queue: Queue, id: TaskId, calls: [Call]) -> Bool
     began = queue.now
     turn = make_call(edit queue, call)
     if queue.status(id)?.state != :ready { return false }
-    proof places.moves_up(queue.roster.lines.tasks, before.roster.lines.tasks, id, front)
+    proof moves_up(queue, before, id, front)
+
+    // Unless the first pick has left the line, it's still next.
+    prove if is_boosted and goes_next(before, front) and queue.ticket(front) is not none {
+      goes_next(queue, front)
+    }
+
+    prove if is_boosted and goes_next(before, front) and queue.ticket(front) is none {
+      is_in_front(before, front, id) and not is_in_front(queue, front, id)
+    }
+
     if is_boosted and turn is not none { return true }
     if queue.now / period != began / period { is_boosted = true }
   }
@@ -388,10 +484,7 @@ pub fn sees_boost_and_turn(edit queue: Queue, id: TaskId, calls: [Call]) -> Bool
 
 // Whether a task is at the front of the top level, and nothing can move it from there.
 spec fn goes_next(queue: Queue, id: TaskId) -> Bool {
-  queue.ticket(id) is not none
-    and queue.status(id)?.used == 0s
-    and queue.lender() != id
-    and every other: TaskId { not queue.has_waited_longer(other, id) }
+  stays_at_top(queue, id) and every other: TaskId { not is_in_front(queue, other, id) }
 }
 
 // Makes any calls, for as long as no boost comes and the task is there. Returns the microseconds

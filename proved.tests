@@ -9,9 +9,24 @@ test "after a boost, only the tasks that were in line first overtake one, and ju
     queue.report(100ms, :yielded)
   }
 
-  var calls: List<Call> = [:add, :advance(1s)]
+  _ = queue.add()
+  var calls = List<Call>()
   for _ in 0..9 { calls += [:add, :next, :next, :report(1ms, :yielded)] }
-  expect overtakers(edit queue, tasks[2], calls) == [tasks[0], tasks[1]]
+  expect overtakers(edit queue, tasks[2], :advance(1s), calls) == [tasks[0], tasks[1]]
+  expect queue.status(tasks[2])?.state == :running
+}
+
+test "the task that a boost interrupts doesn't overtake one that it picks" {
+  var queue = Queue(Policy { boost_limit: each(none, 2) })
+  tasks = [queue.add(), queue.add(), queue.add()]
+  for _ in tasks {
+    _ = queue.next()
+    queue.report(330ms, :yielded)
+  }
+
+  _ = queue.next()
+  calls: List<Call> = [:report(10ms, :interrupted), :next, :report(1ms, :interrupted), :next]
+  expect overtakers(edit queue, tasks[2], :advance(10ms), calls) == [tasks[1]]
   expect queue.status(tasks[2])?.state == :running
 }
 
@@ -28,7 +43,8 @@ test "with a limit, each boost that's followed by a turn moves a task up, until 
   if each(true, false) {
     expect sees_boost_and_turn(edit queue, tasks[3], calls)
   } else {
-    expect overtakers(edit queue, tasks[3], calls + calls) == [tasks[2]]
+    for call in calls + [:add] { _ = make_call(edit queue, call) }
+    expect overtakers(edit queue, tasks[3], calls[1], calls[2..]) == [tasks[2]]
     expect queue.status(tasks[3])?.state == :running
   }
 }

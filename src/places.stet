@@ -94,27 +94,3 @@ pub proof fn first_are_few(tasks: Map<TaskId, Task>, most: Int, is_counted: fn(T
   counted = tasks.entry_list().filter(entry => is_counted(entry.key))
   pigeonhole_in_range(counted, entry => count_ahead(tasks, entry.key), 0, most)
 }
-
-// If no task has come in ahead of this one, and one that was ahead has left, it has moved up.
-pub proof fn moves_up(
-  after: Map<TaskId, Task>,
-  before: Map<TaskId, Task>,
-  id: TaskId,
-  left: TaskId,
-) {
-  require every other: TaskId {
-    not is_ahead(after, other, id) or is_ahead(before, other, id)
-  }
-
-  claim count_ahead(after, id) <= count_ahead(before, id)
-  claim if is_ahead(before, left, id) and not is_ahead(after, left, id) {
-    count_ahead(after, id) < count_ahead(before, id)
-  }
-
-  counts_no_more(
-    after,
-    before,
-    (other, _) => is_ahead(after, other, id),
-    (other, _) => is_ahead(after, other, id),
-  )
-}
