@@ -137,15 +137,16 @@ Policy {
 
 ## What's proved
 These hold for every policy and every sequence of calls. The claims are in mlfq.stet, and the laws that follow from them are in proved.stet. They speak of tasks as `status` shows them, and trust the lengths that the runner reports.
-- **Splitting a run never avoids demotion.** A run is added in full to the task's time, whether it yields, blocks or waits. If it spans a boost, the task's time is just the part after that. So a run that's split over two turns in a row never costs less than a whole one that's reported at the same time, wherever the boosts fall and however the clock is advanced. It costs the same if no time passes but its own. A task's own level follows from its time alone, and more time never means a higher level.
+- **Splitting a run never avoids demotion.** A run is added in full to the task's time, whether it yields, blocks, waits or is interrupted. If it spans a boost, the task's time is just the part after that. So a run that's split over two turns in a row never costs less than a whole one that's reported at the same time, wherever the boosts fall and however the clock is advanced. It costs the same if no time passes but its own. A task's own level follows from its time alone, and more time never means a higher level.
 - **A slice is its level's full one, or what's left of the allowance if that's less.** On a loan, that's the lender's allowance. After a turn that was cut short, it's what was left of that turn's slice if that's less still, and for one turn only.
 - **Every turn is paid for by a task that has earned its level:** the one that runs, or else the lender that's chosen as above. The lender pays the whole length, however the run ends, unless it's canceled or a boost lifts it.
 - **Nobody overspends an allowance.** Of the turns that begin and end between two boosts, those that a task takes at its own level and those that it pays for as a lender add up, at each level, to no more than its allowance, if they keep to their slices.
 - **Splitting a slice never makes a loan cheaper.** Over such turns, a task's time grows by just the sum of the runs that it made or was the lender of, whether they yield, block or wait.
 - **A report charges no task but the one that ran and its one lender.**
 - **The next task comes from the highest level that has a ready one,** counting loans, and there's a turn whenever a task is ready and no turn is out.
-- **Within a level, the task that's been ready longest goes first.** Neither a boost nor a loan changes that order. The proof leaves open the order of tasks that became ready in the same call.
+- **Within a level, the task that's been ready longest goes first,** counting from when it took its place. Neither a boost nor a loan changes the order of the ready tasks. The proof leaves open the order of tasks that became ready in the same call.
 - **A task that becomes ready goes to the back, unless its turn was cut short.** Then it gets back just the place that it had, if no boost came. If one did, it goes no further forward than that, behind the tasks that the boost picked, and ahead of those that became ready after the boost. That it stays ahead of the ones that were passed over is only tested.
+- **However often a task is interrupted, its turns from one place in line add up to no more than the first one's slice,** if they keep to their slices.
 - **No ready task starves.** From the boost that picks it until its turn, only tasks that were ahead of it and were picked too can go first, and each just once. With no limit, that's the next boost. With any limit, the number of tasks that have been ready for longer, counting a running one that could get its place back, never grows, and it falls whenever a boost is followed by another task's turn. A boost only comes if the runner lets time pass, so runs that are all reported as 0s can hold the lower levels up forever.
 - **A loan lasts just as long as its wait.** A task is never below one that waits on it. It's above its own level only while a task that has earned that level waits on it, directly or through others.
 - **Tasks never wait in a circle.** The report that would close one is refused, and no other wait is refused as a deadlock.

@@ -89,7 +89,8 @@ pub type Queue {
   marks: Marks = Marks(),  // There are none unless boosts have a limit.
   internal readonly run: Run? = none,
   next_id: Size = 0,
-  next_ticket: Size = 0,  // These go up in twos, to leave a place just behind each.
+  // These go up in twos, to leave a place just behind each.
+  internal readonly next_ticket: Size = 0,
 }
   // A task's own level follows from the total time that it has used.
   claim every id, task in @roster.lines.tasks {

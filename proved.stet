@@ -231,7 +231,6 @@ pub type Call =
 
 // Makes any call, and returns the turn that it began, if any. A refusal is ignored.
 fn make_call(edit queue: Queue, call: Call) -> Turn? {
-  claim queue.keeps_order_but_for(old queue, old queue.run?.task)
   claim every id: TaskId {
     (old queue).ticket(id) is none or has_lost_no_ground(queue, old queue, id)
   }
@@ -246,6 +245,26 @@ fn make_call(edit queue: Queue, call: Call) -> Turn? {
   }
 
   claim identical(queue.policy, old queue.policy) and queue.now >= old queue.now
+
+  // A task keeps what's left of its slice while it's ready, and its next turn is no longer.
+  claim every id: TaskId {
+    if (old queue).slice_left(id) is some(left) {
+      if result is some(turn) and turn.task == id {
+        turn.slice <= left
+      } else {
+        queue.status(id) is none or queue.slice_left(id) == left
+      }
+    }
+  }
+
+  // A task that doesn't go to the back after its turn has just the rest of its slice left.
+  claim if old queue.run is some(run) and queue.run is none {
+    call is :report(length, _)
+      and length >= 0s
+      and if queue.ticket(run.task) is some(place) and place < old queue.next_ticket {
+        queue.slice_left(run.task) == run.slice - length
+      }
+  }
 
   // A ready task is only charged for a turn that it was already due to pay for.
   claim every id: TaskId {
@@ -279,12 +298,14 @@ fn make_call(edit queue: Queue, call: Call) -> Turn? {
     old queue.run is none
       and queue.run is some(run)
       and run.task == turn.task
+      and run.slice == turn.slice
       and run.started == queue.now
       and can_afford(old queue, run.lender else run.task, turn)
   }
 
   claim if old queue.run is some(before) and queue.run is some(run) {
     run.task == before.task
+      and run.slice == before.slice
       and run.started == before.started
       and (run.lender == before.lender
         or queue.boosts_by(queue.now) != queue.boosts_by(old queue.now))
@@ -345,6 +366,7 @@ pub spec fn count_in_front(queue: Queue, id: TaskId) -> Int {
 
 // Whether each task that's in front of this one was before.
 pub spec fn has_lost_no_ground(after: Queue, before: Queue, id: TaskId) -> Bool {
+  opaque
   every other: TaskId {
     not is_in_front(after, other, id) or is_in_front(before, other, id)
   }
@@ -476,6 +498,22 @@ pub fn sees_boost_and_turn(edit queue: Queue, id: TaskId, calls: [Call]) -> Bool
     }
 
     if is_boosted and turn is not none { return true }
+    prove if not is_boosted { front == id or is_in_front(before, front, id) }
+    prove if not is_boosted
+        and queue.now / period != began / period
+        and queue.ticket(front) is not none {
+      goes_next(queue, front)
+    } by {
+      prove before.boost_picks(front) and queue.boosts_by(queue.now) != queue.boosts_by(began)
+      prove stays_at_top(queue, front) and has_lost_no_ground(queue, before, front)
+    }
+
+    prove if not is_boosted
+        and queue.now / period != began / period
+        and queue.ticket(front) is none {
+      count_in_front(queue, id) < count_in_front(before, id)
+    }
+
     if queue.now / period != began / period { is_boosted = true }
   }
 
@@ -485,6 +523,37 @@ pub fn sees_boost_and_turn(edit queue: Queue, id: TaskId, calls: [Call]) -> Bool
 // Whether a task is at the front of the top level, and nothing can move it from there.
 spec fn goes_next(queue: Queue, id: TaskId) -> Bool {
   stays_at_top(queue, id) and every other: TaskId { not is_in_front(queue, other, id) }
+}
+
+// Takes the next turn, and then makes any calls until that task leaves its place in line or runs
+// over a slice. Returns that first slice, and the microseconds that were reported for its turns.
+pub fn micros_from_one_place(edit queue: Queue, calls: [Call]) -> (Duration, Int)? {
+  // However often it's interrupted, they add up to no more than the slice.
+  claim if succeeds and result is some((first_slice, total)) { total <= first_slice.micros() }
+
+  first = try queue.next()
+  var total = 0, slice = first.slice  // Of the task's latest turn.
+  for call in calls {
+    invariant 0 <= total <= first.slice.micros()
+    invariant if queue.run is some(run) and run.task == first.task {
+      run.slice == slice and total + slice.micros() <= first.slice.micros()
+    } else {
+      queue.slice_left(first.task) is some(left) and total + left.micros() <= first.slice.micros()
+    }
+
+    (was_running, back) = (queue.run?.task == first.task, queue.next_ticket)
+    if make_call(edit queue, call) is some(turn) and turn.task == first.task { slice = turn.slice }
+    task = queue.roster.get(first.task)
+    if was_running and queue.run is none and call is :report(length, _) {
+      if length > slice { break }
+      total += length.micros()
+      if task?.state != :ready or (task?.ticket else back) >= back { break }
+    } else if task is none {
+      break
+    }
+  }
+
+  (first.slice, total)
 }
 
 // Makes any calls, for as long as no boost comes and the task is there. Returns the microseconds
@@ -553,8 +622,20 @@ pub fn micros_spent_at(edit queue: Queue, id: TaskId, level: Size, calls: [Call]
 
     if queue.status(id) is none { return total }
     before = queue.run
+    spec earlier = queue
     turn = make_call(edit queue, call)
     if queue.now / period != first_period { return total }
+    prove queue.boosts_by(queue.now) == queue.boosts_by(earlier.now)
+    prove has_paid(queue, earlier, id, bill_for(id, call, before, queue.run).micros())
+    prove if turn is some(begun)
+        and begun.level == level
+        and (queue.lender() else begun.task) == id {
+      earlier.status(id) is some(task) and start <= task.used.micros() <= end - begun.slice.micros()
+    } by {
+      own_level_follows_used_time(earlier, id)
+      prove earlier.status(id) is some(task) and task.own_level == level
+    }
+
     if queue.run is some(run) {
       if turn?.level == level and (run.lender else run.task) == id { slice = turn?.slice }
     } else if slice.take() is some(most) {

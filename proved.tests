@@ -77,3 +77,17 @@ test "a lender spends just each allowance, however short the borrower's runs are
     else => expect micros_billed(edit queue, job, calls) == 150_000
   }
 }
+
+test "the turns from one place in line add up to a whole slice, and the next isn't counted" {
+  var queue = Queue()
+  _ = queue.add()
+  _ = queue.next()
+  queue.report(100ms, :yielded)
+
+  var calls = List<Call>()
+  for _ in 0..9 {
+    calls += [:add, :report(16ms, :interrupted), :next, :report(2ms, :finished), :next]
+  }
+
+  expect micros_from_one_place(edit queue, calls) == (80ms, 80_000)
+}
