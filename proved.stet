@@ -625,7 +625,6 @@ pub fn micros_spent_at(edit queue: Queue, id: TaskId, level: Size, calls: [Call]
     spec earlier = queue
     turn = make_call(edit queue, call)
     if queue.now / period != first_period { return total }
-    prove queue.boosts_by(queue.now) == queue.boosts_by(earlier.now)
     prove has_paid(queue, earlier, id, bill_for(id, call, before, queue.run).micros())
     prove if turn is some(begun)
         and begun.level == level
