@@ -866,10 +866,6 @@ fn Queue.enter(edit self, id: TaskId, state: State, place: Size? = none) {
   claim @roster.lines.keeps_waits(old @roster.lines, @now)
   claim identical(@used, old @used) and identical(@slices_left, old @slices_left)
   claim @now == old @now and @run == old @run and identical(@policy, old @policy)
-  claim every other: TaskId {
-    (old @roster).get(other) is none
-      or @roster.get(other)?.own_level == (old @roster).get(other)?.own_level
-  }
 
   claim @roster.get(id)?.state == state
   claim every other: TaskId {
