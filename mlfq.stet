@@ -426,6 +426,12 @@ pub fn Queue.report(edit self, length: Duration, outcome: Outcome) fails Refusal
 
   // A boost forgets the part of the run that came before it, just as if that was a run of its own.
   @charge(run.task, min(length, max(0s, ended - @last_boost())))
+
+  // With no boost, that was the whole length. Saying so here saves the prover a long search.
+  prove if @boosts_by(@now) == @boosts_by(run.started) {
+    @used_by(run.task).micros() == (old self).used_by(run.task).micros() + length.micros()
+  }
+
   if lender is some(id) and @roster.get(id) is not none { @charge(id, length) }
 
   proof if state is some(:waiting_on(holder)) {
