@@ -136,28 +136,44 @@ Policy {
 - **Tasks can't wait on each other in a circle,** even if a wake would have broken it. The report that would close one fails with `:deadlock`.
 
 ## What's proved
-These hold for every policy and every sequence of calls. The claims are in mlfq.stet, and the laws that follow from them are in proved.stet. They speak of tasks as `status` shows them, and trust the lengths that the runner reports.
-- **Splitting a run never avoids demotion.** A run is added in full to the task's time, whether it yields, blocks, waits or is interrupted. If it spans a boost, the task's time is just the part after that. So a run that's split over two turns in a row never costs less than a whole one that's reported at the same time, wherever the boosts fall and however the clock is advanced. It costs the same if no time passes but its own. A task's own level follows from its time alone, and more time never means a higher level.
-- **A slice is its level's full one, or what's left of the allowance if that's less.** On a loan, that's the lender's allowance. After a turn that was cut short, it's what was left of that turn's slice if that's less still, and for one turn only.
-- **Every turn is paid for by a task that has earned its level:** the one that runs, or else the lender that's chosen as above. The lender pays the whole length, however the run ends, unless it's canceled or a boost lifts it.
-- **Nobody overspends an allowance.** Of the turns that begin and end between two boosts, those that a task takes at its own level and those that it pays for as a lender add up, at each level, to no more than its allowance, if they keep to their slices.
-- **Splitting a slice never makes a loan cheaper.** Over such turns, a task's time grows by just the sum of the runs that it made or was the lender of, whether they yield, block or wait.
-- **A report charges no task but the one that ran and its one lender.**
-- **The next task comes from the highest level that has a ready one,** counting loans, and there's a turn whenever a task is ready and no turn is out.
-- **Within a level, the task that's been ready longest goes first,** counting from when it took its place. Neither a boost nor a loan changes the order of the ready tasks. The proof leaves open the order of tasks that became ready in the same call.
-- **A task that becomes ready goes to the back, unless its turn was cut short.** Then it gets back just the place that it had, if no boost came. If one did, it goes no further forward than that, behind the tasks that the boost picked, and ahead of those that became ready after the boost. That it stays ahead of the ones that were passed over is only tested.
+These hold for every policy and every sequence of calls. The claims are in mlfq.stet, and the laws that follow from them are in proved.stet. There are three things that they don't promise:
+- **That the runner's times are true.** The queue trusts them. A run that's reported as 0s sinks nobody and brings no boost closer, so such runs can hold the lower levels up forever.
+- **Equal shares.** One of several equal jobs can keep getting more time than the rest, as when it's running or blocked at every limited boost, or new tasks keep lending to it. REVIEWS.md has cases.
+- **Speed,** either of a call or of a short job.
+
+### Time and levels
+- **Splitting a run never avoids demotion.** Each run is added in full to the task's time, whether it yields, blocks, waits or is interrupted. If a boost comes during the run, the task's time is just the part after the boost.
+- **A run that's split over two turns in a row never costs less than a whole one** that's reported at the same time, wherever the boosts fall. It costs the same if no other time passes.
+- **A task's own level follows from its time alone,** and more time never means a higher level.
+- **A slice is the least of** its level's full slice, what's left of the allowance, and what was left of the task's last turn if that was cut short. On a loan, the allowance is the lender's.
+- **Nobody overspends an allowance between two boosts,** if turns keep to their slices. That counts a task's turns at its own level and those that it pays for as a lender, but not a turn that spans a boost.
+
+### Who goes next
+- **The next task comes from the highest level that has a ready one,** counting loans. There's a turn whenever a task is ready and no turn is out.
+- **Within a level, the task that's been ready longest goes first.** Neither a boost nor a loan changes a ready task's place in line.
+- **A task that becomes ready goes to the back, unless its turn was cut short.** Then it gets back its old place, though behind any tasks that a boost picked during the turn or its report. After such a boost, it's only tested that it stays ahead of the tasks that were passed over.
 - **However often a task is interrupted, its turns from one place in line add up to no more than the first one's slice,** if they keep to their slices.
-- **No ready task starves.** From the boost that picks it until its turn, only tasks that were ahead of it and were picked too can go first, and each just once. With no limit, that's the next boost. With any limit, the number of tasks that have been ready for longer, counting a running one that could get its place back, never grows, and it falls whenever a boost is followed by another task's turn. A boost only comes if the runner lets time pass, so runs that are all reported as 0s can hold the lower levels up forever.
-- **A loan lasts just as long as its wait.** A task is never below one that waits on it. It's above its own level only while a task that has earned that level waits on it, directly or through others.
-- **Tasks never wait in a circle.** The report that would close one is refused, and no other wait is refused as a deadlock.
-- **A wait ends when the waiter is woken or the task that it waits on goes, and never sooner.** Apart from that, a call changes the state of no task but the one that it's about, and a refused call changes nothing.
-- **A boost comes at each multiple of the period, and at no other time.** It lifts to the top every task if there's no limit, and otherwise just those that are named above, as they stood before the call. The running one is then charged for the rest of its run. The boost leaves the others' times and levels as they were.
+- **`is_outranked()` says yes just when** a turn is out, and a ready task is above the level at which it began, or above the running task's level now.
+
+### Boosts
+- **A boost comes at each multiple of the period, and at no other time.** With no limit, it lifts every task to the top. With a limit of N, it lifts just the N that have been ready longest, the running one, the blocked ones, and the tasks whose waits lead to any of those. The rest keep their times and levels.
 - **With a limit of N, a boost raises at most N ready tasks,** counting loans.
-- **`is_outranked()` says yes just when the table of calls says that it does.**
+- **No ready task starves.** Once a boost has picked it, only the picks that were ahead of it can go first, and each just once. With no limit, every boost picks it. With a limit, it never loses ground, and moves up at least one place with each boost that's followed by another task's turn. In a long line, that can take minutes.
+
+### Waits and loans
+- **A block or a wait lasts until the task is woken, or the one that it waits on goes.** It counts as a yield if that has happened already: the task was woken during the turn, or the other one is gone.
+- **Tasks never wait in a circle.** A wait that would close one is refused, and no other wait is refused as a deadlock.
+- **A loan lasts just as long as its wait.** A task is never below one that waits on it. It's above its own level only while a task that has earned that level waits on it, directly or through others.
+- **Every turn is paid for by a task that has earned its level:** the one that runs, or the lender that's chosen as "Who pays for a loan" says. The lender pays the whole length, however the run ends, unless it's canceled or a boost lifts it.
+- **Splitting a slice never makes a loan cheaper.** Between two boosts, a task's time grows by just the sum of the runs that it made or was the lender of.
+- **A report charges no task but the one that ran and its one lender.**
+
+### Every call
 - **No task is lost.** It stays until it finishes or is canceled, and never waits on a task that's gone. Its id is never given out again.
-- **A call is refused just for the reasons under Calls,** and with the `Refusal` that says which.
-- **All the time that a task spends ready is reported once, at the level where it was spent.** This is about each level's `total_micros`.
-- **Every call on a queue ends, and no lookup or index in it fails.** That says nothing of how long a call takes.
+- **A call changes the state of just the task that it's about,** and of that task's waiters if it goes.
+- **A call is refused just for the reasons under Calls,** with the `Refusal` that says which, and then changes nothing.
+- **All the time that a task spends ready is reported once,** in the `total_micros` of the level where it was spent.
+- **Every call on a queue ends, and no lookup or index in it fails.**
 
 ## What's checked at run time
 The counters of ids, turns and waits panic if they overflow, which none does below 2^55. `mean()` panics on a `Waits` of your own making whose mean doesn't fit in an Int.
@@ -166,7 +182,7 @@ Building a `Policy` or a `Level` with a time that isn't positive panics, and so 
 
 ## What's only tested
 - How ready time is divided into waits, which gives `count`, `longest` and `mean()`.
-- That a task whose turn was cut short stays ahead of those that it was ahead of and that a boost during the turn passed over.
+- That a task whose turn was cut short stays ahead of the tasks that a boost passed over, if it was ahead of them before.
 - The order in which a task's waiters become ready when it goes.
 - That advancing over several boosts at once is the same as advancing to each in turn.
 - How long short jobs take among long ones, how far apart the long ones' turns are, and how they share the time when clicks interrupt them.
