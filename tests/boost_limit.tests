@@ -1,12 +1,6 @@
 // These use the default times, so a boost comes every second.
 import mlfq { BoostLimit, Outcome, Policy, Queue, TaskId, Turn, Waits }
-import ./helpers { level_of, run }
-
-fn limited_to(boost_limit: BoostLimit?) -> Queue { Queue(Policy { boost_limit }) }
-
-fn used_by(queue: Queue, task: TaskId) -> Duration? { queue.status(task)?.used }
-
-fn advance_to(edit queue: Queue, time: Duration) { queue.advance(time - queue.now) }
+import ./helpers { advance_to, level_of, limited_to, run, used_by }
 
 // Three jobs sink to the bottom level, which takes 300ms.
 fn three_jobs(edit queue: Queue, last: Outcome = :yielded) -> (TaskId, TaskId, TaskId) {

@@ -3,21 +3,29 @@ import mlfq { BoostLimit, Outcome, Policy, Queue, TaskId }
 
 type Job { added: Duration, work_left: Duration }
 
-// Returns how long each of 100 short jobs took, shortest first. They begin to come once the long
-// jobs have sunk, and fall evenly between the boosts.
+// Returns how long each short job took, shortest first. They begin to come once the long jobs have
+// sunk, and fall evenly between the boosts. Each waiter runs 1ms, and waits on the first long job.
 fn delays(
   long_jobs: Size,
   work: Duration,
   boost_limit: BoostLimit?,
   stopped: Outcome = :yielded,
   cuts_turns: Bool = true,
+  waiter_count: Size = 0,
+  count: Size = 100,
 ) -> List<Duration> {
   var queue = Queue(Policy { boost_limit }), jobs = Map<TaskId, Job>()
-  for _ in 0..long_jobs { _ = queue.add() }
+  long = List.filled_by(long_jobs, _ => queue.add())
+  waiters = Set.of(List.filled_by(waiter_count, _ => queue.add()))
 
   var taken = List<Duration>(), next_arrival = 30s
-  while taken.size < 100 {
+  while taken.size < count {
     turn = queue.next() else panic("the long jobs never finish")
+    if waiters.has(turn.task) {
+      queue.report(1ms, :waiting_on(long[0]))
+      continue
+    }
+
     var length = 0s
     most = min(turn.slice, jobs.get(turn.task)?.work_left else turn.slice)
     while length < most and not (cuts_turns and queue.is_outranked()) {
@@ -54,6 +62,11 @@ test "a limit keeps short jobs quick among 100 long ones" {
   clicks = delays(100, 2ms, limit, stopped)
   expect clicks[50] == usual_click and clicks.last() == worst_click
   expect delays(100, 50ms, limit, stopped)[50] == usual_job
+}
+
+test "they stay quick for ten minutes while 50 tasks wait on one of the long ones" {
+  taken = delays(100, 50ms, 2, :interrupted, waiter_count: 50, count: 565)
+  expect taken[taken.size / 2] < 100ms
 }
 
 test "with no limit, they wait behind every long job" {
