@@ -525,6 +525,41 @@ spec fn goes_next(queue: Queue, id: TaskId) -> Bool {
   stays_at_top(queue, id) and every other: TaskId { not is_in_front(queue, other, id) }
 }
 
+// With a limit, waiters can't go on buying turns for a job just because it's always running. This
+// makes any calls, and then one more if a task's wait has gone on through them and seen a boost. It
+// returns the queue as it was before that last call.
+pub fn call_with_lasting_wait(
+  edit queue: Queue,
+  waiter: TaskId,
+  calls: [Call],
+  last: Call,
+) -> Queue? {
+  require queue.policy.boost_limit is not none
+
+  // If the wait leads to the running task, neither that waiter nor any behind it gets time back.
+  claim every id: TaskId {
+    if result is some(before)
+        and before.run is some(run)
+        and before.leads_to(id, waiter)
+        and before.leads_to(waiter, run.task)
+        and queue.status(id) is some(task) {
+      before.status(id) is some(earlier) and task.used >= earlier.used
+    }
+  }
+
+  if queue.status(waiter)?.state is not some(:waiting_on(_)) { return none }
+  (began, period) = (queue.now, queue.policy.boost_period)
+  for call in calls {
+    _ = make_call(edit queue, call)
+    if queue.status(waiter)?.state is not some(:waiting_on(_)) { return none }
+  }
+
+  if queue.now / period == began / period { return none }
+  before = copy queue
+  _ = make_call(edit queue, last)
+  before
+}
+
 // Takes the next turn, and then makes any calls until that task leaves its place in line or runs
 // over a slice. Returns that first slice, and the microseconds that were reported for its turns.
 pub fn micros_from_one_place(edit queue: Queue, calls: [Call]) -> (Duration, Int)? {

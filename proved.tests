@@ -91,3 +91,18 @@ test "the turns from one place in line add up to a whole slice, and the next isn
 
   expect micros_from_one_place(edit queue, calls) == (80ms, 80_000)
 }
+
+test "a wait that has seen a boost gets no time back from the next, while its holder runs" {
+  var queue = Queue(Policy { boost_limit: 1 })
+  (_, job, waiter) = (queue.add(), queue.add(), queue.add())
+  for outcome in [Outcome.yielded, :yielded, :waiting_on(job)] {
+    _ = queue.next()
+    queue.report(if outcome is :yielded { 100ms } else { 30ms }, outcome)
+  }
+
+  calls: List<Call> = [:advance(1s), :next, :report(100ms, :yielded), :next]
+  last = each<Call>(:advance(1s), :report(1s, :yielded))
+  before = call_with_lasting_wait(edit queue, waiter, calls, last) else panic("the wait lasts")
+  expect before.status(job)?.state == :running
+  expect queue.status(waiter)?.used == if last is :advance(_) { 30ms } else { 1030ms }
+}

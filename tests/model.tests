@@ -11,6 +11,7 @@ type Job {
   wait_level: Size = 0,
   waited: Duration = 0s,
   slice_left: Duration? = none,
+  has_seen_boost: Bool = false,  // Since it last changed state.
 }
 
 pub type Model {
@@ -163,6 +164,7 @@ pub fn Model.tick(edit self) {
     if @lender is some(lender) and lifted.has(lender) { @lender = none }
     for edit job in @jobs {
       if lifted.has(job.id) { job = Job { ..job, level: 0, used_here: 0s, used: 0s } }
+      job.has_seen_boost = true
     }
 
     @move_waits()
@@ -175,8 +177,18 @@ fn Model.boost_lifts(self, id: TaskId) -> Bool {
   match @jobs[at].state {
     :ready => @jobs[..at].count(job => job.state is :ready) < limit
     :running | :blocked => true
-    :waiting_on(holder) => @boost_lifts(holder)
+    :waiting_on(_) => {
+      (end, has_lasting_wait) = @follow_waits(@jobs[at])
+      if end.state is :running { not has_lasting_wait } else { @boost_lifts(end.id) }
+    }
   }
+}
+
+// Returns the far end of a job's chain, and whether any wait on the way there is lasting.
+fn Model.follow_waits(self, job: Job) -> (Job, Bool) {
+  :waiting_on(holder) = job.state else return (job, false)
+  (end, has_lasting_wait) = @follow_waits(@jobs[@position(holder)])
+  (end, has_lasting_wait or job.has_seen_boost)
 }
 
 pub fn Model.waits_at(self, level: Size) -> Waits {
@@ -192,7 +204,7 @@ fn Model.position(self, id: TaskId) -> Size {
 
 fn Model.set_state(edit self, id: TaskId, state: State) {
   job = @jobs.remove(@position(id))
-  @jobs.push(Job { ..job, state, waited: 0s })
+  @jobs.push(Job { ..job, state, waited: 0s, has_seen_boost: false })
   @move_waits()
 }
 
