@@ -12,16 +12,20 @@
 6. No task is lost: it stays until it finishes or is canceled, and never waits on a task that's gone.
 7. All the time that a task spends ready is reported once, at the level where it was spent.
 8. Tasks never wait on each other in a circle, and a wait ends only by a wake or when one of its tasks goes.
-9. What a lender pays adds up across the borrower's yields, blocks and waits, so splitting a slice into shorter runs never keeps the loan at its level for longer.
+9. What a lender pays adds up across the borrower's yields, blocks and waits, so between two boosts, splitting a slice into shorter runs never keeps the loan at its level for longer.
 10. A report charges no task but the one that ran and its one lender.
 11. With a boost limit of N, a boost raises the level of at most N ready tasks, counting loans.
 12. However often a task is interrupted, the turns that it takes from one place in line add up to no more than the first one's slice, if they keep to their slices.
 13. A runner that never reports `:interrupted` gets the answers that it would if there were no such outcome, and as quickly.
+14. With a limit, a boost never lifts the running task's lasting waiters. A wait is lasting if it had already begun when the previous boost came.
+15. With no limit, it makes no difference to any answer, or to its speed, whether a wait is lasting.
+16. A boost takes no longer for a crowd of waiters that it passes over.
 
 ## Other rules
 - Boosts come at each multiple of the period, whatever the load.
-- With a limit of N, a boost picks the N tasks that have been ready longest. It lifts those, the running task, every blocked task, and each task whose chain of waits ends at one of them. The rest keep their time, level, place and wait.
-- A boost sees the tasks as they are when the clock reaches it, so one that comes during a report is before its charges and outcome.
+- With a limit of N, a boost picks the N tasks that have been ready longest. It lifts those, the running task, every blocked task, and each task whose chain of waits ends at one of them, except as the next line says. The rest keep their time, level, place and wait.
+- A task whose chain ends at the running task is passed over if its own wait is lasting, or any wait ahead of it is, however few tasks are ready. No wait is lasting at the first boost.
+- A boost sees the tasks as they are when the clock reaches it, so one that comes during a report is before its charges and outcome, and so before any wait that it begins.
 - A boost during a turn lets the lender off only if it lifts that lender. It stays let off even if a later boost in the same turn passes it over.
 - A turn is outranked just if a ready task is above the level at which it began, or above the running task's level now. That's only advice.
 - `:interrupted` is charged and refused just like a yield. It's simply a yield unless the length is less than the turn's slice, and the turn was outranked just before the report, so before any boost that the report brings.

@@ -90,7 +90,9 @@ This prints `the click took 2ms`. `is_outranked()` is only advice. An equal leve
 
 A task that yields loses its place and the rest of its slice, and the same job can lose every time. With a 2ms click every 100ms, two equal long jobs get 44.4s and 14.4s of a minute if the cuts are reported as yields, and 30s and 28.8s if they're reported as interruptions.
 
-With a `boost_limit` of N, a boost picks the N tasks that have been ready longest, whatever their levels. It lifts those, the running task and every blocked task. A task that waits on another is lifted just if the far end of its chain is. The rest are passed over, and keep their time, level and place in line.
+With a `boost_limit` of N, a boost picks the N tasks that have been ready longest, whatever their levels. It lifts those, the running task and every blocked task. A task that waits on another is lifted just if the far end of its chain is, with one exception. The rest are passed over, and keep their time, level and place in line.
+
+**The exception is the running task's lasting waiters,** which would otherwise get new allowances to lend it at every boost. A wait is lasting if it had already begun when the previous boost came. None is at the first boost, and a boost during a report comes before the wait that the report begins. A task whose chain ends at the running task is passed over if its own wait is lasting, or any wait ahead of it is, however few tasks are ready. It still lends the level that it has. A later boost lifts it if the far end of its chain is then picked or blocked.
 
 **To choose a limit,** keep N times the sum of the allowances well under the period, so that the lifted jobs have sunk again long before the next boost. With the default times, that's 1 to 3. A click that comes just after a boost waits for about N top slices, and at most one more for the job that was running. This is how long jobs take among 100 long ones, with a runner like the one above:
 
@@ -107,7 +109,7 @@ With a `boost_limit` of N, a boost picks the N tasks that have been ready longes
 - A long job that has become interactive may be passed over for a while. It stays low until a boost picks it, or finds it running or blocked.
 - A crowd of tasks that are new, or were blocked at a boost, can still fill the top level.
 
-**The cost of a boost** with a limit is a logarithmic step at each level for each task that it picks. Then it takes one for each task whose time it forgets, and for each link ahead of a waiter that had used time or is the lender, in the chains that it lifts. It doesn't visit the tasks that it passes over, or blocked ones that have used no time and aren't in such a chain. Beside 500,000 of either, a boost with a limit of 2 takes microseconds. To make that possible, a new wait marks the chain ahead of it, which takes a step for each link that hasn't been marked since it was last lifted.
+**The cost of a boost** with a limit is a logarithmic step at each level for each task that it picks. Then it takes one for each task whose time it forgets, and for each link ahead of a waiter that had used time or is the lender, in the chains that it lifts. It doesn't visit the tasks that it passes over, such as lasting waiters, or blocked ones that have used no time and aren't in such a chain. Beside 500,000 of either, a boost with a limit of 2 takes microseconds. To make that possible, a new wait marks the chain ahead of it, which takes a step for each link that hasn't been marked since it was last lifted.
 
 ## Who pays for a loan
 Loans pass along a chain of waits. A turn is on a loan if it begins above the task's own level, and then one lender pays for it, as well as the borrower.

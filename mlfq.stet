@@ -91,6 +91,8 @@ pub type Queue {
   next_id: Size = 0,
   // These go up in twos, to leave a place just behind each.
   internal readonly next_ticket: Size = 0,
+  // What next_ticket was at the last boost, so the waits that have earlier tickets are lasting.
+  first_new_ticket: Size = 0,
 }
   // A task's own level follows from the total time that it has used.
   claim every id, task in @roster.lines.tasks {
@@ -611,7 +613,7 @@ fn time_after(start: Duration, length: Duration) -> Duration fails Refusal {
 fn Queue.last_boost(self) -> Duration { @now - @now % @policy.boost_period }
 
 // The clock stops at a boost, so that waits move to the top level at the right time. If several
-// boosts fall due, they all pick the same tasks, so the first leaves nothing for the others to do.
+// boosts fall due, the first lifts every task that the others would, and leaves them nothing to do.
 fn Queue.move_clock(edit self, to: Duration) {
   proved require to >= @now
 
@@ -652,7 +654,7 @@ fn Queue.boost(edit self, at: Duration) {
     some(limit) => {
       picks = @roster.lines.longest_ready(limit)
       if edit @run is some(run) { run.place = place_behind(@roster, picks, run.place) }
-      find_lifted(edit @marks, @roster, @run, picks, limit)
+      find_lifted(edit @marks, @roster, @run, picks, limit, @first_new_ticket)
     }
     none => {
       if edit @run is some(run) { run.place = @next_ticket - 1 }
@@ -661,7 +663,7 @@ fn Queue.boost(edit self, at: Duration) {
   }
 
   proof if @policy.boost_limit is some(limit) and @run is some(run) {
-    lifts.follows_holder(Boost { limit, running: run.task }, @roster.lines.tasks, run.task)
+    lifts.follows_holder(@next_boost(limit), @roster.lines.tasks, run.task)
   }
 
   prove every id in lifted { @roster.lines.tasks.has(id) and (old self).boost_lifts(id) }
@@ -677,12 +679,13 @@ fn Queue.boost(edit self, at: Duration) {
   }
 
   @now = at
+  @first_new_ticket = @next_ticket
   prove every id: TaskId {
     if not (old self).boost_lifts(id) { @roster.get(id)?.level == (old @roster).get(id)?.level }
   } by {
     if @policy.boost_limit is some(limit) {
       lifts.level_stands(
-        Boost { limit, running: @run?.task },
+        (old self).next_boost(limit),
         @roster.lines.tasks,
         old @roster.lines.tasks,
         id,
@@ -711,8 +714,9 @@ fn find_lifted(
   edit marked: Marks,
   roster: Roster,
   run: Run?,
-  take picks: List<TaskId>,
+  picks: [TaskId],
   limit: BoostLimit,
+  first_new_ticket: Size,
 ) -> List<TaskId> {
   proved require every id: TaskId {
     picks.has(id) == places.is_among_first(roster.lines.tasks, limit, id)
@@ -722,7 +726,7 @@ fn find_lifted(
   proved require if run is some(turn) { roster.get(turn.task)?.state == :running }
 
   spec tasks = roster.lines.tasks
-  spec boost = Boost { limit, running: run?.task }
+  spec boost = Boost { limit, running: run?.task, first_new_ticket }
 
   claim marked.fits(tasks)
   claim every id in result { tasks.has(id) and boost.lifts(tasks, id) }
@@ -732,21 +736,17 @@ fn find_lifted(
     }
   }
 
-  var ends = picks
-  if run?.task is some(running) { ends.push(running) }
   if run?.lender is some(lender) and roster.get(lender) is not none {
     marked.add(roster.lines.tasks, lender)
   }
 
-  spec before = marked
-  lifted = marked.collect(ends)
-  prove every id: TaskId {
-    lifted.has(id) == (before.covers(tasks, id) and boost.lifts(tasks, id))
-  } by {
-    marks.lead_to_lifted(before, boost, tasks, ends, lifted, id, roster.chain_limit.count)
-  }
+  with_others = marked.collect(picks)
+  running = run?.task else return with_others
 
-  lifted
+  // A lasting wait would otherwise get a new allowance to lend for as long as the job kept running.
+  with_running = marked.collect([running], first_new_ticket)
+  marked.rejoin(roster.lines.tasks, with_running)
+  with_others + with_running
 }
 
 // Puts these tasks at the top level.
@@ -789,7 +789,7 @@ pub proof fn lifts_picked(queue: Queue) {
     queue.ticket(id) is none or queue.boost_lifts(id) == queue.boost_picks(id)
   } by {
     if queue.policy.boost_limit is some(limit) {
-      lifts.follows_holder(Boost { limit, running: queue.run?.task }, queue.roster.lines.tasks, id)
+      lifts.follows_holder(queue.next_boost(limit), queue.roster.lines.tasks, id)
     }
   }
 }
@@ -931,7 +931,11 @@ pub spec fn Queue.boost_picks(self, id: TaskId) -> Bool {
 // Whether a boost that came now would lift a task.
 pub spec fn Queue.boost_lifts(self, id: TaskId) -> Bool {
   limit = @policy.boost_limit else return true
-  Boost { limit, running: @run?.task }.lifts(@roster.lines.tasks, id)
+  @next_boost(limit).lifts(@roster.lines.tasks, id)
+}
+
+internal spec fn Queue.next_boost(self, limit: Int) -> Boost {
+  Boost { limit, running: @run?.task, first_new_ticket: @first_new_ticket }
 }
 
 // Whether a boost has fallen due, and this is a task that it had to lift.

@@ -2,7 +2,7 @@
 // proved.
 import ./mlfq { Outcome, Policy, Queue, Run, TaskId, Turn }
 import ./src/chains
-import ./src/lifts { Boost }
+import ./src/lifts
 import ./src/places
 
 // However two tasks' runs were split, the one that has used more time is never at a higher level.
@@ -209,7 +209,7 @@ pub proof fn who_is_lifted(queue: Queue, id: TaskId) {
   }
 
   if queue.policy.boost_limit is some(limit) {
-    lifts.follows_holder(Boost { limit, running: queue.run?.task }, queue.roster.lines.tasks, id)
+    lifts.follows_holder(queue.next_boost(limit), queue.roster.lines.tasks, id)
   }
 }
 

@@ -4,7 +4,23 @@ import ./lines { Task, TaskId }
 import ./places { is_among_first }
 import ./roster { is_settled }
 
-pub spec data Boost { limit: Int, running: TaskId? }
+pub spec data Boost {
+  limit: Int,
+  running: TaskId?,
+  first_new_ticket: Int,  // The waits that have earlier tickets are lasting.
+}
+
+pub spec fn Boost.ends_at_running(self, tasks: Map<TaskId, Task>, id: TaskId) -> Bool {
+  @running is some(running) and reaches(tasks, id, running)
+}
+
+// Whether a task's wait is lasting, and its chain ends at the running task.
+pub spec fn Boost.stops_at(self, tasks: Map<TaskId, Task>, id: TaskId) -> Bool {
+  tasks.get(id) is some(task)
+    and task.state is :waiting_on(_)
+    and task.ticket < @first_new_ticket
+    and @ends_at_running(tasks, id)
+}
 
 // Whether a task is lifted in its own right, and not for the one that it waits on.
 pub spec fn Boost.lifts_end(self, tasks: Map<TaskId, Task>, id: TaskId) -> Bool {
@@ -18,13 +34,14 @@ pub spec fn Boost.lifts_end(self, tasks: Map<TaskId, Task>, id: TaskId) -> Bool 
 
 pub spec fn Boost.lifts(self, tasks: Map<TaskId, Task>, id: TaskId) -> Bool {
   opaque
-  any end: TaskId { reaches(tasks, id, end) and @lifts_end(tasks, end) }
+  (any end: TaskId { reaches(tasks, id, end) and @lifts_end(tasks, end) })
+    and not any link: TaskId { reaches(tasks, id, link) and @stops_at(tasks, link) }
 }
 
-// A waiter is lifted just if its holder is.
+// A waiter is lifted just if its holder is, unless the boost stops at its wait.
 pub proof fn follows_holder(boost: Boost, tasks: Map<TaskId, Task>, id: TaskId) {
   claim boost.lifts(tasks, id) == match holder_of(tasks, id) {
-    some(holder) => boost.lifts(tasks, holder)
+    some(holder) => boost.lifts(tasks, holder) and not boost.stops_at(tasks, id)
     none => boost.lifts_end(tasks, id)
   }
 

@@ -4,6 +4,9 @@
 // follows the marks back from the far ends of the chains that it lifts. So it never comes to a
 // chain that it passes over, or to a crowd that has no time to forget. Ready and running tasks have
 // no marks, since a boost finds those anyway.
+//
+// A task's marked waiters are in the order in which their waits began, so a boost can skip all of
+// the lasting ones in a step.
 import sorted { SortedMap }
 import ./chains { Links, all_end_within, ends_within, holder_of }
 import ./lifts { Boost }
@@ -12,7 +15,8 @@ import ./roster { holders_exist }
 
 pub type Marks {
   blocked: Set<TaskId> = Set(),
-  waiters: SortedMap<(TaskId, TaskId), ()> = SortedMap.new(),  // The keys are (holder, waiter).
+  // The keys are (holder, the waiter's ticket, waiter).
+  waiters: SortedMap<(TaskId, Int, TaskId), ()> = SortedMap.new(),
 }
   claim @waiters.is_valid()
 
@@ -39,7 +43,7 @@ pub fn Marks.add(edit self, tasks: Map<TaskId, Task>, id: TaskId) {
     invariant every other: TaskId { unmarked.has(other) or @covers(tasks, other) }
     decreases unmarked.size()
 
-    if @waiters.put((holder, at), ()) is not none { return }
+    if @waiters.put((holder, tasks[at].ticket, at), ()) is not none { return }
     spec unmarked = unmarked.without(at)
     at = holder
   }
@@ -62,7 +66,7 @@ pub fn Marks.remove(edit self, tasks: Map<TaskId, Task>, used: Map<TaskId, Durat
   match tasks.get(id)?.state {
     some(:blocked) => @blocked.swap_remove(id)
     some(:waiting_on(holder)) => {
-      _ = @waiters.remove((holder, id))
+      _ = @waiters.remove((holder, tasks[id].ticket, id))
       if not @is_needed(used, holder) { @blocked.swap_remove(holder) }
     }
     else => {}
@@ -73,16 +77,17 @@ pub fn Marks.remove(edit self, tasks: Map<TaskId, Task>, used: Map<TaskId, Durat
 pub fn Marks.is_needed(self, used: Map<TaskId, Duration>, id: TaskId) -> Bool {
   claim result == ((used.get(id) else 0s) > 0s or @has_waiter(id))
 
-  (used.get(id) else 0s) > 0s or @first_waiter(id) is not none
+  (used.get(id) else 0s) > 0s or @has_marked_waiter(id)
 }
 
 // Returns these tasks, and each marked one whose chain ends at one of them or at a blocked task.
-// None of them is marked afterward.
-pub fn Marks.collect(edit self, ends: [TaskId]) -> List<TaskId> {
-  claim (old self).leads_to_just(ends, result)
+// None of them is marked afterward. It doesn't follow a wait whose ticket is before `first_ticket`.
+pub fn Marks.collect(edit self, ends: [TaskId], first_ticket: Size = 0) -> List<TaskId> {
+  claim (old self).leads_to_just(ends, first_ticket, result)
   claim @blocked.is_empty()
-  claim every link: (TaskId, TaskId) {
-    @waiters.has(link) == ((old @waiters).has(link) and not result.has(link.0))
+  claim every link: (TaskId, Int, TaskId) {
+    @waiters.has(link)
+      == ((old @waiters).has(link) and not (result.has(link.0) and link.1 >= first_ticket))
   }
 
   var found = ends + @blocked.keys()
@@ -95,23 +100,21 @@ pub fn Marks.collect(edit self, ends: [TaskId]) -> List<TaskId> {
     }
 
     invariant every id in found {
-      ends.has(id)
-        or (old @blocked).has(id)
-        or any holder in found { (old @waiters).has((holder, id)) }
+      ends.has(id) or (old @blocked).has(id) or (old self).waits_on_any(id, found, first_ticket)
     }
 
-    invariant every link: (TaskId, TaskId) {
+    invariant every link: (TaskId, Int, TaskId) {
       if @waiters.has(link) {
-        (old @waiters).has(link) and not found[..done].has(link.0)
+        (old @waiters).has(link) and not (found[..done].has(link.0) and link.1 >= first_ticket)
       } else if (old @waiters).has(link) {
-        found.has(link.0) and found.has(link.1)
+        found.has(link.0) and link.1 >= first_ticket and found.has(link.2)
       }
     }
 
     decreases (@waiters.size, found.size - done)
 
-    if @first_waiter(found[done]) is some(waiter) {
-      _ = @waiters.remove((found[done], waiter))
+    if @first_waiter(found[done], first_ticket) is some((ticket, waiter)) {
+      _ = @waiters.remove((found[done], ticket, waiter))
       found.push(waiter)
     } else {
       done += 1
@@ -121,27 +124,48 @@ pub fn Marks.collect(edit self, ends: [TaskId]) -> List<TaskId> {
   found
 }
 
-// Returns a marked task that waits on this one.
-fn Marks.first_waiter(self, holder: TaskId) -> TaskId? {
-  claim if result is some(waiter) { @waiters.has((holder, waiter)) }
-  claim every entry in @waiters.entries() { entry.key.0 != holder or result is not none }
+// Marks those of these tasks that a collection has left with marked waiters, so that a later boost
+// can find those.
+pub fn Marks.rejoin(edit self, tasks: Map<TaskId, Task>, ids: [TaskId]) {
+  proved require holders_exist(tasks) and every id in ids { tasks.has(id) }
 
-  var rest = @waiters.iter().at_least((holder, TaskId(Int.min_value())))
-  (found, waiter) = (try rest.next()).key
-  if found == holder { waiter } else { none }
+  for id in ids {
+    if @has_marked_waiter(id) { @add(tasks, id) }
+  }
+}
+
+fn Marks.has_marked_waiter(self, holder: TaskId) -> Bool {
+  claim result == @has_waiter(holder)
+
+  @first_waiter(holder, Int.min_value()) is not none
+}
+
+// Returns the ticket and id of a marked task that waits on this one, with `first_ticket` or later.
+fn Marks.first_waiter(self, holder: TaskId, first_ticket: Int) -> (Int, TaskId)? {
+  claim if result is some((ticket, waiter)) {
+    ticket >= first_ticket and @waiters.has((holder, ticket, waiter))
+  }
+
+  claim every entry in @waiters.entries() {
+    entry.key.0 != holder or entry.key.1 < first_ticket or result is not none
+  }
+
+  var rest = @waiters.iter().at_least((holder, first_ticket, TaskId(Int.min_value())))
+  (found, ticket, waiter) = (try rest.next()).key
+  if found == holder { (ticket, waiter) } else { none }
 }
 
 // Whether a task is marked, or is in a state that has no marks.
 pub spec fn Marks.covers(self, tasks: Map<TaskId, Task>, id: TaskId) -> Bool {
   match tasks.get(id)?.state {
     some(:blocked) => @blocked.has(id)
-    some(:waiting_on(holder)) => @waiters.has((holder, id))
+    some(:waiting_on(holder)) => @waiters.has((holder, tasks[id].ticket, id))
     else => true
   }
 }
 
 pub spec fn Marks.is_marked(self, id: TaskId) -> Bool {
-  @blocked.has(id) or any entry in @waiters.entries() { entry.key.1 == id }
+  @blocked.has(id) or any entry in @waiters.entries() { entry.key.2 == id }
 }
 
 pub spec fn Marks.has_waiter(self, id: TaskId) -> Bool {
@@ -155,7 +179,8 @@ pub spec fn Marks.fits(self, tasks: Map<TaskId, Task>) -> Bool { @fits_but_for(t
 pub spec fn Marks.fits_but_for(self, tasks: Map<TaskId, Task>, gap: TaskId?) -> Bool {
   (every id in @blocked { tasks.get(id)?.state == :blocked })
     and every entry in @waiters.entries() {
-      holder_of(tasks, entry.key.1) == entry.key.0
+      holder_of(tasks, entry.key.2) == entry.key.0
+        and tasks.get(entry.key.2)?.ticket == entry.key.1
         and (gap == entry.key.0 or @covers(tasks, entry.key.0))
     }
 }
@@ -167,17 +192,23 @@ pub spec fn Marks.is_complete(self, tasks: Map<TaskId, Task>, used: Map<TaskId, 
 }
 
 // Whether `found` has just these ends, the marked blocked tasks, and the marked waiters of its
-// tasks.
-pub spec fn Marks.leads_to_just(self, ends: [TaskId], found: [TaskId]) -> Bool {
+// tasks that have `first_ticket` or later.
+pub spec fn Marks.leads_to_just(self, ends: [TaskId], first_ticket: Int, found: [TaskId]) -> Bool {
   (every id: TaskId {
     if ends.has(id) or @blocked.has(id) { found.has(id) }
   })
     and (every entry in @waiters.entries() {
-      if found.has(entry.key.0) { found.has(entry.key.1) }
+      if found.has(entry.key.0) and entry.key.1 >= first_ticket { found.has(entry.key.2) }
     })
     and every id in found {
-      ends.has(id) or @blocked.has(id) or any holder in found { @waiters.has((holder, id)) }
+      ends.has(id) or @blocked.has(id) or @waits_on_any(id, found, first_ticket)
     }
+}
+
+spec fn Marks.waits_on_any(self, id: TaskId, holders: [TaskId], first_ticket: Int) -> Bool {
+  any entry in @waiters.entries() {
+    holders.has(entry.key.0) and entry.key.1 >= first_ticket and entry.key.2 == id
+  }
 }
 
 // A task that has no mark can change its state.
@@ -207,7 +238,7 @@ pub proof fn lead_to_lifted(
   id: TaskId,
   links: Int,
 ) {
-  require marks.fits(tasks), marks.leads_to_just(ends, found), ends_within(tasks, id, links)
+  require marks.fits(tasks), marks.leads_to_just(ends, 0, found), ends_within(tasks, id, links)
   require every end: TaskId {
     ends.has(end) == (boost.lifts_end(tasks, end) and tasks.get(end)?.state != :blocked)
   }

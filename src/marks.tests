@@ -40,3 +40,13 @@ test "a blocked task loses its mark with its last marked waiter, unless it has u
   for id in [1, 3, 5] { marks.remove(tasks, used, TaskId(id)) }
   expect collected(edit marks, []) == [2, 4, 6]
 }
+
+test "a collection that skips the earlier waits leaves a way to them, and no other marks" {
+  tasks = tasks_in([:running, on(0), on(4), on(1), on(0), on(0), on(2)])
+  var marks = Marks()
+  for id in [3, 5, 6] { marks.add(tasks, TaskId(id)) }
+  found = marks.collect([TaskId(0)], first_ticket: 3)
+  expect found == [TaskId(0), TaskId(4), TaskId(5)]
+  marks.rejoin(tasks, found)
+  expect collected(edit marks, [0]) == [0, 1, 2, 3, 4, 6]
+}
