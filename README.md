@@ -109,7 +109,7 @@ With a `boost_limit` of N, a boost picks the N tasks that have been ready longes
 - A long job that has become interactive may be passed over for a while. It stays low until a boost picks it, or finds it running or blocked.
 - A crowd of tasks that are new, or were blocked at a boost, can still fill the top level.
 
-**The cost of a boost** with a limit is a logarithmic step at each level for each task that it picks. Then it takes one for each task whose time it forgets, and for each link ahead of a waiter that had used time or is the lender, in the chains that it lifts. It doesn't visit the tasks that it passes over, such as lasting waiters, or blocked ones that have used no time and aren't in such a chain. Beside 500,000 of either, a boost with a limit of 2 takes microseconds. To make that possible, a new wait marks the chain ahead of it, which takes a step for each link that hasn't been marked since it was last lifted.
+**The cost of a boost** with a limit is a logarithmic step at each level for each task that it picks. Then it takes one for each task whose time it forgets, and for each link that it lifts ahead of a waiter that had used time or is the lender. It doesn't visit the tasks that it passes over, such as lasting waiters, or blocked ones that have used no time and aren't in such a chain. Beside 500,000 of either, a boost with a limit of 2 takes microseconds. To make that possible, a new wait marks the chain ahead of it, which takes a step for each link that hasn't been marked since it was last lifted.
 
 ## Who pays for a loan
 Loans pass along a chain of waits. A turn is on a loan if it begins above the task's own level, and then one lender pays for it, as well as the borrower.
@@ -158,7 +158,9 @@ These hold for every policy and every sequence of calls. The claims are in mlfq.
 - **`is_outranked()` says yes just when** a turn is out, and a ready task is above the level at which it began, or above the running task's level now.
 
 ### Boosts
-- **A boost comes at each multiple of the period, and at no other time.** With no limit, it lifts every task to the top. With a limit of N, it lifts just the N that have been ready longest, the running one, the blocked ones, and the tasks whose waits lead to any of those. The rest keep their times and levels.
+- **A boost comes at each multiple of the period, and at no other time.** With no limit, it lifts every task to the top. With a limit of N, it lifts just the N that have been ready longest, the running one, the blocked ones, and the tasks whose waits lead to any of those, unless they lead to the running one through a lasting wait. The rest keep their times and levels.
+- **A wait is lasting from the first boost that it sees,** and not before.
+- **With a limit, the running task's lasting waiters get no time back,** from any call, and nor do the tasks that wait behind them.
 - **With a limit of N, a boost raises at most N ready tasks,** counting loans.
 - **No ready task starves.** Once a boost has picked it, only the picks that were ahead of it can go first, and each just once. With no limit, every boost picks it. With a limit, it never loses ground, and moves up at least one place with each boost that's followed by another task's turn. In a long line, that can take minutes.
 
@@ -187,8 +189,8 @@ Building a `Policy` or a `Level` with a time that isn't positive panics, and so 
 - That a task whose turn was cut short stays ahead of the tasks that a boost passed over, if it was ahead of them before.
 - The order in which a task's waiters become ready when it goes.
 - That advancing over several boosts at once is the same as advancing to each in turn.
-- How long short jobs take among long ones, how far apart the long ones' turns are, and how they share the time when clicks interrupt them.
+- How long short jobs take among long ones, how far apart the long ones' turns are, and how they share the time when clicks interrupt them or tasks wait on one.
 - `size()`.
-- Speed: test/scale.stet runs a million tasks, and prints the times. test/shapes.stet checks that waits in several shapes don't take quadratic time, and test/crowds.stet that a boost with a limit and `is_outranked()` visit no crowd.
+- Speed: test/scale.stet runs a million tasks, and prints the times. test/shapes.stet checks that waits in several shapes don't take quadratic time, and test/crowds.stet that a boost with a limit and `is_outranked()` visit no crowd, such as one of lasting waiters.
 
 Besides the example tests, the queue is compared with a plain model after every call, on random policies and calls, with and without a boost limit and interruptions. Another test floods it with new tasks, and times the gaps between the old ones' turns.

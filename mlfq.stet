@@ -130,6 +130,9 @@ pub type Queue {
   claim every method except [report, enter] { @keeps_order(old self) }
   // Nor among the waiters, so the one with the lowest ticket is the one whose wait began first.
   claim every method { @keeps_waiters_in_order(old self) }
+  // A wait is lasting from the first boost that it sees, and not before.
+  claim @first_new_ticket <= @next_ticket
+  claim every pub method { @ages_waits(old self) }
   // All the time that a task spends ready is reported once, at the level where it was spent.
   claim every pub method { @counts_ready_time(old self) }
   // No id is used twice, so an old one can't wake or cancel a newer task.
@@ -620,6 +623,9 @@ fn Queue.move_clock(edit self, to: Duration) {
   claim @now == to and @keeps_turn(old self) and identical(@policy, old @policy)
   claim @follows_boosts(old self) and @counts_ready_time(old self)
   claim if @run is some(run) { @is_due_place(old self, run.place) }
+  claim @next_ticket == old @next_ticket
+  claim @first_new_ticket
+    == if @boosts_by(@now) == @boosts_by(old @now) { old @first_new_ticket } else { @next_ticket }
 
   if to - @last_boost() >= @policy.boost_period { @boost(@last_boost() + @policy.boost_period) }
   proof lines.waits_grow(old @roster.lines, old @now, @now)
@@ -632,6 +638,7 @@ fn Queue.boost(edit self, at: Duration) {
   proved require at >= @now
 
   claim @now == at and @keeps_turn(old self) and @is_boosted(old self)
+  claim @first_new_ticket == @next_ticket
   claim if @run is some(run) {
     @used_by(run.task) == 0s and (old self).is_behind_picks(run.place)
   }
@@ -649,6 +656,8 @@ fn Queue.boost(edit self, at: Duration) {
     moves_few(self, old self)
   }
 
+  prove @run is none or @next_ticket > 0
+
   // The tasks that it picks get the next turns, so the running one can't come back ahead of them.
   lifted = match @policy.boost_limit {
     some(limit) => {
@@ -662,16 +671,37 @@ fn Queue.boost(edit self, at: Duration) {
     }
   }
 
+  prove if @run is some(run) { (old self).is_behind_picks(run.place) }
   proof if @policy.boost_limit is some(limit) and @run is some(run) {
-    lifts.follows_holder(@next_boost(limit), @roster.lines.tasks, run.task)
+    lifts.follows_holder((old self).next_boost(limit), @roster.lines.tasks, run.task)
   }
 
   prove every id in lifted { @roster.lines.tasks.has(id) and (old self).boost_lifts(id) }
   prove every id, used in @used { used <= 0s or lifted.has(id) == (old self).boost_lifts(id) }
+  prove if @lender() is some(lender) and @policy.limits_boosts() {
+    lifted.has(lender) == (old self).boost_lifts(lender)
+  }
+
   raise(edit @roster, lifted, at)
 
   // Emptying the map an entry at a time could double the cost of a boost that has no limit.
   if @policy.limits_boosts() { forget(edit @used, lifted) } else { @used = Map() }
+
+  prove every id: TaskId {
+    (@used.get(id) else 0s)
+      == if (old self).boost_lifts(id) { 0s } else { (old @used).get(id) else 0s }
+  }
+
+  prove every id: TaskId {
+    if @roster.get(id) is some(task) {
+      (old @roster).get(id) is some(before)
+        and task.state == before.state
+        and task.ticket == before.ticket
+        and task.own_level == if (old self).boost_lifts(id) { 0 } else { before.own_level }
+    }
+  }
+
+  prove @policy.boost_limit is none or @marks.is_complete(@roster.lines.tasks, @used)
 
   // A lender that's lifted is let off altogether.
   if edit @run is some(run) and run.lender is some(lender) {
@@ -694,6 +724,8 @@ fn Queue.boost(edit self, at: Duration) {
       )
     }
   }
+
+  prove @is_boosted(old self)
 }
 
 // Returns this place, or the one just behind the last of these tasks if that's later.
@@ -740,11 +772,40 @@ fn find_lifted(
     marked.add(roster.lines.tasks, lender)
   }
 
+  spec before = marked
   with_others = marked.collect(picks)
+  prove every id: TaskId {
+    with_others.has(id)
+      == (before.covers(tasks, id)
+        and boost.lifts(tasks, id)
+        and not boost.ends_at_running(tasks, id))
+  } by {
+    marks.lead_to_lifted(before, boost, tasks, picks, with_others, id, roster.chain_limit.count)
+  }
+
+  prove marked.fits(tasks)
+  prove every id: TaskId {
+    if before.covers(tasks, id) { with_others.has(id) or marked.covers(tasks, id) }
+  }
+
   running = run?.task else return with_others
 
   // A lasting wait would otherwise get a new allowance to lend for as long as the job kept running.
+  spec rest = marked
   with_running = marked.collect([running], first_new_ticket)
+  prove every id: TaskId {
+    with_running.has(id)
+      == (rest.covers(tasks, id) and boost.lifts(tasks, id) and boost.ends_at_running(tasks, id))
+  } by {
+    marks.lead_to_new_waiters(
+      rest, boost, tasks, running, with_running, id, roster.chain_limit.count,
+    )
+  }
+
+  prove every id: TaskId {
+    if rest.covers(tasks, id) { with_running.has(id) or marked.covers(tasks, id) }
+  }
+
   marked.rejoin(roster.lines.tasks, with_running)
   with_others + with_running
 }
@@ -1090,6 +1151,22 @@ pub spec fn Queue.keeps_waiters_in_order(self, before: Queue) -> Bool {
       } else {
         ticket >= before.next_ticket
       }
+    }
+  }
+}
+
+// Whether a task waits on another, and a boost that came now would find that wait lasting.
+pub spec fn Queue.has_lasting_wait(self, id: TaskId) -> Bool {
+  @waiter_ticket(id) is some(ticket) and ticket < @first_new_ticket
+}
+
+// Whether the lasting waits are just those that already were, or were going on when a boost came.
+pub spec fn Queue.ages_waits(self, before: Queue) -> Bool {
+  every id: TaskId {
+    if @waiter_ticket(id) is not none {
+      @has_lasting_wait(id)
+        == (before.has_lasting_wait(id)
+          or (before.waiter_ticket(id) is not none and @boosts_by(@now) != @boosts_by(before.now)))
     }
   }
 }

@@ -199,18 +199,27 @@ proof fn find_lender(queue: Queue, goal: TaskId, at: TaskId, depth: Int) {
 }
 
 // A boost lifts the tasks that it picks, the running one and the blocked ones. It lifts a waiter
-// just if it lifts the task that it waits on.
+// just if it lifts the task that it waits on, unless it has a limit, and that's a lasting wait that
+// leads to the running task.
 pub proof fn who_is_lifted(queue: Queue, id: TaskId) {
   claim match queue.status(id)?.state {
     some(:ready) => queue.boost_lifts(id) == queue.boost_picks(id)
     some(:blocked) => queue.boost_lifts(id)
-    some(:waiting_on(holder)) => queue.boost_lifts(id) == queue.boost_lifts(holder)
+    some(:waiting_on(holder)) =>
+      queue.boost_lifts(id) == (queue.boost_lifts(holder) and not is_held_back(queue, id))
     some(:running) | none => queue.run?.task != id or queue.boost_lifts(id)
   }
 
   if queue.policy.boost_limit is some(limit) {
     lifts.follows_holder(queue.next_boost(limit), queue.roster.lines.tasks, id)
   }
+}
+
+spec fn is_held_back(queue: Queue, id: TaskId) -> Bool {
+  queue.policy.boost_limit is not none
+    and queue.has_lasting_wait(id)
+    and queue.run is some(run)
+    and queue.leads_to(id, run.task)
 }
 
 // Each task that's ahead of a picked one is picked too. So, by `overtakers`, the picked tasks get
@@ -322,6 +331,14 @@ fn make_call(edit queue: Queue, call: Call) -> Turn? {
   }
 
   claim every id: TaskId { bill_for(id, call, old queue.run, queue.run) >= 0s }
+  claim queue.ages_waits(old queue)
+
+  // Only a boost that lifts a task gives it time back.
+  claim every id: TaskId {
+    if (old queue).waiter_ticket(id) is not none and not (old queue).boost_lifts(id) {
+      has_kept_time(queue, old queue, id)
+    }
+  }
 
   proof mlfq.lifts_picked(queue)
   match call {
@@ -334,6 +351,15 @@ fn make_call(edit queue: Queue, call: Call) -> Turn? {
   }
 
   none
+}
+
+// Whether a task has used no less time than it had, if it's still there.
+spec fn has_kept_time(after: Queue, before: Queue, id: TaskId) -> Bool {
+  opaque
+  after.status(id) is none
+    or (after.status(id) is some(task)
+      and before.status(id) is some(earlier)
+      and task.used >= earlier.used)
 }
 
 // Whether a turn is out, and a boost has come since it began.
@@ -541,20 +567,31 @@ pub fn call_with_lasting_wait(
     if result is some(before)
         and before.run is some(run)
         and before.leads_to(id, waiter)
-        and before.leads_to(waiter, run.task)
-        and queue.status(id) is some(task) {
-      before.status(id) is some(earlier) and task.used >= earlier.used
+        and before.leads_to(waiter, run.task) {
+      has_kept_time(queue, before, id)
     }
   }
 
   if queue.status(waiter)?.state is not some(:waiting_on(_)) { return none }
   (began, period) = (queue.now, queue.policy.boost_period)
   for call in calls {
+    invariant identical(queue.policy, old queue.policy) and queue.waiter_ticket(waiter) is not none
+    invariant queue.has_lasting_wait(waiter) or queue.boosts_by(queue.now) == queue.boosts_by(began)
+
     _ = make_call(edit queue, call)
     if queue.status(waiter)?.state is not some(:waiting_on(_)) { return none }
   }
 
   if queue.now / period == began / period { return none }
+  prove queue.has_lasting_wait(waiter)
+  prove every id: TaskId {
+    if queue.run is some(run) and queue.leads_to(id, waiter) and queue.leads_to(waiter, run.task) {
+      queue.waiter_ticket(id) is not none and not queue.boost_lifts(id)
+    }
+  } by {
+    chains.reaches_by_holder(queue.roster.lines.tasks, id, waiter)
+  }
+
   before = copy queue
   _ = make_call(edit queue, last)
   before

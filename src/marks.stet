@@ -26,7 +26,11 @@ pub fn Marks.new() -> Marks { Marks {} }
 pub fn Marks.add(edit self, tasks: Map<TaskId, Task>, id: TaskId) {
   proved require tasks.has(id) and holders_exist(tasks)
 
-  claim if (old self).fits_but_for(tasks, id) { @fits(tasks) }
+  claim if (old self).are_right(tasks) { @are_right(tasks) }
+  claim every other: TaskId {
+    if @is_gap(tasks, other) { other != id and (old self).is_gap(tasks, other) }
+  }
+
   claim every other: TaskId {
     if other == id or (old self).covers(tasks, other) { @covers(tasks, other) }
   }
@@ -35,7 +39,11 @@ pub fn Marks.add(edit self, tasks: Map<TaskId, Task>, id: TaskId) {
   spec var unmarked = SpecMap.of(tasks)
   while tasks[at].state is :waiting_on(holder) {
     invariant tasks.has(at)
-    invariant if (old self).fits_but_for(tasks, id) { @fits_but_for(tasks, at) }
+    invariant if (old self).are_right(tasks) { @are_right(tasks) }
+    invariant every other: TaskId {
+      if @is_gap(tasks, other) { other == at or (old self).is_gap(tasks, other) }
+    }
+
     invariant every other: TaskId {
       if other == id or (old self).covers(tasks, other) { other == at or @covers(tasks, other) }
     }
@@ -128,8 +136,20 @@ pub fn Marks.collect(edit self, ends: [TaskId], first_ticket: Size = 0) -> List<
 // can find those.
 pub fn Marks.rejoin(edit self, tasks: Map<TaskId, Task>, ids: [TaskId]) {
   proved require holders_exist(tasks) and every id in ids { tasks.has(id) }
+  proved require @are_right(tasks)
+  proved require every id: TaskId { not @is_gap(tasks, id) or ids.has(id) }
 
-  for id in ids {
+  claim @fits(tasks)
+  claim every id: TaskId { not (old self).covers(tasks, id) or @covers(tasks, id) }
+
+  for done, id in ids {
+    invariant @are_right(tasks)
+    invariant every other: TaskId {
+      if @is_gap(tasks, other) { ids.has(other) and not ids[..done].has(other) }
+    }
+
+    invariant every other: TaskId { not (old self).covers(tasks, other) or @covers(tasks, other) }
+
     if @has_marked_waiter(id) { @add(tasks, id) }
   }
 }
@@ -168,20 +188,31 @@ pub spec fn Marks.is_marked(self, id: TaskId) -> Bool {
   @blocked.has(id) or any entry in @waiters.entries() { entry.key.2 == id }
 }
 
+pub spec fn Marks.has_no_blocked(self) -> Bool { @blocked.is_empty() }
+
 pub spec fn Marks.has_waiter(self, id: TaskId) -> Bool {
   any entry in @waiters.entries() { entry.key.0 == id }
 }
 
-// Whether each mark is right for its task's state, and they run on to the end of each chain.
+// Whether the marks are right, and run on to the end of each chain.
 pub spec fn Marks.fits(self, tasks: Map<TaskId, Task>) -> Bool { @fits_but_for(tasks, none) }
 
 // The same, though one task's mark may be missing.
 pub spec fn Marks.fits_but_for(self, tasks: Map<TaskId, Task>, gap: TaskId?) -> Bool {
+  @are_right(tasks)
+    and every entry in @waiters.entries() { gap == entry.key.0 or @covers(tasks, entry.key.0) }
+}
+
+// Whether a task has a marked waiter, but lacks a mark of its own.
+pub spec fn Marks.is_gap(self, tasks: Map<TaskId, Task>, id: TaskId) -> Bool {
+  @has_waiter(id) and not @covers(tasks, id)
+}
+
+// Whether each mark is right for its task's state and ticket.
+pub spec fn Marks.are_right(self, tasks: Map<TaskId, Task>) -> Bool {
   (every id in @blocked { tasks.get(id)?.state == :blocked })
     and every entry in @waiters.entries() {
-      holder_of(tasks, entry.key.2) == entry.key.0
-        and tasks.get(entry.key.2)?.ticket == entry.key.1
-        and (gap == entry.key.0 or @covers(tasks, entry.key.0))
+      holder_of(tasks, entry.key.2) == entry.key.0 and tasks.get(entry.key.2)?.ticket == entry.key.1
     }
 }
 
@@ -220,15 +251,17 @@ pub proof fn still_fit(
 ) {
   require marks.fits_but_for(before, id), not marks.is_marked(id)
   require every other: TaskId {
-    other == id or after.get(other)?.state == before.get(other)?.state
+    other == id
+      or (after.get(other)?.state == before.get(other)?.state
+        and after.get(other)?.ticket == before.get(other)?.ticket)
   }
 
   claim marks.fits_but_for(after, id)
   claim marks.has_waiter(id) or marks.fits(after)
 }
 
-// From the picked tasks and the running one, the marks lead to just the covered tasks that are
-// lifted.
+// From the picked tasks, the marks lead to just the covered tasks that are lifted, apart from the
+// running one's chains.
 pub proof fn lead_to_lifted(
   marks: Marks,
   boost: Boost,
@@ -240,15 +273,43 @@ pub proof fn lead_to_lifted(
 ) {
   require marks.fits(tasks), marks.leads_to_just(ends, 0, found), ends_within(tasks, id, links)
   require every end: TaskId {
-    ends.has(end) == (boost.lifts_end(tasks, end) and tasks.get(end)?.state != :blocked)
+    ends.has(end) == (boost.lifts_end(tasks, end) and tasks.get(end)?.state == :ready)
   }
 
+  require if boost.running is some(running) { tasks.get(running)?.state == :running }
   decreases max(links, 0)
 
-  claim found.has(id) == (marks.covers(tasks, id) and boost.lifts(tasks, id))
+  claim found.has(id)
+    == (marks.covers(tasks, id) and boost.lifts(tasks, id) and not boost.ends_at_running(tasks, id))
 
   lifts.follows_holder(boost, tasks, id)
+  if boost.running is some(running) { chains.reaches_by_holder(tasks, id, running) }
   if holder_of(tasks, id) is some(holder) {
     lead_to_lifted(marks, boost, tasks, ends, found, holder, links - 1)
+  }
+}
+
+// From the running task, the new waits' marks lead to just the rest of them.
+pub proof fn lead_to_new_waiters(
+  marks: Marks,
+  boost: Boost,
+  tasks: Map<TaskId, Task>,
+  running: TaskId,
+  found: [TaskId],
+  id: TaskId,
+  links: Int,
+) {
+  require boost.running == running, tasks.get(running)?.state == :running
+  require marks.fits(tasks), marks.has_no_blocked(), ends_within(tasks, id, links)
+  require marks.leads_to_just([running], boost.first_new_ticket, found)
+  decreases max(links, 0)
+
+  claim found.has(id)
+    == (marks.covers(tasks, id) and boost.lifts(tasks, id) and boost.ends_at_running(tasks, id))
+
+  lifts.follows_holder(boost, tasks, id)
+  chains.reaches_by_holder(tasks, id, running)
+  if holder_of(tasks, id) is some(holder) {
+    lead_to_new_waiters(marks, boost, tasks, running, found, holder, links - 1)
   }
 }
