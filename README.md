@@ -107,7 +107,12 @@ With a `boost_limit` of N, a boost picks the N tasks that have been ready longes
 **A limit has a price.**
 - Long jobs get their turns further apart. Each of those 100 waits up to 9s with a limit of 2, and 1s with none.
 - A long job that has become interactive may be passed over for a while. It stays low until a boost picks it, or finds it running or blocked.
+- A task that uses up all of its allowances between two lifts waits behind every long job, however short its runs are. Among those 100, with a limit of 2, one that works 2ms at each 16ms tick freezes for 9s at a time. With no limit, its worst delay is 1s.
+- A job that's running at every boost is lifted every time, and can get twice the time of its equals.
+- A job that's blocked at every boost can get ten times the time of its equals.
 - A crowd of tasks that are new, or were blocked at a boost, can still fill the top level.
+
+**To make a freeze less likely,** shorten the period or raise the allowances, until their sum is well over what such a task uses in a period, and cut turns short as above. That task uses 125ms a second, and the default allowances add up to 100ms. With a period of 500ms, its worst delay is 60ms. That doesn't rule a freeze out, since a boost can still find the task ready and pass it over, so try yours on your own load. With that same period, the task freezes for 10s if the runner never cuts a turn short. And N times the sum still has to be well under the period: with one of 300ms, it freezes for 14s.
 
 **The cost of a boost** with a limit is a logarithmic step at each level for each task that it picks. Then it takes one for each task whose time it forgets, and for each link that it lifts ahead of a waiter that had used time or is the lender. It doesn't visit the tasks that it passes over, such as lasting waiters, or blocked ones that have used no time and aren't in such a chain. Beside 500,000 of either, a boost with a limit of 2 takes microseconds. To make that possible, a new wait marks the chain ahead of it, which takes a step for each link that hasn't been marked since it was last lifted.
 
@@ -190,6 +195,7 @@ Building a `Policy` or a `Level` with a time that isn't positive panics, and so 
 - The order in which a task's waiters become ready when it goes.
 - That advancing over several boosts at once is the same as advancing to each in turn.
 - How long short jobs take among long ones, how far apart the long ones' turns are, and how they share the time when clicks interrupt them or tasks wait on one.
+- The figures for a limit's prices: a task's freezes, and the shares of a job that's running or blocked at every boost.
 - `size()`.
 - Speed: test/scale.stet runs a million tasks, and prints the times. test/shapes.stet checks that waits in several shapes don't take quadratic time, and test/crowds.stet that a boost with a limit and `is_outranked()` visit no crowd, such as one of lasting waiters.
 
