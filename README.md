@@ -47,9 +47,19 @@ This prints `click finished at 13ms`, and then `backup finished at 303ms`. demo/
 
 One turn is out at a time. A call out of order, a time that's negative or would overflow the clock, a cancel of the running task, or a wait that would deadlock fails with a `Refusal`, and changes nothing. After `:deadlock` the turn is still out, so report it another way.
 
-To use this with a lock, report `:waiting_on(owner)` when a task finds it taken. When it's released, wake all of its waiters, so that those who lose the race wait on the new owner.
-
 A turn takes logarithmic time, about 0.2 µs with a million tasks. A new wait is checked for a deadlock, which takes a step for each task in the chain ahead of it or for each that waits behind it, whichever are fewer. A loan that starts or ends visits each task whose level it changes, a boost with no limit visits the tasks that were charged since the last one, `is_outranked()` looks at two tasks, and `waits()` visits every ready task. Finding and charging a lender takes a logarithmic step for each link between it and the borrower, and visits no other waiters.
+
+## Waiting for a lock
+There are two ways, and both lend the owner its waiters' levels. The figures are for tasks that each want the lock for 15ms.
+
+| | Wait in line | Wake them all |
+|-|-|-|
+| A task that finds it taken | Joins the lock's line, and reports `:waiting_on` the one before it, or the owner if it's first. | Reports `:waiting_on(owner)`. |
+| A release | Hands the lock to the first in line, and wakes just that one. | Wakes every waiter, and those that lose the race wait on the new owner. |
+| The lock goes | In order of arrival, whatever the levels. | To the first to get a turn, so by level and then in the order woken. A task that never waited can get in first. |
+| n tasks take | About 3n turns: 60,000 for 20,000 tasks. | About n²/2 turns: 12 million for 5,000 tasks. |
+
+So wait in line, unless the waiters are few and the urgent ones have to go first. Canceling a task in the line wakes the one behind it, which then has to wait on the one that's now before it. The line is a chain of waits, so a loan along it, or a limited boost that lifts it, can take a step for each link.
 
 ## Keeping short jobs quick
 Among many long jobs, each boost floods the top level, and a new job waits behind them all. Even with one, it waits for a long slice to end. So limit the boosts, and cut a turn short when it's outranked:
@@ -196,6 +206,7 @@ Building a `Policy` or a `Level` with a time that isn't positive panics, and so 
 - That advancing over several boosts at once is the same as advancing to each in turn.
 - How long short jobs take among long ones, how far apart the long ones' turns are, and how they share the time when clicks interrupt them or tasks wait on one.
 - The figures for a limit's prices: a task's freezes, and the shares of a job that's running or blocked at every boost.
+- The turns that each way of waiting for a lock takes, and the order in which it hands the lock on.
 - `size()`.
 - Speed: test/scale.stet runs a million tasks, and prints the times. test/shapes.stet checks that waits in several shapes don't take quadratic time, and test/crowds.stet that a boost with a limit and `is_outranked()` visit no crowd, such as one of lasting waiters.
 
