@@ -39,7 +39,7 @@ This prints `click finished at 13ms`, and then `backup finished at 303ms`. demo/
 | `report(length, outcome)` | Ends the turn with `:finished`, `:yielded`, `:blocked`, `:waiting_on(other)`, which blocks and lends, or `:interrupted`, for a run that the runner stopped. |
 | `is_outranked()` | Says whether a turn is out and a ready task is above the level at which it began, or above the running task's level now. It changes nothing, and is never refused. |
 | `wake(task)` | Ends a block or a wait. A wait also ends when the other task finishes or is canceled. |
-| `advance(elapsed)` | Moves the clock, as when the runner has slept. During a turn, call it before `add` or `wake` to say how far into the run that happened. |
+| `advance(elapsed)` | Moves the clock on by `elapsed`, as when the runner has slept. Pass only the time that the clock hasn't yet counted. During a turn, call it before `add` or `wake`: for events 2ms, 4ms and 6ms into a run, pass 2ms each time. The report still takes the run's whole length, and doesn't count that time twice. |
 | `cancel(task)` | Removes a task that isn't running. |
 | `status(task)` | Returns its `state`, its `level` counting loans, its `own_level`, and the time it has `used` since a boost last lifted it, counting what it has paid as a lender. |
 | `waits()` | Returns each level's `count`, `longest`, `total_micros` and `mean()` of the waits for a turn. |

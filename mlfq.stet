@@ -478,8 +478,8 @@ fn Queue.state_after(self, run: Run, outcome: Outcome) -> State? fails Refusal {
   }
 }
 
-// Tells the queue that time has passed, as when the runner slept. During a turn, it says how much
-// of the run has gone by, which the report then doesn't add to the clock again.
+// Moves the clock on, as when the runner slept. Pass only the time that the clock hasn't yet
+// counted, even during a turn. The report then doesn't add that part of the run to the clock again.
 pub fn Queue.advance(edit self, elapsed: Duration) fails Refusal {
   claim terminates
   claim if elapsed < 0s {

@@ -88,6 +88,19 @@ test "time that's announced during a turn isn't counted twice" {
   expect queue.now == 17ms and queue.status(task)?.used == 12ms
 }
 
+test "each advance during a turn takes just the time since the last" {
+  var queue = Queue()
+  task = queue.add()
+  _ = queue.next()
+  for offset in [2ms, 4ms, 6ms] {
+    queue.advance(2ms)
+    expect queue.now == offset
+  }
+
+  queue.report(10ms, :yielded)
+  expect queue.now == 10ms and queue.status(task)?.used == 10ms
+}
+
 test "the clock neither goes back nor overflows" {
   var queue = Queue()
   _ = queue.add()
