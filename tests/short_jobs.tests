@@ -1,6 +1,8 @@
 // How long short jobs take among long ones, with a runner that works a millisecond at a time.
 import mlfq { BoostLimit, Outcome, Policy, Queue, TaskId }
 
+const readme: Str = embed "../README.md"
+
 type Job { added: Duration, work_left: Duration }
 
 // Returns how long each short job took, shortest first. They begin to come once the long jobs have
@@ -13,6 +15,7 @@ fn delays(
   cuts_turns: Bool = true,
   waiter_count: Size = 0,
   count: Size = 100,
+  spacing: Duration = 1010ms,
 ) -> List<Duration> {
   var queue = Queue(Policy { boost_limit }), jobs = Map<TaskId, Job>()
   long = List.filled_by(long_jobs, _ => queue.add())
@@ -33,7 +36,7 @@ fn delays(
       length += 1ms
       if queue.now == next_arrival {
         jobs[queue.add()] = Job { added: queue.now, work_left: work }
-        next_arrival += 1010ms
+        next_arrival += spacing
       }
     }
 
@@ -62,6 +65,30 @@ test "a limit keeps short jobs quick among 100 long ones" {
   clicks = delays(100, 2ms, limit, stopped)
   expect clicks[50] == usual_click and clicks.last() == worst_click
   expect delays(100, 50ms, limit, stopped)[50] == usual_job
+}
+
+// Returns each limit in README.md's table, with the worst time that it gives for a click.
+fn worst_clicks() -> List<(BoostLimit?, Duration)> {
+  table_text = readme.cut_text("| 2ms click, worst |").1 else panic("README.md has the table")
+  rows = table_text.cut_text("\n\n").0.lines()[2..].map(row => {
+    [_, limit, _, worst, ..] = row.split('|').map(cell => cell.trim()) else panic("a short row")
+    (if limit == "none" { none } else { BoostLimit.of(number(limit)) }, duration(worst))
+  })
+
+  expect rows.size == 5
+  rows
+}
+
+fn number(text: Str) -> Int { text.to_int() else panic("{text} isn't a number") }
+
+fn duration(text: Str) -> Duration {
+  if text.strip_suffix("ms") is some(ms) { return number(ms) * 1ms }
+  number(text.trim_suffix("s")) * 1s
+}
+
+test "none of 3,000 clicks takes longer than README.md's worst" {
+  (limit, worst) = each(worst_clicks())
+  expect delays(100, 2ms, limit, :interrupted, count: 3000, spacing: 1001ms)[2999] <= worst
 }
 
 test "they stay quick for ten minutes while 50 tasks wait on one of the long ones" {
