@@ -5,8 +5,9 @@ const readme: Str = embed "../README.md"
 
 type Job { added: Duration, work_left: Duration }
 
-// Returns how long each short job took, shortest first. They begin to come once the long jobs have
-// sunk, and fall evenly between the boosts. Each waiter runs 1ms, and waits on the first long job.
+// Returns how long each short job took, shortest first. By default they begin to come once the long
+// jobs have sunk, and fall evenly between the boosts, though not at the worst times. Each waiter
+// runs 1ms, and waits on the first long job.
 fn delays(
   long_jobs: Size,
   work: Duration,
@@ -15,13 +16,14 @@ fn delays(
   cuts_turns: Bool = true,
   waiter_count: Size = 0,
   count: Size = 100,
+  first: Duration = 30s,
   spacing: Duration = 1010ms,
 ) -> List<Duration> {
   var queue = Queue(Policy { boost_limit }), jobs = Map<TaskId, Job>()
   long = List.filled_by(long_jobs, _ => queue.add())
   waiters = Set.of(List.filled_by(waiter_count, _ => queue.add()))
 
-  var taken = List<Duration>(), next_arrival = 30s
+  var taken = List<Duration>(), next_arrival = first
   while taken.size < count {
     turn = queue.next() else panic("the long jobs never finish")
     if waiters.has(turn.task) {
@@ -89,6 +91,23 @@ fn duration(text: Str) -> Duration {
 test "none of 3,000 clicks takes longer than README.md's worst" {
   (limit, worst) = each(worst_clicks())
   expect delays(100, 2ms, limit, :interrupted, count: 3000, spacing: 1001ms)[2999] <= worst
+}
+
+// The long jobs have left the top level after 2s, and each click is done before the next comes.
+test "nor does one that comes at any other time" (start: u16, pause: u8) {
+  for (limit, worst) in worst_clicks() {
+    (first, gap) = (2s + Int(start) * 1ms, worst + (Int(pause) + 1) * 1ms)
+    taken = delays(100, 2ms, limit, :interrupted, count: 1m / gap, first: first, spacing: gap)
+    expect taken[taken.size - 1] <= worst
+  }
+}
+
+test "one that comes before the long jobs have sunk is no worse off than with no limit" {
+  rows = worst_clicks()
+  (limit, _) = each(rows)
+  for ms in 1..2000 by 9 {
+    expect delays(100, 2ms, limit, :interrupted, count: 1, first: ms * 1ms)[0] <= rows[4].1
+  }
 }
 
 test "they stay quick for ten minutes while 50 tasks wait on one of the long ones" {
