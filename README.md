@@ -104,15 +104,17 @@ With a `boost_limit` of N, a boost picks the N tasks that have been ready longes
 
 **The exception is the running task's lasting waiters,** which would otherwise get new allowances to lend it at every boost. A wait is lasting if it had already begun when the previous boost came. None is at the first boost, and a boost during a report comes before the wait that the report begins. A task whose chain ends at the running task is passed over if its own wait is lasting, or any wait ahead of it is, however few tasks are ready. It still lends the level that it has. A later boost lifts it if the far end of its chain is then picked or blocked.
 
-**To choose a limit,** keep N times the sum of the allowances well under the period, so that the lifted jobs have sunk again long before the next boost. With the default times, that's 1 to 3. A click that comes just after a boost waits for about N top slices, and at most one more for the job that was running. This is how long jobs take among 100 long ones, with a runner like the one above:
+**To choose a limit,** keep N times the sum of the allowances well under the period, so that the lifted jobs have sunk again long before the next boost. With the default times, that's 1 to 3. A click that comes just after a boost waits for about N top slices, and at most one more for the job that was running. This is how long short jobs take among 100 long ones, with a runner like the one above:
 
 | Limit | 2ms click, median | 2ms click, worst | 50ms job, median |
 |-|-|-|-|
-| 1 | 2ms | 14ms | 50ms |
+| 1 | 2ms | 22ms | 50ms |
 | 2 | 2ms | 32ms | 50ms |
-| 5 | 2ms | 54ms | 180ms |
-| 10 | 2ms | 104ms | 4s |
-| none | 1s | 1s | 5.3s |
+| 5 | 2ms | 62ms | 180ms |
+| 10 | 2ms | 112ms | 4s |
+| none | 1s | 1003ms | 5.3s |
+
+The worst figures hold whenever a click comes, if the last one is done and the long jobs have sunk from the top level. That takes them the first 2s, and until then a click can take as long as with no limit.
 
 **A limit has a price.**
 - Long jobs get their turns further apart. Each of those 100 waits up to 9s with a limit of 2, and 1s with none.
