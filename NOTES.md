@@ -1,7 +1,7 @@
 # Notes
 
 ## Open questions
-- **May an interrupted task go ahead of the tasks that a boost picked during its turn?** The ticket gives it back its place, but rule 5 gives those tasks the next turns, and the ticket doesn't name that rule. So rule 5 stands: the task goes behind them, and stays ahead of every other task that it was ahead of. It still keeps the rest of its slice. To put it first, rule 5 would need an exception. That would even out the ticket's two long jobs, which get 30s and 28.8s of a minute now, to 29.4s each.
+None.
 
 ## Rules that must always hold
 1. Time used at a level adds up across yields and blocks, so splitting a run never avoids demotion.
