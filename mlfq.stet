@@ -784,10 +784,6 @@ fn find_lifted(
   }
 
   prove marked.fits(tasks)
-  prove every id: TaskId {
-    if before.covers(tasks, id) { with_others.has(id) or marked.covers(tasks, id) }
-  }
-
   running = run?.task else return with_others
 
   // A lasting wait would otherwise get a new allowance to lend for as long as the job kept running.

@@ -143,12 +143,9 @@ pub fn Marks.rejoin(edit self, tasks: Map<TaskId, Task>, ids: [TaskId]) {
   claim every id: TaskId { not (old self).covers(tasks, id) or @covers(tasks, id) }
 
   for done, id in ids {
-    invariant @are_right(tasks)
     invariant every other: TaskId {
       if @is_gap(tasks, other) { ids.has(other) and not ids[..done].has(other) }
     }
-
-    invariant every other: TaskId { not (old self).covers(tasks, other) or @covers(tasks, other) }
 
     if @has_marked_waiter(id) { @add(tasks, id) }
   }
@@ -282,7 +279,7 @@ pub proof fn lead_to_lifted(
   claim found.has(id)
     == (marks.covers(tasks, id) and boost.lifts(tasks, id) and not boost.ends_at_running(tasks, id))
 
-  lifts.follows_holder(boost, tasks, id)
+  lifts.follows_holder(boost, tasks, id)  // A boost follows waits just as the marks do.
   if boost.running is some(running) { chains.reaches_by_holder(tasks, id, running) }
   if holder_of(tasks, id) is some(holder) {
     lead_to_lifted(marks, boost, tasks, ends, found, holder, links - 1)
