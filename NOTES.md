@@ -1,7 +1,7 @@
 # Notes
 
 ## Open questions
-None.
+- **Does rule 16 cover a task that a boost lifts, but only visits because of a waiter that it passes over?** It's taken not to. A boost never visits a lasting waiter, but it takes a step for each new wait that's ahead of one, and does so even if that task has used no time. If 500,000 tasks each have a lasting waiter, and each runs 0s and then waits on the running task, the next boost takes 0.4s, against microseconds without those waiters. Later boosts don't repeat it. To avoid that, every wait would need a second kind of mark.
 
 ## Rules that must always hold
 1. Time used at a level adds up across yields and blocks, so splitting a run never avoids demotion.
