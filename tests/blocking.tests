@@ -1,5 +1,5 @@
 import mlfq { Queue }
-import ./helpers { level_of, run }
+import ./helpers { level_of, run, used_by }
 
 test "a blocked task gets no turn until it's woken, and then joins the back of its level" {
   var queue = Queue()
@@ -32,6 +32,18 @@ test "a wake that comes before the block is reported isn't lost, and counts once
   queue.report(1ms, :blocked)
   run(edit queue, task, 1ms, :blocked)
   expect queue.status(task)?.state == :blocked
+}
+
+test "a task that was woken during its turn may report a wait on itself, but only that once" {
+  var queue = Queue()
+  task = queue.add()
+  _ = queue.next()
+  queue.wake(task)
+  queue.report(1ms, :waiting_on(task))
+  expect queue.status(task)?.state == :ready and used_by(queue, task) == 1ms
+
+  _ = queue.next()
+  expect queue.report(1ms, :waiting_on(task)) fails :deadlock
 }
 
 test "waking a task that's ready or gone does nothing" {

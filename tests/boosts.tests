@@ -1,6 +1,6 @@
 // The default policy has a boost every second.
-import mlfq { Policy, Queue }
-import ./helpers { level_of, run }
+import mlfq { Policy, Queue, Turn }
+import ./helpers { advance_to, level_of, run }
 
 test "a boost lifts ready and blocked tasks, and forgets their time" {
   var queue = Queue()
@@ -30,6 +30,20 @@ test "a stream of short jobs starves a long one only until the boost" {
 
   _ = queue.add()
   run(edit queue, long, 10ms, :yielded)
+}
+
+test "runs of 0s bring no boost closer, so they hold a long job up until time passes" {
+  var queue = Queue()
+  long = queue.add()
+  run(edit queue, long, 100ms, :yielded)
+  task = queue.add()
+  for _ in 0..1000 {
+    expect run(edit queue, task, 0s, :yielded) == Turn { task, level: 0, slice: 10ms }
+  }
+
+  expect queue.now == 100ms
+  advance_to(edit queue, 1s)
+  expect queue.next() == Turn { task: long, level: 0, slice: 10ms }
 }
 
 test "a run is charged for the part that came after its last boost" {

@@ -105,6 +105,18 @@ test "a lasting wait is passed over behind a new one, until its chain ends at a 
   expect used_by(queue, q) == 0s
 }
 
+test "a lasting waiter that's woken and waits again has a new wait" {
+  var queue = limited_to(1)
+  (_, j, p) = a_lasting_wait(edit queue)
+  queue.wake(p)
+  run(edit queue, p, 1ms, :waiting_on(j))
+  advance_to(edit queue, 1.99s)
+  expect queue.next() == Turn { task: j, level: 1, slice: 20ms }
+  expect used_by(queue, p) == 31ms
+  advance_to(edit queue, 2s)
+  expect used_by(queue, p) == 0s
+}
+
 test "no wait is lasting at the first boost" {
   var queue = limited_to(1)
   (_, j) = two_jobs(edit queue)

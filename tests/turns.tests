@@ -1,5 +1,5 @@
 // The default policy has slices of 10, 20 and 80 ms, and a task sinks after 20 and 100 ms in all.
-import mlfq { Queue, Turn }
+import mlfq { Policy, Queue, Turn }
 import ./helpers { level_of, run }
 
 test "an empty queue has no turn to give" {
@@ -69,4 +69,35 @@ test "calls out of order and negative lengths are refused, and the turn goes on"
   expect queue.status(task)?.state == :running
   queue.report(0s, :finished)
   expect queue.size() == 0
+}
+
+test "with just one level, tasks take equal turns in order, and none is outranked" {
+  var queue = Queue(Policy { upper_levels: [], bottom_slice: 5ms })
+  (a, b) = (queue.add(), queue.add())
+  run(edit queue, a, 500ms, :yielded)
+  expect queue.next()?.task == b
+  c = queue.add()
+  expect not queue.is_outranked()
+
+  queue.report(2ms, :interrupted)
+  for task in [a, c, b] {
+    expect run(edit queue, task, 1ms, :yielded) == Turn { task, level: 0, slice: 5ms }
+  }
+
+  expect queue.waits().size == 1
+}
+
+test "an id from another queue names whichever task has that number here" {
+  var queue = Queue(), other = Queue()
+  a = queue.add()
+  (x, y) = (other.add(), other.add())
+  expect queue.status(y) is none
+  queue.wake(y)
+  expect queue.status(y) is none and queue.size() == 1
+  expect not queue.cancel(y)
+
+  run(edit queue, a, 1ms, :waiting_on(y))
+  expect queue.status(a)?.state == :ready
+  expect queue.cancel(x)
+  expect queue.status(a) is none
 }

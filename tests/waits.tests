@@ -17,6 +17,22 @@ test "a wait lasts from becoming ready until the turn, and time spent blocked is
   expect queue.waits()[0].mean() == 2ms
 }
 
+test "a wait of no length counts only if it ends in a turn" {
+  var queue = Queue()
+  queue.cancel(queue.add())
+  expect queue.waits()[0] == Waits {}
+
+  canceled = queue.add()
+  queue.advance(7ms)
+  queue.cancel(canceled)
+  expect queue.waits()[0] == Waits { count: 1, longest: 7ms, total_micros: 7000 }
+
+  task = queue.add()
+  run(edit queue, task, 1ms, :finished)
+  expect queue.waits()[0] == Waits { count: 2, longest: 7ms, total_micros: 7000 }
+  expect queue.waits()[0].mean() == 3.5ms
+}
+
 test "a mean is rounded down" {
   expect Waits { count: 3, longest: 3us, total_micros: 5 }.mean() == 1us
   expect Waits { count: 3, longest: 3us, total_micros: 6 }.mean() == 2us
