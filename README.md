@@ -28,7 +28,14 @@ fn main() {
 }
 ```
 
-This prints `click finished at 13ms`, and then `backup finished at 303ms`. demo/main.stet adds a job that games its slices, a loan and the waiting times.
+This prints:
+
+```text
+click finished at 13ms
+backup finished at 303ms
+```
+
+demo/main.stet adds a job that games its slices, a loan and the waiting times.
 
 ## Calls
 | Call | What it does |
@@ -91,7 +98,13 @@ fn main() {
 }
 ```
 
-This prints `the click took 2ms`. `is_outranked()` is only advice. An equal level is no reason, and the run so far doesn't count.
+This prints:
+
+```text
+the click took 2ms
+```
+
+`is_outranked()` is only advice. An equal level is no reason, and the run so far doesn't count.
 
 **Report `:interrupted` for any run that you stop.** It's charged and refused just like a yield. It's simply a yield, unless the length is less than the slice and `is_outranked()` would have said yes just before the report. Then the turn was cut short, and:
 - **The task gets back its place in line,** and counts as ready since it took that place, for a boost's picks too. If a boost came during the turn or its report, the tasks that it picked still go first.
