@@ -1,14 +1,10 @@
 // A law could be proved and still say nothing, if its function never got as far as the case that
 // it's about. These show that they do.
+import ./tests/helpers { add_and_run, run, sink_jobs }
 
 test "after a boost, only the tasks that were in line first overtake one, and just once each" {
   var queue = Queue()
-  tasks = [queue.add(), queue.add(), queue.add()]
-  for _ in tasks {
-    _ = queue.next()
-    queue.report(100ms, :yielded)
-  }
-
+  tasks = sink_jobs<3>(edit queue)
   _ = queue.add()
   var calls = List<Call>()
   for _ in 0..9 { calls += [:add, :next, :next, :report(1ms, :yielded)] }
@@ -19,10 +15,7 @@ test "after a boost, only the tasks that were in line first overtake one, and ju
 test "the task that a boost interrupts doesn't overtake one that it picks" {
   var queue = Queue(Policy { boost_limit: each(none, 2) })
   tasks = [queue.add(), queue.add(), queue.add()]
-  for _ in tasks {
-    _ = queue.next()
-    queue.report(330ms, :yielded)
-  }
+  for task in tasks { run(edit queue, task, 330ms, :yielded) }
 
   _ = queue.next()
   calls: List<Call> = [:report(10ms, :interrupted), :next, :report(1ms, :interrupted), :next]
@@ -32,11 +25,7 @@ test "the task that a boost interrupts doesn't overtake one that it picks" {
 
 test "with a limit, each boost that's followed by a turn moves a task up, until one picks it" {
   var queue = Queue(Policy { boost_limit: 2 })
-  tasks = List.filled_by(4, _ => queue.add())
-  for _ in tasks {
-    _ = queue.next()
-    queue.report(100ms, :yielded)
-  }
+  tasks = sink_jobs<4>(edit queue)
 
   var calls: List<Call> = [:add, :advance(1s)]
   for _ in 0..9 { calls += [:add, :next, :report(1ms, :yielded)] }
@@ -62,9 +51,7 @@ test "a run that's split around a boost costs what the whole one does" {
 
 test "a lender spends just each allowance, however short the borrower's runs are" {
   var queue = Queue()
-  job = queue.add()
-  _ = queue.next()
-  queue.report(100ms, :yielded)
+  [job] = sink_jobs<1>(edit queue)
   lender = queue.add()
 
   pause: Outcome = each(:yielded, :blocked)
@@ -80,9 +67,7 @@ test "a lender spends just each allowance, however short the borrower's runs are
 
 test "the turns from one place in line add up to a whole slice, and the next isn't counted" {
   var queue = Queue()
-  _ = queue.add()
-  _ = queue.next()
-  queue.report(100ms, :yielded)
+  _ = sink_jobs<1>(edit queue)
 
   var calls = List<Call>()
   for _ in 0..9 {
@@ -94,11 +79,8 @@ test "the turns from one place in line add up to a whole slice, and the next isn
 
 test "a wait that has seen a boost gets no time back from the next, while its holder runs" {
   var queue = Queue(Policy { boost_limit: 1 })
-  (_, job, waiter) = (queue.add(), queue.add(), queue.add())
-  for outcome in [Outcome.yielded, :yielded, :waiting_on(job)] {
-    _ = queue.next()
-    queue.report(if outcome is :yielded { 100ms } else { 30ms }, outcome)
-  }
+  [_, job] = sink_jobs<2>(edit queue)
+  waiter = add_and_run(edit queue, 30ms, :waiting_on(job))
 
   calls: List<Call> = [:advance(1s), :next, :report(100ms, :yielded), :next]
   last = each<Call>(:advance(1s), :report(1s, :yielded))

@@ -1,10 +1,9 @@
 import mlfq { Queue }
-import ./helpers { level_of, run, used_by }
+import ./helpers { add_and_run, level_of, run, used_by }
 
 test "a blocked task gets no turn until it's woken, and then joins the back of its level" {
   var queue = Queue()
-  reader = queue.add()
-  run(edit queue, reader, 1ms, :blocked)
+  reader = add_and_run(edit queue, 1ms, :blocked)
   expect queue.next() is none
 
   other = queue.add()

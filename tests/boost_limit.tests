@@ -1,23 +1,6 @@
 // These use the default times, so a boost comes every second.
-import mlfq { BoostLimit, Outcome, Policy, Queue, TaskId, Turn, Waits }
-import ./helpers { advance_to, level_of, limited_to, run, used_by }
-
-// Three jobs sink to the bottom level, which takes 300ms.
-fn three_jobs(edit queue: Queue, last: Outcome = :yielded) -> (TaskId, TaskId, TaskId) {
-  (a, b, c) = (queue.add(), queue.add(), queue.add())
-  for job in [a, b] { run(edit queue, job, 100ms, :yielded) }
-  run(edit queue, c, 100ms, last)
-  (a, b, c)
-}
-
-// Two jobs sink to the bottom level, and a third task waits on the first.
-fn a_loan(edit queue: Queue, lender_runs: Duration = 4ms) -> (TaskId, TaskId, TaskId) {
-  (j, k) = (queue.add(), queue.add())
-  for job in [j, k] { run(edit queue, job, 100ms, :yielded) }
-  p = queue.add()
-  run(edit queue, p, lender_runs, :waiting_on(j))
-  (j, k, p)
-}
+import mlfq { BoostLimit, Policy, Turn, Waits }
+import ./helpers { add_and_run, advance_to, level_of, limited_to, run, sink_jobs, used_by }
 
 test "a limit is at least 1, and the default has none" {
   expect BoostLimit.of(each(0, -1)) is none
@@ -27,7 +10,7 @@ test "a limit is at least 1, and the default has none" {
 
 test "a boost picks the tasks that have been ready longest, and so do several in a row" {
   var queue = limited_to(2)
-  (a, b, c) = three_jobs(edit queue)
+  [a, b, c] = sink_jobs<3>(edit queue)
   advance_to(edit queue, each(1s, 5s))
   for job in [a, b] {
     expect level_of(queue, job) == 0 and used_by(queue, job) == 0s
@@ -38,7 +21,7 @@ test "a boost picks the tasks that have been ready longest, and so do several in
 
 test "a boost that has room for every task lifts them all" {
   var queue = limited_to(each(3, Int.max_value(), none))
-  (a, b, c) = three_jobs(edit queue)
+  [a, b, c] = sink_jobs<3>(edit queue)
   advance_to(edit queue, 1s)
   for job in [a, b, c] {
     expect level_of(queue, job) == 0 and used_by(queue, job) == 0s
@@ -47,7 +30,7 @@ test "a boost that has room for every task lifts them all" {
 
 test "a task that's passed over keeps its place, and its wait goes on" {
   var queue = limited_to(1)
-  (a, b, c) = three_jobs(edit queue)
+  [a, b, c] = sink_jobs<3>(edit queue)
   advance_to(edit queue, 1.5s)
   waits = queue.waits()
   expect waits[0].count == 4 and waits[0].total_micros == 800_000
@@ -68,7 +51,8 @@ test "a task that has used no time still takes a place" {
 
 test "a waiter is lifted just if the far end of its chain is" {
   var queue = limited_to(1)
-  (a, b, c) = three_jobs(edit queue, last: :blocked)
+  [a, b] = sink_jobs<2>(edit queue)
+  c = add_and_run(edit queue, 100ms, :blocked)
   (p, q, r, s) = (queue.add(), queue.add(), queue.add(), queue.add())
   for (waiter, holder) in [(p, a), (q, b), (r, q), (s, c)] {
     run(edit queue, waiter, 30ms, :waiting_on(holder))
@@ -93,7 +77,7 @@ test "a waiter is lifted through a chain of tasks that have used no time" {
 
 test "the running task takes no place, and a boost comes before its report" {
   var queue = limited_to(1)
-  (a, b, c) = three_jobs(edit queue)
+  [a, b, c] = sink_jobs<3>(edit queue)
   advance_to(edit queue, 990ms)
   run(edit queue, a, 30ms, :yielded)
   expect used_by(queue, a) == 20ms and level_of(queue, a) == 1
@@ -105,7 +89,8 @@ test "a boost lets the lender off only if it lifts that lender" {
   (limit, is_woken, pays) = each((1, true, true), (1, false, false), (2, true, false))
   lender_runs = each(4ms, 0s)
   var queue = limited_to(limit)
-  (j, k, p) = a_loan(edit queue, lender_runs)
+  [j, k] = sink_jobs<2>(edit queue)
+  p = add_and_run(edit queue, lender_runs, :waiting_on(j))
   advance_to(edit queue, 995ms)
   expect queue.next()?.task == j
   if is_woken { queue.wake(p) }
@@ -116,7 +101,8 @@ test "a boost lets the lender off only if it lifts that lender" {
 
 test "of two boosts in one turn, either can let the lender off" {
   var queue = limited_to(1)
-  (_, k, p) = a_loan(edit queue)
+  [j, k] = sink_jobs<2>(edit queue)
+  p = add_and_run(edit queue, 4ms, :waiting_on(j))
   _ = queue.next()
   is_first = each(true, false)
   if not is_first { queue.wake(p) }
@@ -129,7 +115,7 @@ test "of two boosts in one turn, either can let the lender off" {
 
 test "a boost can outrank a turn, though it lifts the running task too" {
   var queue = limited_to(1)
-  (a, b, _) = three_jobs(edit queue)
+  [a, b, _] = sink_jobs<3>(edit queue)
   expect not queue.is_outranked()
   expect queue.next() == Turn { task: a, level: 2, slice: 80ms }
   expect not queue.is_outranked()

@@ -1,6 +1,6 @@
 // The default policy has a boost every second.
 import mlfq { Policy, Queue, Turn }
-import ./helpers { advance_to, level_of, run }
+import ./helpers { add_and_run, advance_to, level_of, run, sink_jobs, used_by }
 
 test "a boost lifts ready and blocked tasks, and forgets their time" {
   var queue = Queue()
@@ -13,7 +13,7 @@ test "a boost lifts ready and blocked tasks, and forgets their time" {
   queue.advance(1us)
   expect queue.now == 1s
   for task in [ready, blocked] {
-    expect level_of(queue, task) == 0 and queue.status(task)?.used == 0s
+    expect level_of(queue, task) == 0 and used_by(queue, task) == 0s
   }
 
   expect queue.status(blocked)?.state == :blocked
@@ -21,12 +21,8 @@ test "a boost lifts ready and blocked tasks, and forgets their time" {
 
 test "a stream of short jobs starves a long one only until the boost" {
   var queue = Queue()
-  long = queue.add()
-  run(edit queue, long, 100ms, :yielded)
-  for _ in 0..90 {
-    short = queue.add()
-    run(edit queue, short, 10ms, :finished)
-  }
+  [long] = sink_jobs<1>(edit queue)
+  for _ in 0..90 { add_and_run(edit queue, 10ms, :finished) }
 
   _ = queue.add()
   run(edit queue, long, 10ms, :yielded)
@@ -34,8 +30,7 @@ test "a stream of short jobs starves a long one only until the boost" {
 
 test "runs of 0s bring no boost closer, so they hold a long job up until time passes" {
   var queue = Queue()
-  long = queue.add()
-  run(edit queue, long, 100ms, :yielded)
+  [long] = sink_jobs<1>(edit queue)
   task = queue.add()
   for _ in 0..1000 {
     expect run(edit queue, task, 0s, :yielded) == Turn { task, level: 0, slice: 10ms }
@@ -48,23 +43,21 @@ test "runs of 0s bring no boost closer, so they hold a long job up until time pa
 
 test "a run is charged for the part that came after its last boost" {
   var queue = Queue()
-  task = queue.add()
-  run(edit queue, task, 5s + 30ms, :yielded)
-  expect queue.status(task)?.used == 30ms and level_of(queue, task) == 1
+  task = add_and_run(edit queue, 5s + 30ms, :yielded)
+  expect used_by(queue, task) == 30ms and level_of(queue, task) == 1
 }
 
 test "a boost that's announced during a run forgets the earlier time, and not the rest of the run" {
   var queue = Queue()
-  task = queue.add()
-  run(edit queue, task, 990ms, :yielded)
+  task = add_and_run(edit queue, 990ms, :yielded)
   _ = queue.next()
   queue.advance(40ms)
-  expect queue.status(task)?.used == 0s
+  expect used_by(queue, task) == 0s
 
   // A run that's shorter than the time that has passed is taken to have begun with its turn.
   (length, charged) = each((50ms, 40ms), (40ms, 30ms), (35ms, 25ms), (5ms, 0s))
   queue.report(length, :yielded)
-  expect queue.status(task)?.used == charged
+  expect used_by(queue, task) == charged
 }
 
 test "yielding near the end of a run doesn't avoid demotion when the report comes after a boost" {
@@ -93,13 +86,13 @@ test "time that's announced during a turn isn't counted twice" {
   _ = queue.next()
   queue.advance(4ms)
   queue.report(10ms, :yielded)
-  expect queue.now == 10ms and queue.status(task)?.used == 10ms
+  expect queue.now == 10ms and used_by(queue, task) == 10ms
 
   // A runner that charges for CPU time may report less than has passed.
   _ = queue.next()
   queue.advance(7ms)
   queue.report(2ms, :yielded)
-  expect queue.now == 17ms and queue.status(task)?.used == 12ms
+  expect queue.now == 17ms and used_by(queue, task) == 12ms
 }
 
 test "each advance during a turn takes just the time since the last" {
@@ -112,7 +105,7 @@ test "each advance during a turn takes just the time since the last" {
   }
 
   queue.report(10ms, :yielded)
-  expect queue.now == 10ms and queue.status(task)?.used == 10ms
+  expect queue.now == 10ms and used_by(queue, task) == 10ms
 }
 
 test "the clock neither goes back nor overflows" {

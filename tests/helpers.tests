@@ -1,3 +1,4 @@
+import arrays
 import mlfq { BoostLimit, Outcome, Policy, Queue, TaskId, Turn }
 
 // Takes the next turn, which has to be this task's, and reports it.
@@ -6,6 +7,20 @@ pub fn run(edit queue: Queue, task: TaskId, length: Duration, outcome: Outcome) 
   expect turn.task == task
   queue.report(length, outcome)
   turn
+}
+
+// Adds a task, which has to get the next turn, and reports that turn.
+pub fn add_and_run(edit queue: Queue, length: Duration, outcome: Outcome) -> ignorable TaskId {
+  task = queue.add()
+  run(edit queue, task, length, outcome)
+  task
+}
+
+// Adds jobs, and has each yield after 100ms, which sinks it to the default policy's bottom level.
+pub fn sink_jobs<count>(edit queue: Queue) -> [TaskId; count] {
+  jobs = arrays.map([0; count], _ => queue.add())
+  for job in jobs { run(edit queue, job, 100ms, :yielded) }
+  jobs
 }
 
 pub fn level_of(queue: Queue, task: TaskId) -> Size? { queue.status(task)?.level }

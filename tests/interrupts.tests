@@ -1,13 +1,13 @@
 // These use the default times, so a boost comes every second.
 import mlfq { Outcome, Policy, Queue, TaskId, Turn }
-import ./helpers { run }
+import ./helpers { add_and_run, advance_to, run, sink_jobs, used_by }
 
-// Two jobs sink to the bottom level, and the first one's turn begins at 200ms.
-fn two_jobs(edit queue: Queue) -> (TaskId, TaskId) {
-  (a, b) = (queue.add(), queue.add())
-  for job in [a, b] { run(edit queue, job, 100ms, :yielded) }
-  expect queue.next() == Turn { task: a, level: 2, slice: 80ms }
-  (a, b)
+// Sinks jobs to the bottom level, and begins the first one's turn at this time.
+fn begin_bottom_turn<count>(edit queue: Queue, at: Duration) -> [TaskId; count] {
+  jobs = sink_jobs<count>(edit queue)
+  advance_to(edit queue, at)
+  expect queue.next() == Turn { task: jobs[0], level: 2, slice: 80ms }
+  jobs
 }
 
 // Interrupts the turn for a new task, and returns that.
@@ -31,9 +31,9 @@ fn expect_lost_place(edit queue: Queue, a: TaskId, b: TaskId) {
 
 test "an interrupted task finishes its slice, and begins a new wait meanwhile" {
   var queue = Queue()
-  (a, b) = two_jobs(edit queue)
+  [a, b] = begin_bottom_turn<2>(edit queue, at: 200ms)
   click_after(edit queue, 30ms)
-  expect queue.status(a)?.used == 130ms
+  expect used_by(queue, a) == 130ms
   expect queue.next() == Turn { task: a, level: 2, slice: 50ms }
   expect queue.waits()[2].count == 3 and queue.waits()[2].total_micros == 134_000
 
@@ -43,7 +43,7 @@ test "an interrupted task finishes its slice, and begins a new wait meanwhile" {
 
 test "it can be interrupted again, until its slice is used up" {
   var queue = Queue()
-  (a, b) = two_jobs(edit queue)
+  [a, b] = begin_bottom_turn<2>(edit queue, at: 200ms)
   click_after(edit queue, 30ms)
   expect queue.next() == Turn { task: a, level: 2, slice: 50ms }
   click_after(edit queue, 20ms)
@@ -54,14 +54,14 @@ test "it can be interrupted again, until its slice is used up" {
 
 test "interrupting a turn that isn't outranked is a yield" {
   var queue = Queue()
-  (a, b) = two_jobs(edit queue)
+  [a, b] = begin_bottom_turn<2>(edit queue, at: 200ms)
   queue.report(30ms, :interrupted)
   expect_lost_place(edit queue, a, b)
 }
 
 test "a task that yields loses its place, even if it's outranked" {
   var queue = Queue()
-  (a, b) = two_jobs(edit queue)
+  [a, b] = begin_bottom_turn<2>(edit queue, at: 200ms)
   click = queue.add()
   queue.report(30ms, :yielded)
   run(edit queue, click, 2ms, :finished)
@@ -70,7 +70,7 @@ test "a task that yields loses its place, even if it's outranked" {
 
 test "what's left of a slice is for one turn only" {
   var queue = Queue()
-  (a, b) = two_jobs(edit queue)
+  [a, b] = begin_bottom_turn<2>(edit queue, at: 200ms)
   click_after(edit queue, 30ms)
   expect run(edit queue, a, 10ms, :blocked).slice == 50ms
   queue.wake(a)
@@ -79,7 +79,7 @@ test "what's left of a slice is for one turn only" {
 
 test "a turn on a loan is what's left of the slice, or the lent level's if that's less" {
   var queue = Queue()
-  (a, _) = two_jobs(edit queue)
+  [a, _] = begin_bottom_turn<2>(edit queue, at: 200ms)
   (length, slice) = each((75ms, 5ms), (30ms, 10ms))
   lender = interrupt_after(edit queue, length)
   run(edit queue, lender, 1ms, :waiting_on(a))
@@ -88,22 +88,20 @@ test "a turn on a loan is what's left of the slice, or the lent level's if that'
 
 test "a boost counts an interrupted task as ready since it took its place" {
   var queue = Queue(Policy { boost_limit: 1 })
-  (a, b) = two_jobs(edit queue)
+  [a, b] = begin_bottom_turn<2>(edit queue, at: 200ms)
   (length, slice) = each((30ms, 10ms), (75ms, 5ms))
   click_after(edit queue, length)
   expect queue.now == 202ms + length
 
-  queue.advance(1s - queue.now)
-  expect queue.status(a)?.used == 0s and queue.status(b)?.used == 100ms
+  advance_to(edit queue, 1s)
+  expect used_by(queue, a) == 0s and used_by(queue, b) == 100ms
   expect queue.next() == Turn { task: a, level: 0, slice }
 }
 
 test "a task whose loan has ended finishes its slice at its own level" {
   var queue = Queue()
-  (j, k) = (queue.add(), queue.add())
-  for job in [j, k] { run(edit queue, job, 100ms, :yielded) }
-  p = queue.add()
-  run(edit queue, p, 4ms, :waiting_on(j))
+  [j, k] = sink_jobs<2>(edit queue)
+  p = add_and_run(edit queue, 4ms, :waiting_on(j))
   expect queue.next() == Turn { task: j, level: 0, slice: 10ms }
 
   d = queue.add()
@@ -115,20 +113,18 @@ test "a task whose loan has ended finishes its slice at its own level" {
 
 test "a lender pays for an interrupted turn as it does for a yield" {
   var queue = Queue()
-  job = queue.add()
-  run(edit queue, job, 100ms, :yielded)
-  lender = queue.add()
-  run(edit queue, lender, 30ms, :waiting_on(job))
+  [job] = sink_jobs<1>(edit queue)
+  lender = add_and_run(edit queue, 30ms, :waiting_on(job))
   expect queue.next()?.level == 1
 
   _ = queue.add()
   queue.report(5ms, each<Outcome>(:yielded, :interrupted))
-  expect queue.status(job)?.used == 105ms and queue.status(lender)?.used == 35ms
+  expect used_by(queue, job) == 105ms and used_by(queue, lender) == 35ms
 }
 
 test "a boost that the report itself brings doesn't make the turn outranked" {
   var queue = Queue()
-  (a, b) = two_jobs(edit queue)
+  [a, b] = begin_bottom_turn<2>(edit queue, at: 200ms)
   queue.report(720ms, :yielded)
   expect queue.next()?.task == b
   queue.report(1ms, :yielded)
@@ -143,7 +139,7 @@ test "a boost that the report itself brings doesn't make the turn outranked" {
 test "an interruption is refused where a yield is, and that changes nothing" {
   var queue = Queue()
   expect queue.report(1ms, :interrupted) fails :no_turn_in_progress
-  (a, _) = two_jobs(edit queue)
+  [a, _] = begin_bottom_turn<2>(edit queue, at: 200ms)
   click = queue.add()
   expect queue.report(-1us, :interrupted) fails :negative_time
   expect queue.report(Duration.from_seconds(Int.max_value()), :interrupted) fails :clock_overflow
@@ -153,18 +149,9 @@ test "an interruption is refused where a yield is, and that changes nothing" {
   expect queue.next() == Turn { task: a, level: 2, slice: 80ms }
 }
 
-// Jobs sink to the bottom level, and the first one's turn begins at 990ms.
-fn jobs_before_boost(edit queue: Queue, count: Size) -> List<TaskId> {
-  jobs = List.filled_by(count, _ => queue.add())
-  for job in jobs { run(edit queue, job, 100ms, :yielded) }
-  queue.advance(990ms - queue.now)
-  expect queue.next() == Turn { task: jobs[0], level: 2, slice: 80ms }
-  jobs
-}
-
 test "the tasks that a boost picks get the next turns, ahead of one that it interrupts" {
   var queue = Queue()
-  jobs = jobs_before_boost(edit queue, 3)
+  jobs = begin_bottom_turn<3>(edit queue, at: 990ms)
   queue.advance(10ms)
   late = queue.add()
   queue.report(10ms, :interrupted)
@@ -173,7 +160,7 @@ test "the tasks that a boost picks get the next turns, ahead of one that it inte
 
 test "the interrupted task stays ahead of those that the boost passed over" {
   var queue = Queue(Policy { boost_limit: 1 })
-  jobs = jobs_before_boost(edit queue, 3)
+  jobs = begin_bottom_turn<3>(edit queue, at: 990ms)
 
   // The boost comes either during the turn or during its report.
   queue.advance(each(5ms, 10ms))
@@ -185,7 +172,7 @@ test "the interrupted task stays ahead of those that the boost passed over" {
 
 test "a task that goes behind a boost's picks still has only the rest of its slice" {
   var queue = Queue(Policy { boost_limit: each(none, 1) })
-  jobs = jobs_before_boost(edit queue, 2)
+  jobs = begin_bottom_turn<2>(edit queue, at: 990ms)
   queue.advance(75ms)
   queue.report(75ms, :interrupted)
   run(edit queue, jobs[1], 1ms, :finished)
@@ -194,10 +181,10 @@ test "a task that goes behind a boost's picks still has only the rest of its sli
 
 test "the next boost picks that task next, and not the ones that it was ahead of" {
   var queue = Queue(Policy { boost_limit: 1 })
-  jobs = jobs_before_boost(edit queue, 3)
+  jobs = begin_bottom_turn<3>(edit queue, at: 990ms)
   queue.advance(40ms)
   queue.report(40ms, :interrupted)
   run(edit queue, jobs[1], 1ms, :finished)
   queue.advance(1s)
-  expect queue.status(jobs[0])?.used == 0s and queue.status(jobs[2])?.used == 100ms
+  expect used_by(queue, jobs[0]) == 0s and used_by(queue, jobs[2]) == 100ms
 }

@@ -1,25 +1,11 @@
 // A wait is lasting if it had already begun when the previous boost came. These use the default
 // times, so a boost comes every second.
 import mlfq { Outcome, Queue, TaskId, Turn }
-import ./helpers { advance_to, level_of, limited_to, run, used_by }
+import ./helpers { add_and_run, advance_to, level_of, limited_to, run, sink_jobs, used_by }
 
-// Two jobs sink to the bottom level, which takes 200ms.
-fn two_jobs(edit queue: Queue) -> (TaskId, TaskId) {
-  (k, j) = (queue.add(), queue.add())
-  for job in [k, j] { run(edit queue, job, 100ms, :yielded) }
-  (k, j)
-}
-
-// Adds a task, which has to get the next turn.
-fn add_and_run(edit queue: Queue, length: Duration, outcome: Outcome) -> TaskId {
-  task = queue.add()
-  run(edit queue, task, length, outcome)
-  task
-}
-
-// A third task waits on the second job, and a boost then picks the first.
+// Two jobs sink, and a third task waits on the second. A boost then picks the first.
 fn a_lasting_wait(edit queue: Queue) -> (TaskId, TaskId, TaskId) {
-  (k, j) = two_jobs(edit queue)
+  [k, j] = sink_jobs<2>(edit queue)
   p = add_and_run(edit queue, 30ms, :waiting_on(j))
   advance_to(edit queue, 1s)
   run(edit queue, k, 100ms, :yielded)
@@ -60,7 +46,7 @@ test "a lasting waiter is lifted with a task that's blocked or picked" {
 test "a boost during a report comes before the wait that the report begins" {
   (length, used) = each((30ms, 0s), (29ms, 49ms))
   var queue = limited_to(1)
-  (k, j) = two_jobs(edit queue)
+  [k, j] = sink_jobs<2>(edit queue)
   advance_to(edit queue, 970ms)
   p = add_and_run(edit queue, length, :waiting_on(j))
   advance_to(edit queue, 1s)
@@ -87,7 +73,7 @@ test "a new wait is passed over just if it's behind a lasting one" {
 
 test "a lasting wait is passed over behind a new one, until its chain ends at a blocked task" {
   var queue = limited_to(1)
-  (k, j) = two_jobs(edit queue)
+  [k, j] = sink_jobs<2>(edit queue)
   p = add_and_run(edit queue, 30ms, :blocked)
   q = add_and_run(edit queue, 30ms, :waiting_on(p))
   advance_to(edit queue, 1s)
@@ -119,7 +105,7 @@ test "a lasting waiter that's woken and waits again has a new wait" {
 
 test "no wait is lasting at the first boost" {
   var queue = limited_to(1)
-  (_, j) = two_jobs(edit queue)
+  [_, j] = sink_jobs<2>(edit queue)
   p = add_and_run(edit queue, 30ms, :waiting_on(j))
   advance_to(edit queue, 990ms)
   run(edit queue, j, each(20ms, 5s), :yielded)

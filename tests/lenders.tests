@@ -1,21 +1,11 @@
 // Who pays for a turn on a loan. With the default policy, a task sinks after 20 and 100 ms in all.
 import mlfq { Outcome, Policy, Queue, Status, TaskId, Turn }
 import random
-import ./helpers { level_of, run }
+import ./helpers { add_and_run, level_of, run, sink_jobs, used_by }
 
-// Returns a job that's ready at the bottom, and a lender that has used 4ms and waits on it.
-fn one_lender(edit queue: Queue) -> (TaskId, TaskId) {
-  job = queue.add()
-  run(edit queue, job, 100ms, :yielded)
-  lender = queue.add()
-  run(edit queue, lender, 4ms, :waiting_on(job))
-  (job, lender)
-}
-
-// The same, with a second lender that has used 1ms.
+// Returns a job that's ready at the bottom, and two lenders that wait on it after 4ms and 1ms.
 fn two_lenders(edit queue: Queue) -> (TaskId, TaskId, TaskId) {
-  job = queue.add()
-  run(edit queue, job, 100ms, :blocked)
+  job = add_and_run(edit queue, 100ms, :blocked)
   (first, second) = (queue.add(), queue.add())
   run(edit queue, first, 4ms, :waiting_on(job))
   run(edit queue, second, 1ms, :waiting_on(job))
@@ -27,8 +17,6 @@ fn two_lenders(edit queue: Queue) -> (TaskId, TaskId, TaskId) {
 fn use_slice(edit queue: Queue, task: TaskId, slice: Duration, level: Size) {
   expect run(edit queue, task, slice, :yielded) == Turn { task, level, slice }
 }
-
-fn used_by(queue: Queue, task: TaskId) -> Duration? { queue.status(task)?.used }
 
 fn ready_at(level: Size, used: Duration) -> Status {
   Status { state: :ready, level, own_level: level, used }
@@ -70,13 +58,12 @@ test "however tasks wait and split their runs, each turn comes out of one allowa
 
     // Besides the task that ran, just one is charged for a loan, and none otherwise.
     is_lent = before.status(turn.task)?.own_level != turn.level
-    others =
-      tasks.filter(id => id != turn.task and queue.status(id)?.used != before.status(id)?.used)
+    others = tasks.filter(id => id != turn.task and used_by(queue, id) != used_by(before, id))
     expect others.size == if is_lent { 1 } else { 0 }
 
     payer = others.first() else turn.task
     earlier = before.status(payer) else panic("no task finishes")
-    expect earlier.own_level == turn.level and queue.status(payer)?.used == earlier.used + length
+    expect earlier.own_level == turn.level and used_by(queue, payer) == earlier.used + length
     paid.get_or_insert((payer, turn.level), 0s) += length
     if queue.policy.upper_levels.get(turn.level) is some(limits) {
       expect paid[(payer, turn.level)] <= limits.allowance
@@ -86,7 +73,8 @@ test "however tasks wait and split their runs, each turn comes out of one allowa
 
 test "a lender pays for the turns on its loan, and then lends the level that it has sunk to" {
   var queue = Queue()
-  (job, lender) = one_lender(edit queue)
+  [job] = sink_jobs<1>(edit queue)
+  lender = add_and_run(edit queue, 4ms, :waiting_on(job))
   use_slice(edit queue, job, 10ms, 0)
   use_slice(edit queue, job, 6ms, 0)
   expect queue.now == 120ms and used_by(queue, job) == 116ms
@@ -125,12 +113,9 @@ test "a lender that's woken and waits again goes behind the others" {
 
 test "a task that only passes a loan along pays nothing" {
   var queue = Queue()
-  job = queue.add()
-  run(edit queue, job, 100ms, :yielded)
-  middle = queue.add()
-  run(edit queue, middle, 30ms, :waiting_on(job))
-  lender = queue.add()
-  run(edit queue, lender, 15ms, :waiting_on(middle))
+  [job] = sink_jobs<1>(edit queue)
+  middle = add_and_run(edit queue, 30ms, :waiting_on(job))
+  lender = add_and_run(edit queue, 15ms, :waiting_on(middle))
   use_slice(edit queue, job, 5ms, 0)
   expect used_by(queue, lender) == 20ms and used_by(queue, middle) == 30ms
   use_slice(edit queue, job, 20ms, 1)
@@ -139,18 +124,18 @@ test "a task that only passes a loan along pays nothing" {
 
 test "a lender pays for a whole overrun, however the turn ends" {
   var queue = Queue()
-  other = queue.add()
-  run(edit queue, other, 0s, :blocked)
-  (job, lender) = one_lender(edit queue)
+  other = add_and_run(edit queue, 0s, :blocked)
+  [job] = sink_jobs<1>(edit queue)
+  lender = add_and_run(edit queue, 4ms, :waiting_on(job))
   run(edit queue, job, 96ms, each(:finished, :yielded, :blocked, :waiting_on(other)))
   expect used_by(queue, lender) == 100ms and level_of(queue, lender) == 2
 }
 
 test "a loan lasts at its level for just the lender's allowance, however the borrower splits it" {
   var queue = Queue()
-  other = queue.add()
-  run(edit queue, other, 0s, :blocked)
-  (job, _) = one_lender(edit queue)
+  other = add_and_run(edit queue, 0s, :blocked)
+  [job] = sink_jobs<1>(edit queue)
+  add_and_run(edit queue, 4ms, :waiting_on(job))
   piece = each(100us, 3ms, 10ms - 1us, 10ms)
   pause: Outcome = each(:yielded, :blocked, :waiting_on(other))
   var total = 0s
@@ -167,7 +152,8 @@ test "a loan lasts at its level for just the lender's allowance, however the bor
 
 test "a lender that's woken during the turn still pays" {
   var queue = Queue()
-  (job, lender) = one_lender(edit queue)
+  [job] = sink_jobs<1>(edit queue)
+  lender = add_and_run(edit queue, 4ms, :waiting_on(job))
   _ = queue.next()
   queue.wake(lender)
   queue.report(16ms, :yielded)
@@ -178,7 +164,8 @@ test "a woken lender keeps its place among the ready tasks as it sinks" {
   var queue = Queue()
   (earlier, later) = (queue.add(), queue.add())
   for task in [earlier, later] { run(edit queue, task, 20ms, :blocked) }
-  (_, lender) = one_lender(edit queue)
+  [job] = sink_jobs<1>(edit queue)
+  lender = add_and_run(edit queue, 4ms, :waiting_on(job))
   _ = queue.next()
   for task in [earlier, lender, later] { queue.wake(task) }
   queue.report(16ms, :yielded)
@@ -196,7 +183,8 @@ test "nobody pays in place of a lender that's canceled during the turn" {
 
 test "a lender pays nothing for a turn that a boost comes in, even at its very end" {
   var queue = Queue()
-  (job, lender) = one_lender(edit queue)
+  [job] = sink_jobs<1>(edit queue)
+  lender = add_and_run(edit queue, 4ms, :waiting_on(job))
   queue.advance(891ms)
   (length, after_boost) = each((10ms, 5ms), (5ms, 0s))
   run(edit queue, job, length, :yielded)
@@ -206,7 +194,8 @@ test "a lender pays nothing for a turn that a boost comes in, even at its very e
 
 test "a lender pays nothing if a boost comes between the run and its report" {
   var queue = Queue()
-  (_, lender) = one_lender(edit queue)
+  [job] = sink_jobs<1>(edit queue)
+  lender = add_and_run(edit queue, 4ms, :waiting_on(job))
   _ = queue.next()
   queue.advance(1s)
   queue.report(10ms, :yielded)
@@ -229,12 +218,9 @@ test "a refused report charges no lender, and a last one charges it before it's 
 
 test "a lender still pays if its chain to the borrower is broken during the turn" {
   var queue = Queue()
-  job = queue.add()
-  run(edit queue, job, 100ms, :yielded)
-  middle = queue.add()
-  run(edit queue, middle, 30ms, :waiting_on(job))
-  lender = queue.add()
-  run(edit queue, lender, 1ms, :waiting_on(middle))
+  [job] = sink_jobs<1>(edit queue)
+  middle = add_and_run(edit queue, 30ms, :waiting_on(job))
+  lender = add_and_run(edit queue, 1ms, :waiting_on(middle))
   _ = queue.next()
   if each(true, false) { queue.wake(middle) } else { queue.cancel(middle) }
   queue.report(10ms, :yielded)

@@ -1,11 +1,10 @@
 import mlfq { Queue }
-import ./helpers { level_of, run }
+import ./helpers { add_and_run, level_of, run, sink_jobs, used_by }
 
 test "a turn is outranked just while a ready task is above it" {
   var queue = Queue()
   expect not queue.is_outranked()
-  (a, b) = (queue.add(), queue.add())
-  for job in [a, b] { run(edit queue, job, 100ms, :yielded) }
+  _ = sink_jobs<2>(edit queue)
   expect queue.next()?.level == 2
   expect not queue.is_outranked()
 
@@ -26,16 +25,14 @@ test "a turn that's cut short for a woken task is charged like any other" {
   queue.wake(click)
   expect queue.is_outranked()
   queue.report(3ms, :yielded)
-  expect not queue.is_outranked() and queue.status(job)?.used == 103ms
+  expect not queue.is_outranked() and used_by(queue, job) == 103ms
   expect queue.next()?.task == click
 }
 
 test "a turn is outranked when its loan ends" {
   var queue = Queue()
-  (j, k) = (queue.add(), queue.add())
-  for job in [j, k] { run(edit queue, job, 100ms, :yielded) }
-  p = queue.add()
-  run(edit queue, p, 4ms, :waiting_on(j))
+  [j, _] = sink_jobs<2>(edit queue)
+  p = add_and_run(edit queue, 4ms, :waiting_on(j))
   expect queue.next()?.level == 0
 
   _ = queue.add()

@@ -1,6 +1,6 @@
 // The default policy has slices of 10, 20 and 80 ms, and a task sinks after 20 and 100 ms in all.
 import mlfq { Policy, Queue, Turn }
-import ./helpers { level_of, run }
+import ./helpers { add_and_run, level_of, run, used_by }
 
 test "an empty queue has no turn to give" {
   var queue = Queue()
@@ -30,16 +30,14 @@ test "a long job sinks to longer turns, and a new one goes ahead of it" {
     expect run(edit queue, long, slice, :yielded) == Turn { task: long, level, slice }
   }
 
-  short = queue.add()
-  run(edit queue, short, 3ms, :finished)
+  short = add_and_run(edit queue, 3ms, :finished)
   expect queue.status(short) is none and queue.size() == 1
   run(edit queue, long, 1ms, :yielded)
 }
 
 test "yielding just before the slice ends doesn't keep a task at the top" {
   var queue = Queue()
-  task = queue.add()
-  run(edit queue, task, 10ms - 1us, :yielded)
+  task = add_and_run(edit queue, 10ms - 1us, :yielded)
   run(edit queue, task, 10ms - 1us, :yielded)
   expect run(edit queue, task, 2us, :yielded) == Turn { task, level: 0, slice: 2us }
   expect level_of(queue, task) == 1
@@ -47,15 +45,13 @@ test "yielding just before the slice ends doesn't keep a task at the top" {
 
 test "an overrun is charged in full, and can drop a task by several levels" {
   var queue = Queue()
-  task = queue.add()
-  run(edit queue, task, 100ms, :yielded)
-  expect level_of(queue, task) == 2 and queue.status(task)?.used == 100ms
+  task = add_and_run(edit queue, 100ms, :yielded)
+  expect level_of(queue, task) == 2 and used_by(queue, task) == 100ms
 }
 
 test "a finished task's id isn't given out again" {
   var queue = Queue()
-  first = queue.add()
-  run(edit queue, first, 1ms, :finished)
+  first = add_and_run(edit queue, 1ms, :finished)
   expect queue.add() != first
 }
 

@@ -1,5 +1,5 @@
 import mlfq { Queue, Waits }
-import ./helpers { run }
+import ./helpers { add_and_run, run, sink_jobs }
 
 test "a new queue has no waits at any level" {
   expect Queue().waits() == [Waits {}, Waits {}, Waits {}]
@@ -27,8 +27,7 @@ test "a wait of no length counts only if it ends in a turn" {
   queue.cancel(canceled)
   expect queue.waits()[0] == Waits { count: 1, longest: 7ms, total_micros: 7000 }
 
-  task = queue.add()
-  run(edit queue, task, 1ms, :finished)
+  add_and_run(edit queue, 1ms, :finished)
   expect queue.waits()[0] == Waits { count: 2, longest: 7ms, total_micros: 7000 }
   expect queue.waits()[0].mean() == 3.5ms
 }
@@ -40,8 +39,7 @@ test "a mean is rounded down" {
 
 test "a starving level shows its wait, and keeps it after the boost" {
   var queue = Queue()
-  task = queue.add()
-  run(edit queue, task, 100ms, :yielded)
+  [task] = sink_jobs<1>(edit queue)
   queue.advance(500ms)
   expect queue.waits()[2] == Waits { count: 1, longest: 500ms, total_micros: 500_000 }
 
@@ -52,18 +50,15 @@ test "a starving level shows its wait, and keeps it after the boost" {
 
 test "a boost doesn't split a wait at the top level" {
   var queue = Queue()
-  task = queue.add()
-  run(edit queue, task, 1ms, :yielded)
+  add_and_run(edit queue, 1ms, :yielded)
   queue.advance(3s)
   expect queue.waits()[0].longest == 3s
 }
 
 test "a borrower waits at the lent level, from when the loan starts" {
   var queue = Queue()
-  holder = queue.add()
-  run(edit queue, holder, 100ms, :yielded)
-  waiter = queue.add()
-  run(edit queue, waiter, 7ms, :waiting_on(holder))
+  [holder] = sink_jobs<1>(edit queue)
+  add_and_run(edit queue, 7ms, :waiting_on(holder))
   queue.advance(2ms)
   queue.cancel(holder)
   expect queue.waits().map(level => level.longest) == [2ms, 0s, 7ms]
