@@ -30,3 +30,21 @@ pub fn used_by(queue: Queue, task: TaskId) -> Duration? { queue.status(task)?.us
 pub fn limited_to(boost_limit: BoostLimit?) -> Queue { Queue(Policy { boost_limit }) }
 
 pub fn advance_to(edit queue: Queue, time: Duration) { queue.advance(time - queue.now) }
+
+// Works on the turn that's out a millisecond at a time, and calls `on_tick` after each. It stops at
+// `most`, or as soon as the turn is outranked if it cuts turns short. Returns the run's length.
+pub fn work_for(
+  edit queue: Queue,
+  most: Duration,
+  cuts_turns: Bool,
+  on_tick: fn(edit Queue),
+) -> Duration {
+  var length = 0s
+  while length < most and not (cuts_turns and queue.is_outranked()) {
+    queue.advance(1ms)
+    length += 1ms
+    on_tick(edit queue)
+  }
+
+  length
+}

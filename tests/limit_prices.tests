@@ -1,9 +1,26 @@
-// The prices of a boost limit that README.md gives, over ten minutes.
+// The prices of a boost limit that README.md gives.
 import mlfq { BoostLimit, Policy, Queue }
-import ./helpers { level_of, limited_to }
+import ./helpers { level_of, limited_to, work_for }
+
+test "long jobs get their turns further apart" {
+  (boost_limit, expected) = each<(BoostLimit?, Duration)>((none, 990ms), (2, 9s))
+  var queue = limited_to(boost_limit)
+  var last_ran = Map.of(List.filled_by(100, _ => queue.add()), id => (id, 0s))
+  var longest_gap = 0s
+  while queue.now < 2m and queue.next() is some(turn) {
+    if queue.now > 1m {
+      longest_gap = max(longest_gap, queue.now - last_ran[turn.task])
+    }
+
+    queue.report(turn.slice, :yielded)
+    last_ran[turn.task] = queue.now
+  }
+
+  expect longest_gap == expected
+}
 
 // Among 100 long jobs, a task works 2ms, blocks, and is woken at the next 16ms tick. Returns the
-// longest that it took to do that work, once the long jobs had sunk.
+// longest that it took to do that work in ten minutes, once the long jobs had sunk.
 fn worst_delay(policy: Policy, cuts_turns: Bool) -> Duration {
   var queue = Queue(policy)
   for _ in 0..100 { _ = queue.add() }
@@ -11,17 +28,14 @@ fn worst_delay(policy: Policy, cuts_turns: Bool) -> Duration {
 
   var work_left = 2ms, woken = 0s, worst = 0s
   while queue.now < 10m and queue.next() is some(turn) {
-    var length = 0s
     most = if turn.task == task { min(turn.slice, work_left) } else { turn.slice }
-    while length < most and not (cuts_turns and queue.is_outranked()) {
-      queue.advance(1ms)
-      length += 1ms
-      if work_left == 0s and queue.now % 16ms == 0s {
-        queue.wake(task)
+    length = work_for(edit queue, most, cuts_turns, (edit ticked) => {
+      if work_left == 0s and ticked.now % 16ms == 0s {
+        ticked.wake(task)
         work_left = 2ms
-        woken = queue.now
+        woken = ticked.now
       }
-    }
+    })
 
     if turn.task == task { work_left -= length }
     is_done = turn.task == task and work_left == 0s
