@@ -1,5 +1,6 @@
 // Checks that a boost with a limit, and asking whether a turn is outranked, visit no crowd.
-import mlfq { Outcome, Policy, Queue, Refusal, TaskId }
+import mlfq { Policy, Queue, Refusal, TaskId }
+import ./steps { add_and_run }
 
 const crowd_size = 500_000
 const boost_count = 100_000
@@ -21,30 +22,25 @@ type Crowd =
   | blocked_whose_waiters_left
   | waiting_on_one
 
-fn run(edit queue: Queue, length: Duration, outcome: Outcome) -> ignorable TaskId {
-  task = queue.add()
-  if queue.next()?.task != task { panic("expected that a new task goes first") }
-  queue.report(length, outcome)
-  task
-}
-
 // Adds one member. Those that a boost will lift use no time.
 fn Crowd.grow(self, edit queue: Queue, holder: TaskId) {
   match self {
-    :ready => run(edit queue, 100ms, :yielded)
-    :ready_with_waiters => run(edit queue, 30ms, :waiting_on(run(edit queue, 100ms, :yielded)))
-    :woken => queue.wake(run(edit queue, 100ms, :blocked))
-    :blocked => run(edit queue, 0s, :blocked)
-    :blocked_with_waiters => run(edit queue, 0s, :waiting_on(run(edit queue, 0s, :blocked)))
+    :ready => add_and_run(edit queue, 100ms, :yielded)
+    :ready_with_waiters =>
+      add_and_run(edit queue, 30ms, :waiting_on(add_and_run(edit queue, 100ms, :yielded)))
+    :woken => queue.wake(add_and_run(edit queue, 100ms, :blocked))
+    :blocked => add_and_run(edit queue, 0s, :blocked)
+    :blocked_with_waiters =>
+      add_and_run(edit queue, 0s, :waiting_on(add_and_run(edit queue, 0s, :blocked)))
     :blocked_whose_waiters_left =>
-      queue.wake(run(edit queue, 30ms, :waiting_on(run(edit queue, 0s, :blocked))))
-    :waiting_on_one => run(edit queue, 0s, :waiting_on(holder))
+      queue.wake(add_and_run(edit queue, 30ms, :waiting_on(add_and_run(edit queue, 0s, :blocked))))
+    :waiting_on_one => add_and_run(edit queue, 0s, :waiting_on(holder))
   }
 }
 
 fn check(crowd: Crowd) {
   var queue = Queue(Policy { boost_period: period, boost_limit: 2 })
-  holder = run(edit queue, 1ms, :blocked)
+  holder = add_and_run(edit queue, 1ms, :blocked)
   for _ in 0..crowd_size { crowd.grow(edit queue, holder) }
   _ = queue.add()
   _ = queue.next()
@@ -56,9 +52,9 @@ type Lasting = lasting_on_the_job | lasting_in_a_chain | lasting_behind_a_new_wa
 
 fn check_lasting(shape: Lasting) {
   var queue = Queue(Policy { boost_period: period, boost_limit: 2 })
-  picks = List.filled_by(2, _ => run(edit queue, 100ms, :yielded))
-  job = run(edit queue, 100ms, :yielded)
-  middle = run(edit queue, 30ms, :waiting_on(job))
+  picks = List.filled_by(2, _ => add_and_run(edit queue, 100ms, :yielded))
+  job = add_and_run(edit queue, 100ms, :yielded)
+  middle = add_and_run(edit queue, 30ms, :waiting_on(job))
   var last = middle
   for _ in 0..crowd_size {
     holder = match shape {
@@ -67,7 +63,7 @@ fn check_lasting(shape: Lasting) {
       :lasting_behind_a_new_wait => middle
     }
 
-    last = run(edit queue, 30ms, :waiting_on(holder))
+    last = add_and_run(edit queue, 30ms, :waiting_on(holder))
   }
 
   // This boost passes the job over, so the waits become lasting with their time still on them.

@@ -1,14 +1,9 @@
 // Times the queue with a million tasks, in the shapes that are hardest for it, and checks the
 // answers.
-import mlfq { BoostLimit, Outcome, Policy, Queue, TaskId, Turn }
+import mlfq { BoostLimit, Policy, Queue, TaskId, Turn }
+import ./steps { run_next }
 
 const task_count = 1_000_000
-
-fn run(edit queue: Queue, length: Duration, outcome: Outcome) -> ignorable TaskId {
-  turn = queue.next() else panic("no task is ready")
-  queue.report(length, outcome)
-  turn.task
-}
 
 fn check(holds: Bool, what: Str) {
   if not holds { panic("expected that {what}") }
@@ -18,40 +13,40 @@ fn check(holds: Bool, what: Str) {
 fn take_turns(size: Size, boost_limit: BoostLimit?) {
   var queue = Queue(Policy { boost_limit })
   for _ in 0..size { _ = queue.add() }
-  for _ in 0..3 * task_count { run(edit queue, 10ms, :yielded) }
-  for _ in 0..size { run(edit queue, 1ms, :finished) }
+  for _ in 0..3 * task_count { run_next(edit queue, 10ms, :yielded) }
+  for _ in 0..size { run_next(edit queue, 1ms, :finished) }
   check(queue.size() == 0, "every task finished")
 }
 
 fn crowd(boost_limit: BoostLimit?) {
   var queue = Queue(Policy { boost_limit })
   holder = queue.add()
-  run(edit queue, 100ms, :blocked)
+  run_next(edit queue, 100ms, :blocked)
   for _ in 0..task_count {
     _ = queue.add()
-    run(edit queue, 25ms, :waiting_on(holder))
+    run_next(edit queue, 25ms, :waiting_on(holder))
   }
 
   queue.cancel(holder)
-  for _ in 0..task_count { run(edit queue, 1ms, :finished) }
+  for _ in 0..task_count { run_next(edit queue, 1ms, :finished) }
   check(queue.size() == 0, "every waiter was woken")
 }
 
 fn chain(boost_limit: BoostLimit?) {
   var queue = Queue(Policy { boost_period: 1000h, boost_limit })
   root = queue.add()
-  run(edit queue, 100ms, :blocked)
+  run_next(edit queue, 100ms, :blocked)
   var last = root
   for _ in 0..task_count {
     _ = queue.add()
-    last = run(edit queue, 100ms, :waiting_on(last))
+    last = run_next(edit queue, 100ms, :waiting_on(last))
   }
 
   urgent = queue.add()
-  run(edit queue, 1ms, :waiting_on(last))
+  run_next(edit queue, 1ms, :waiting_on(last))
   check(queue.status(root)?.level == 0, "the loan reached the end of the chain")
   queue.wake(root)
-  run(edit queue, 10ms, :blocked)
+  run_next(edit queue, 10ms, :blocked)
   check(queue.status(urgent)?.used == 11ms, "the far end of the chain paid for the turn")
   queue.wake(urgent)
   check(queue.status(root)?.level == 2, "the loan ended")
@@ -65,14 +60,14 @@ fn interrupt_all(boost_limit: BoostLimit?) {
   for _ in 0..task_count {
     job = queue.add()
     jobs.push(job)
-    run(edit queue, 100ms, :yielded)
+    run_next(edit queue, 100ms, :yielded)
     lender = queue.add()
-    run(edit queue, 1ms, :waiting_on(job))
+    run_next(edit queue, 1ms, :waiting_on(job))
     _ = queue.next()
     _ = queue.add()
     queue.cancel(lender)
     queue.report(4ms, :interrupted)
-    run(edit queue, 2ms, :finished)
+    run_next(edit queue, 2ms, :finished)
   }
 
   for job in jobs {

@@ -1,7 +1,8 @@
 // Checks that the time to start, pay for and end waits doesn't grow with the square of their
 // number.
-import mlfq { BoostLimit, Outcome, Policy, Queue, TaskId }
+import mlfq { BoostLimit, Policy, Queue, TaskId }
 import random
+import ./steps { add_and_run, run }
 
 const task_count = 200_000
 
@@ -39,23 +40,15 @@ fn Order.tasks(self, edit rng: random.Rng) -> List<Int> {
   tasks
 }
 
-fn run(edit queue: Queue, task: TaskId, outcome: Outcome) {
-  if queue.next()?.task != task { panic("expected that only one task was ready") }
-  queue.report(1us, outcome)
-}
-
 // Each task but the first waits on its holder, in this order. Then they're canceled in that order.
 fn check(name: Str, holders: [Int], order: [Int], boost_limit: BoostLimit?) {
   var queue = Queue(Policy { boost_limit }), tasks = List<TaskId>()
-  for at in 0..task_count {
-    tasks.push(queue.add())
-    run(edit queue, tasks[at], :blocked)
-  }
+  for _ in 0..task_count { tasks.push(add_and_run(edit queue, 1us, :blocked)) }
 
   start = Clock.monotonic()
   for at in order {
     queue.wake(tasks[at])
-    run(edit queue, tasks[at], :waiting_on(tasks[holders[at]]))
+    run(edit queue, tasks[at], 1us, :waiting_on(tasks[holders[at]]))
     if Clock.monotonic() - start > time_limit { fail TooSlow { name } }
   }
 
@@ -70,15 +63,9 @@ fn check(name: Str, holders: [Int], order: [Int], boost_limit: BoostLimit?) {
 // A crowd lends to one job, and each of its turns uses up one lender's allowance.
 fn check_lenders(name: Str) {
   var queue = Queue(Policy { boost_period: 1000h })
-  job = queue.add()
-  _ = queue.next()
-  queue.report(100ms, :blocked)
-
+  job = add_and_run(edit queue, 100ms, :blocked)
   var lenders = List<TaskId>()
-  for at in 0..task_count {
-    lenders.push(queue.add())
-    run(edit queue, lenders[at], :waiting_on(job))
-  }
+  for _ in 0..task_count { lenders.push(add_and_run(edit queue, 1us, :waiting_on(job))) }
 
   queue.wake(job)
   start = Clock.monotonic()
