@@ -1167,9 +1167,7 @@ pub spec fn Queue.ages_waits(self, before: Queue) -> Bool {
   }
 }
 
-pub spec fn Queue.ready_count(self) -> Int { lines.ready_count(@roster.lines.tasks) }
-
-// This counts loans.
+// The number of tasks that are ready at a level, counting loans.
 pub spec fn Queue.ready_count_at(self, level: Int) -> Int {
   lines.ready_count_at(@roster.lines.tasks, level)
 }

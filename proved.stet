@@ -1,6 +1,6 @@
 // Laws that hold for every queue, in terms of what a caller can see. They're only here to be
 // proved.
-import ./mlfq { Outcome, Policy, Queue, Run, TaskId, Turn }
+import ./mlfq { Outcome, Queue, Run, TaskId, Turn }
 import ./src/chains
 import ./src/lifts
 import ./src/places

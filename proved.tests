@@ -1,6 +1,6 @@
 // A law could be proved and still say nothing, if its function never got as far as the case that
 // it's about. These show that they do.
-import ./tests/helpers { add_and_run, run, sink_jobs }
+import ./tests/helpers { add_and_run, limited_to, run, sink_jobs }
 
 test "after a boost, only the tasks that were in line first overtake one, and just once each" {
   var queue = Queue()
@@ -13,7 +13,7 @@ test "after a boost, only the tasks that were in line first overtake one, and ju
 }
 
 test "the task that a boost interrupts doesn't overtake one that it picks" {
-  var queue = Queue(Policy { boost_limit: each(none, 2) })
+  var queue = limited_to(each(none, 2))
   tasks = [queue.add(), queue.add(), queue.add()]
   for task in tasks { run(edit queue, task, 330ms, :yielded) }
 
@@ -24,7 +24,7 @@ test "the task that a boost interrupts doesn't overtake one that it picks" {
 }
 
 test "with a limit, each boost that's followed by a turn moves a task up, until one picks it" {
-  var queue = Queue(Policy { boost_limit: 2 })
+  var queue = limited_to(2)
   tasks = sink_jobs<4>(edit queue)
 
   var calls: List<Call> = [:add, :advance(1s)]
@@ -78,7 +78,7 @@ test "the turns from one place in line add up to a whole slice, and the next isn
 }
 
 test "a wait that has seen a boost gets no time back from the next, while its holder runs" {
-  var queue = Queue(Policy { boost_limit: 1 })
+  var queue = limited_to(1)
   [_, job] = sink_jobs<2>(edit queue)
   waiter = add_and_run(edit queue, 30ms, :waiting_on(job))
 

@@ -65,9 +65,6 @@ pub fn Lines.put(edit self, id: TaskId, task: Task, now: Duration) {
   claim @tasks.get(id) == task
   claim every other: TaskId { other == id or @tasks.get(other) == (old @tasks).get(other) }
   claim @keeps_waits(old self, now)
-  claim if (old @tasks).get(id)?.state == task.state {
-    ready_count(@tasks) == ready_count(old @tasks)
-  }
 
   // A task that keeps its place in line goes on with the same wait.
   if edit @tasks.get(id) is some(before)
@@ -89,8 +86,6 @@ pub fn Lines.remove(edit self, id: TaskId, now: Duration, gets_turn: Bool = fals
   claim @tasks.get(id) is none
   claim every other: TaskId { other == id or @tasks.get(other) == (old @tasks).get(other) }
   claim @keeps_waits(old self, now)
-  claim ready_count(@tasks)
-    == ready_count(old @tasks) - if (old @tasks).get(id)?.state == :ready { 1 } else { 0 }
 
   task = @tasks.swap_remove(id) else return
   match task.state {
@@ -260,10 +255,6 @@ pub spec fn is_at_or_behind(tasks: Map<TaskId, Task>, id: TaskId, front: TaskId)
 
 pub spec fn Lines.level_count(self) -> Int { @ended_waits.size }
 
-pub spec fn ready_count(tasks: Map<TaskId, Task>) -> Int {
-  tasks.entry_list().count(entry => entry.value.state is :ready)
-}
-
 pub spec fn ready_count_at(tasks: Map<TaskId, Task>, level: Int) -> Int {
   tasks.entry_list().count(entry => entry.value.state is :ready and entry.value.level == level)
 }
@@ -307,12 +298,6 @@ pub spec fn Lines.keeps_waits(self, before: Lines, now: Duration) -> Bool {
 // there.
 pub proof fn waits_grow(lines: Lines, from: Duration, to: Duration) {
   claim every level: Int {
-    lines.micros_waited(level, to)
-      == lines.micros_waited(level, from)
-        + ready_count_at(lines.tasks, level) * (to.micros() - from.micros())
-  }
-
-  prove every level: Int {
     lines.micros_waited(level, to)
       == lines.micros_waited(level, from)
         + ready_count_at(lines.tasks, level) * (to.micros() - from.micros())

@@ -8,7 +8,7 @@
 // A task's marked waiters are in the order in which their waits began, so a boost can skip all of
 // the lasting ones in a step.
 import sorted { SortedMap }
-import ./chains { Links, all_end_within, ends_within, holder_of }
+import ./chains { ends_within, holder_of }
 import ./lifts { Boost }
 import ./lines { Task, TaskId }
 import ./roster { holders_exist }

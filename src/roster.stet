@@ -1,6 +1,6 @@
 // Keeps each task at the highest of its own level and the levels of those that wait on it.
 import ./chains { Links, all_end_within, holder_of, reaches }
-import ./lines { Lines, State, Task, TaskId, ready_count }
+import ./lines { Lines, State, Task, TaskId }
 
 pub type Roster {
   pub readonly lines: Lines,
@@ -43,9 +43,6 @@ pub fn Roster.put(
   }
 
   claim @lines.keeps_waits(old @lines, now)
-  claim if (old self).get(id)?.state == state {
-    ready_count(@lines.tasks) == ready_count(old @lines.tasks)
-  }
 
   before = @get(id)
   level = level_with_loans(@lines, id, own_level)
@@ -194,7 +191,6 @@ fn settle(edit lines: Lines, id: TaskId, now: Duration, chain_limit: ProofOnly<L
   }
 
   claim lines.keeps_waits(old lines, now)
-    and ready_count(lines.tasks) == ready_count(old lines.tasks)
 
   var at = id
   spec var links_left = chain_limit.count
@@ -202,7 +198,6 @@ fn settle(edit lines: Lines, id: TaskId, now: Duration, chain_limit: ProofOnly<L
     invariant lines.tasks.has(at)
     invariant all_end_within(lines.tasks, chain_limit.count)
     invariant lines.keeps_waits(old lines, now)
-      and ready_count(lines.tasks) == ready_count(old lines.tasks)
     invariant chains.ends_within(old lines.tasks, at, links_left)
     decreases links_left
     invariant every other: TaskId {
