@@ -2,8 +2,13 @@
 //
 // The queue runs nothing itself. A runner asks it for the next turn, runs that task, and reports
 // how long it ran and how the run ended.
+//
+// This file has the queue's types and its calls, each with the claims that it makes. Its parts in
+// queue/ have the changes that the calls share, the boost, and the terms that the claims use.
 
 pub module
+
+part queue/changes, queue/boost, queue/terms, queue/boost_terms
 
 // A panic here would take the whole runner down, so each lookup has to be proved.
 must only panic explicitly
@@ -549,653 +554,10 @@ pub fn Queue.cancel(edit self, id: TaskId) -> ignorable Bool fails Refusal {
   true
 }
 
-fn Queue.remove(edit self, id: TaskId) {
-  proved require @run?.task != id
-
-  claim @status(id) is none
-  claim every other: TaskId {
-    other == id or @status(other)?.used == (old self).status(other)?.used
-  }
-
-  claim every other: TaskId {
-    other == id or @status(other)?.state == (old self).state_without(id, other)
-  }
-
-  claim @now == old @now and @run == old @run and identical(@policy, old @policy)
-  claim @roster.lines.keeps_waits(old @roster.lines, @now)
-
-  spec var left = SpecMap.of(@roster.lines.tasks)
-  while @roster.lines.first_waiter(id) is some(waiter) {
-    decreases left.size()
-    invariant every other: TaskId {
-      @roster.get(other)?.state != :waiting_on(id) or left.has(other)
-    }
-
-    invariant every other: TaskId { @status(other)?.used == (old self).status(other)?.used }
-    invariant every other: TaskId {
-      @state_without(id, other) == (old self).state_without(id, other)
-    }
-
-    invariant @keeps_order(old self) and @roster.lines.keeps_waits(old @roster.lines, @now)
-    invariant every other: TaskId {
-      (old self).ticket(other) is none or @ticket(other) is not none
-    }
-
-    invariant every other: TaskId {
-      @waiter_ticket(other) is none or @waiter_ticket(other) == (old self).waiter_ticket(other)
-    }
-
-    invariant identical(@slices_left, old @slices_left)
-    invariant @run == old @run and @now == old @now and identical(@policy, old @policy)
-
-    @enter(waiter, :ready)
-    spec left = left.without(waiter)
-  }
-
-  spec with_task = @roster.lines.tasks
-  if @policy.limits_boosts() { @marks.remove(@roster.lines.tasks, @used, id) }
-  @roster.remove(id, @now)
-
-  // It had no waiters left, so no mark leads to it.
-  proof if @policy.limits_boosts() {
-    marks.still_fit(@marks, @roster.lines.tasks, with_task, id)
-    prove not @marks.has_waiter(id)
-  }
-
-  @used.swap_remove(id)
-  @slices_left.swap_remove(id)
-}
-
 // A sum of Durations would be clamped, which would stop the clock and so the boosts.
 fn time_after(start: Duration, length: Duration) -> Duration fails Refusal {
   if length < 0s { fail :negative_time }
   Duration.checked_from_micros(start.micros() + length.micros()) else fail :clock_overflow
 }
 
-// Boosts come at each multiple of the period.
-fn Queue.last_boost(self) -> Duration { @now - @now % @policy.boost_period }
-
-// The clock stops at a boost, so that waits move to the top level at the right time. If several
-// boosts fall due, the first lifts every task that the others would, and leaves them nothing to do.
-fn Queue.move_clock(edit self, to: Duration) {
-  proved require to >= @now
-
-  claim @now == to and @keeps_turn(old self) and identical(@policy, old @policy)
-  claim @follows_boosts(old self) and @counts_ready_time(old self)
-  claim if @run is some(run) { @is_due_place(old self, run.place) }
-  claim @next_ticket == old @next_ticket
-  claim @first_new_ticket
-    == if @boosts_by(@now) == @boosts_by(old @now) { old @first_new_ticket } else { @next_ticket }
-
-  if to - @last_boost() >= @policy.boost_period { @boost(@last_boost() + @policy.boost_period) }
-  proof lines.waits_grow(old @roster.lines, old @now, @now)
-  proof lines.waits_grow(@roster.lines, @now, to)
-  @now = to
-}
-
-// Tasks keep their tickets, so the one that's been ready longest is next.
-fn Queue.boost(edit self, at: Duration) {
-  proved require at >= @now
-
-  claim @now == at and @keeps_turn(old self) and @is_boosted(old self)
-  claim @first_new_ticket == @next_ticket
-  claim if @run is some(run) {
-    @used_by(run.task) == 0s and (old self).is_behind_picks(run.place)
-  }
-
-  claim every level: Int {
-    @micros_waited(level) == (old @roster.lines).micros_waited(level, at)
-  }
-
-  claim every level: Int { @ready_count_at(level) == (old self).boosted_count_at(level) } by {
-    counts_follow_boost(self, old self, level)
-  }
-
-  // It raises no more ready tasks than the limit, counting loans.
-  claim if @policy.boost_limit is some(limit) { @moved_count(old self) <= limit } by {
-    moves_few(self, old self)
-  }
-
-  prove @run is none or @next_ticket > 0
-
-  // The tasks that it picks get the next turns, so the running one can't come back ahead of them.
-  lifted = match @policy.boost_limit {
-    some(limit) => {
-      picks = @roster.lines.longest_ready(limit)
-      if edit @run is some(run) { run.place = place_behind(@roster, picks, run.place) }
-      find_lifted(edit @marks, @roster, @run, picks, limit, @first_new_ticket)
-    }
-    none => {
-      if edit @run is some(run) { run.place = @next_ticket - 1 }
-      @used.keys()
-    }
-  }
-
-  prove if @run is some(run) { (old self).is_behind_picks(run.place) }
-  proof if @policy.boost_limit is some(limit) and @run is some(run) {
-    lifts.follows_holder((old self).next_boost(limit), @roster.lines.tasks, run.task)
-  }
-
-  prove every id in lifted { @roster.lines.tasks.has(id) and (old self).boost_lifts(id) }
-  prove every id, used in @used { used <= 0s or lifted.has(id) == (old self).boost_lifts(id) }
-  prove if @lender() is some(lender) and @policy.limits_boosts() {
-    lifted.has(lender) == (old self).boost_lifts(lender)
-  }
-
-  raise(edit @roster, lifted, at)
-
-  // Emptying the map an entry at a time could double the cost of a boost that has no limit.
-  if @policy.limits_boosts() { forget(edit @used, lifted) } else { @used = Map() }
-
-  prove every id: TaskId {
-    (@used.get(id) else 0s)
-      == if (old self).boost_lifts(id) { 0s } else { (old @used).get(id) else 0s }
-  }
-
-  prove every id: TaskId {
-    if @roster.get(id) is some(task) {
-      (old @roster).get(id) is some(before)
-        and task.state == before.state
-        and task.ticket == before.ticket
-        and task.own_level == if (old self).boost_lifts(id) { 0 } else { before.own_level }
-    }
-  }
-
-  prove @policy.boost_limit is none or @marks.is_complete(@roster.lines.tasks, @used)
-
-  // A lender that's lifted is let off altogether.
-  if edit @run is some(run) and run.lender is some(lender) {
-    if @policy.boost_limit is none or lifted.has(lender) { run.lender = none }
-  }
-
-  @now = at
-  @first_new_ticket = @next_ticket
-  prove every id: TaskId {
-    if not (old self).boost_lifts(id) { @roster.get(id)?.level == (old @roster).get(id)?.level }
-  } by {
-    if @policy.boost_limit is some(limit) {
-      lifts.level_stands(
-        (old self).next_boost(limit),
-        @roster.lines.tasks,
-        old @roster.lines.tasks,
-        id,
-        0,
-        old @roster.chain_limit.count,
-      )
-    }
-  }
-
-  prove @is_boosted(old self)
-}
-
-// Returns this place, or the one just behind the last of these tasks if that's later.
-fn place_behind(roster: Roster, ids: [TaskId], place: Size) -> Size {
-  proved require every id in ids { roster.get(id) is some(task) and task.ticket < 1 << 56 }
-
-  claim result >= place and every id in ids { roster.lines.tasks[id].ticket < result }
-  claim result == place or any id in ids { result == roster.lines.tasks[id].ticket + 1 }
-
-  var behind = place
-  for id in ids { behind = max(behind, roster.lines.tasks[id].ticket + 1) }
-  behind
-}
-
-// Returns the tasks that a boost with a limit lifts, and unmarks them. It may leave out those that
-// have used no time, except for the lender.
-fn find_lifted(
-  edit marked: Marks,
-  roster: Roster,
-  run: Run?,
-  picks: [TaskId],
-  limit: BoostLimit,
-  first_new_ticket: Size,
-) -> List<TaskId> {
-  proved require every id: TaskId {
-    picks.has(id) == places.is_among_first(roster.lines.tasks, limit, id)
-  }
-
-  proved require marked.fits(roster.lines.tasks)
-  proved require if run is some(turn) { roster.get(turn.task)?.state == :running }
-
-  spec tasks = roster.lines.tasks
-  spec boost = Boost { limit, running: run?.task, first_new_ticket }
-
-  claim marked.fits(tasks)
-  claim every id in result { tasks.has(id) and boost.lifts(tasks, id) }
-  claim every id: TaskId {
-    if (old marked).covers(tasks, id) or run?.lender == id {
-      if boost.lifts(tasks, id) { result.has(id) } else { marked.covers(tasks, id) }
-    }
-  }
-
-  if run?.lender is some(lender) and roster.get(lender) is not none {
-    marked.add(roster.lines.tasks, lender)
-  }
-
-  spec before = marked
-  with_others = marked.collect(picks)
-  prove every id: TaskId {
-    with_others.has(id)
-      == (before.covers(tasks, id)
-        and boost.lifts(tasks, id)
-        and not boost.ends_at_running(tasks, id))
-  } by {
-    marks.lead_to_lifted(before, boost, tasks, picks, with_others, id, roster.chain_limit.count)
-  }
-
-  prove marked.fits(tasks)
-  running = run?.task else return with_others
-
-  // A lasting wait would otherwise get a new allowance to lend for as long as the job kept running.
-  spec rest = marked
-  with_running = marked.collect([running], first_new_ticket)
-  prove every id: TaskId {
-    with_running.has(id)
-      == (rest.covers(tasks, id) and boost.lifts(tasks, id) and boost.ends_at_running(tasks, id))
-  } by {
-    marks.lead_to_new_waiters(
-      rest, boost, tasks, running, with_running, id, roster.chain_limit.count,
-    )
-  }
-
-  prove every id: TaskId {
-    if rest.covers(tasks, id) { with_running.has(id) or marked.covers(tasks, id) }
-  }
-
-  marked.rejoin(roster.lines.tasks, with_running)
-  with_others + with_running
-}
-
-// Puts these tasks at the top level.
-fn raise(edit roster: Roster, ids: [TaskId], now: Duration) {
-  proved require every id in ids { roster.lines.tasks.has(id) }
-
-  claim roster.lines.keeps_waits(old roster.lines, now)
-  claim has_raised(roster, old roster, ids)
-
-  for done, id in ids {
-    invariant has_raised(roster, old roster, ids[..done])
-
-    task = roster.lines.tasks[id]
-    roster.put(id, task.state, 0, task.ticket, now)
-  }
-}
-
-fn forget(edit used: Map<TaskId, Duration>, ids: [TaskId]) {
-  claim every id: TaskId {
-    used.get(id) == if ids.has(id) { none } else { (old used).get(id) }
-  }
-
-  for id in ids { used.swap_remove(id) }
-}
-
-// Whether these tasks' own levels are now the top one, and nothing else has changed but loans.
-spec fn has_raised(after: Roster, before: Roster, ids: [TaskId]) -> Bool {
-  every id: TaskId {
-    after.get(id)?.state == before.get(id)?.state
-      and after.get(id)?.ticket == before.get(id)?.ticket
-      and if after.get(id) is some(task) {
-        if ids.has(id) { task.own_level == 0 } else { task.own_level == before.get(id)?.own_level }
-      }
-  }
-}
-
-// A boost lifts a ready task just if it picks it.
-pub proof fn lifts_picked(queue: Queue) {
-  claim every id: TaskId {
-    queue.ticket(id) is none or queue.boost_lifts(id) == queue.boost_picks(id)
-  } by {
-    if queue.policy.boost_limit is some(limit) {
-      lifts.follows_holder(queue.next_boost(limit), queue.roster.lines.tasks, id)
-    }
-  }
-}
-
-proof fn counts_follow_boost(after: Queue, before: Queue, level: Int) {
-  require after.is_boosted(before)
-
-  claim after.ready_count_at(level) == before.boosted_count_at(level)
-
-  lifts_picked(before)
-  places.counts_no_more(
-    after.roster.lines.tasks,
-    before.roster.lines.tasks,
-    (_, task) => task.state is :ready and task.level == level,
-    (id, task) => before.is_boosted_to(id, task, level),
-  )
-
-  places.counts_no_more(
-    before.roster.lines.tasks,
-    after.roster.lines.tasks,
-    (id, task) => before.is_boosted_to(id, task, level),
-    (_, task) => task.state is :ready and task.level == level,
-  )
-}
-
-proof fn moves_few(after: Queue, before: Queue) {
-  require after.is_boosted(before)
-
-  claim if before.policy.boost_limit is some(limit) { after.moved_count(before) <= limit }
-
-  lifts_picked(before)
-  if before.policy.boost_limit is some(limit) {
-    places.first_are_few(before.roster.lines.tasks, limit, id => after.has_moved(before, id))
-  }
-}
-
-fn Queue.charge(edit self, id: TaskId, length: Duration) {
-  proved require @run is none and @roster.get(id) is not none and length >= 0s
-  proved require @used_by(id).micros() + length.micros() <= @most_used_at(@now)
-
-  claim @used_by(id).micros() == (old self).used_by(id).micros() + length.micros()
-  claim every other: TaskId { other == id or @used_by(other) == (old self).used_by(other) }
-  claim every other: TaskId { @roster.get(other)?.state == (old @roster).get(other)?.state }
-  claim @roster.lines.keeps_waits(old @roster.lines, @now)
-
-  task = @roster.lines.tasks[id]
-  used = @used_by(id) + length
-  @used[id] = used
-  @roster.put(id, task.state, @policy.standing(used).level, task.ticket, @now)
-  prove every other: TaskId {
-    other == id or @roster.get(other)?.own_level == (old @roster).get(other)?.own_level
-  }
-
-  // No state has changed, so only this task's mark can be missing.
-  prove not @policy.limits_boosts() or @marks.fits(@roster.lines.tasks)
-  prove every other, time in @used {
-    if @policy.limits_boosts() and other != id and time > 0s {
-      @marks.covers(@roster.lines.tasks, other)
-    }
-  }
-
-  if @policy.limits_boosts() and used > 0s { @marks.add(@roster.lines.tasks, id) }
-}
-
 fn Queue.used_by(self, id: TaskId) -> Duration { @used.get(id) else 0s }
-
-// Puts a task in a state, at the level that it has earned or been lent. It goes to the back, unless
-// it's given a place.
-fn Queue.enter(edit self, id: TaskId, state: State, place: Size? = none) {
-  proved require if state is :waiting_on(holder) { @roster.get(holder) is not none }
-  proved require if state is :waiting_on(holder) { not @leads_to(holder, id) }
-  proved require state is not :ready or @ticket(id) is none
-  proved require state is not :waiting_on(_) or @waiter_ticket(id) is none
-  proved require Int(id) < @next_id and @run?.task != id
-  proved require not @slices_left.has(id)
-  proved require if place is some(ticket) { state is :ready and ticket < @next_ticket }
-
-  claim if place is none { @keeps_order(old self) } else { @keeps_order_but_for(old self, id) }
-  claim place is none or @ticket(id) == place
-  claim @roster.lines.keeps_waits(old @roster.lines, @now)
-  claim identical(@used, old @used) and identical(@slices_left, old @slices_left)
-  claim @now == old @now and @run == old @run and identical(@policy, old @policy)
-
-  claim @roster.get(id)?.state == state
-  claim every other: TaskId {
-    other == id or @roster.get(other)?.state == (old @roster).get(other)?.state
-  }
-
-  own_level = @policy.standing(@used_by(id)).level
-  if @policy.limits_boosts() { @marks.remove(@roster.lines.tasks, @used, id) }
-  @roster.put(id, state, own_level, place else @next_ticket, @now)
-  proof if @policy.limits_boosts() {
-    marks.still_fit(@marks, @roster.lines.tasks, old @roster.lines.tasks, id)
-  }
-
-  // Only this task's mark can be missing now.
-  prove every other, used in @used {
-    if @policy.limits_boosts() and other != id and used > 0s {
-      @marks.covers(@roster.lines.tasks, other)
-    }
-  }
-
-  if @policy.limits_boosts() and @marks.is_needed(@used, id) { @marks.add(@roster.lines.tasks, id) }
-  @next_ticket = Size.of(@next_ticket + 2) else panic("the queue has run out of tickets")
-}
-
-// Whether a task is as it was, apart from the loans that it gets.
-pub spec fn is_kept(after: Status?, before: Status?) -> Bool {
-  after?.state == before?.state and after?.used == before?.used
-}
-
-// The state that a task is left in if another one goes.
-pub spec fn Queue.state_without(self, gone: TaskId, id: TaskId) -> State? {
-  state = try @status(id)?.state
-  if state == :waiting_on(gone) { :ready } else { state }
-}
-
-// The number of boosts that have fallen due by a time.
-pub spec fn Queue.boosts_by(self, time: Duration) -> Int {
-  time.micros() / @policy.boost_period.micros()
-}
-
-// The time of the latest of those boosts, or 0 before the first.
-pub spec fn Queue.last_boost_micros(self) -> Int {
-  @boosts_by(@now) * @policy.boost_period.micros()
-}
-
-// The microseconds up to a time from the last boost, or from the start if boosts can pass tasks
-// over.
-pub spec fn Queue.most_used_at(self, time: Duration) -> Int {
-  time.micros() - if @policy.boost_limit is none { @last_boost_micros() } else { 0 }
-}
-
-// Whether a task is ready, and a boost that came now would pick it.
-pub spec fn Queue.boost_picks(self, id: TaskId) -> Bool {
-  @ticket(id) is not none and if @policy.boost_limit is some(limit) { @count_ahead(id) < limit }
-}
-
-// Whether a boost that came now would lift a task.
-pub spec fn Queue.boost_lifts(self, id: TaskId) -> Bool {
-  limit = @policy.boost_limit else return true
-  @next_boost(limit).lifts(@roster.lines.tasks, id)
-}
-
-internal spec fn Queue.next_boost(self, limit: Int) -> Boost {
-  Boost { limit, running: @run?.task, first_new_ticket: @first_new_ticket }
-}
-
-// Whether a boost has fallen due, and this is a task that it had to lift.
-pub spec fn Queue.has_lifted(self, before: Queue, id: TaskId) -> Bool {
-  @boosts_by(@now) != @boosts_by(before.now) and before.boost_lifts(id)
-}
-
-// Whether those tasks have been lifted and let off any loan, and nothing else has happened to any.
-pub spec fn Queue.follows_boosts(self, before: Queue) -> Bool {
-  if @boosts_by(@now) == @boosts_by(before.now) {
-    @lender() == before.lender() and every id: TaskId { @status(id) == before.status(id) }
-  } else {
-    @is_boosted(before)
-  }
-}
-
-// The same, given that a boost has come.
-pub spec fn Queue.is_boosted(self, before: Queue) -> Bool {
-  is_let_off = before.lender() is some(lender) and before.boost_lifts(lender)
-  (if is_let_off { @lender() is none } else { @lender() == before.lender() }) and every id: TaskId {
-    if before.boost_lifts(id) {
-      @status(id)?.state == before.status(id)?.state
-        and if @status(id) is some(task) { task.own_level == 0 and task.used == 0s }
-    } else {
-      @status(id) == before.status(id)
-    }
-  }
-}
-
-// Whether a task was ready, and is now at another level.
-pub spec fn Queue.has_moved(self, before: Queue, id: TaskId) -> Bool {
-  before.status(id)?.state == :ready and @status(id)?.level != before.status(id)?.level
-}
-
-pub spec fn Queue.moved_count(self, before: Queue) -> Int {
-  opaque
-  before.roster.lines.tasks.entry_list().count(entry => @has_moved(before, entry.key))
-}
-
-// Whether the same turn is out, whoever pays for it and wherever its task would go back to.
-spec fn Queue.keeps_turn(self, before: Queue) -> Bool {
-  if before.run is some(run) {
-    @run == Run { ..run, lender: @lender(), place: @run?.place else 0 }
-  } else {
-    @run is none
-  }
-}
-
-// Whether a turn is out, and this task is a reason to cut it short.
-pub spec fn Queue.outranks_turn(self, id: TaskId) -> Bool {
-  @run is some(run)
-    and @status(run.task) is some(running)
-    and @status(id) is some(task)
-    and task.state is :ready
-    and (task.level < run.level or task.level < running.level)
-}
-
-// Whether a task is waiting on this one at a level.
-pub spec fn Queue.has_waiter_at(self, id: TaskId, level: Int) -> Bool {
-  any other, _ in @roster.lines.tasks {
-    @status(other) is some(waiter) and waiter.state == :waiting_on(id) and waiter.level == level
-  }
-}
-
-// Whether `start` is `goal`, or waits on it through any number of others.
-pub spec fn Queue.leads_to(self, start: TaskId, goal: TaskId) -> Bool {
-  chains.reaches(@roster.lines.tasks, start, goal)
-}
-
-// The task that was chosen to pay for the turn that's out, unless a boost has let it off.
-pub spec fn Queue.lender(self) -> TaskId? { (try @run).lender }
-
-// Whether `source` is the one task that has to pay for a turn at this task's level.
-pub spec fn Queue.owes_level_to(self, id: TaskId, source: TaskId) -> Bool {
-  chains.owes_level_to(@roster.lines.tasks, id, source)
-}
-
-// A ready task's place in line, or none if it isn't ready.
-pub spec fn Queue.ticket(self, id: TaskId) -> Int? {
-  task = try @roster.lines.tasks.get(id)
-  if task.state is :ready { task.ticket } else { none }
-}
-
-// Whether both tasks are ready, and the first has the earlier place.
-pub spec fn Queue.has_waited_longer(self, first: TaskId, second: TaskId) -> Bool {
-  places.is_ahead(@roster.lines.tasks, first, second)
-}
-
-// The number of tasks that have been ready for longer than this one.
-pub spec fn Queue.count_ahead(self, id: TaskId) -> Int {
-  places.count_ahead(@roster.lines.tasks, id)
-}
-
-// Whether each task that was ready has kept its place, and any that has become so is behind them.
-pub spec fn Queue.keeps_order(self, before: Queue) -> Bool { @keeps_order_but_for(before, none) }
-
-// The same, though one task may have become ready at an earlier place.
-pub spec fn Queue.keeps_order_but_for(self, before: Queue, returned: TaskId?) -> Bool {
-  @next_ticket >= before.next_ticket and every id: TaskId {
-    if @ticket(id) is some(ticket) {
-      if before.ticket(id) is some(earlier) {
-        ticket == earlier
-      } else {
-        ticket >= before.next_ticket or returned == id
-      }
-    }
-  }
-}
-
-// Whether this report would give the running task its place back.
-pub spec fn Queue.is_cut_short(self, length: Duration, outcome: Outcome) -> Bool {
-  opaque
-  outcome is :interrupted
-    and @run is some(run)
-    and length < run.slice
-    and any id: TaskId { @outranks_turn(id) }
-}
-
-// What's left of the slice of a ready task whose last turn was cut short.
-pub spec fn Queue.slice_left(self, id: TaskId) -> Duration? { try @slices_left.get(id) }
-
-// Whether this is the place that the running task had, unless a boost has moved that.
-pub spec fn Queue.is_due_place(self, before: Queue, place: Int) -> Bool {
-  if @boosts_by(@now) == @boosts_by(before.now) {
-    before.run?.place == place
-  } else {
-    before.is_behind_picks(place)
-  }
-}
-
-// Whether a place is behind each task that a boost would pick, and no earlier than the running
-// task's, but ahead of any task that becomes ready later.
-pub spec fn Queue.is_behind_picks(self, place: Int) -> Bool {
-  opaque
-  @run is some(run) and run.place <= place < @next_ticket and every id: TaskId {
-    if @ticket(id) is some(ticket) and @boost_picks(id) { ticket < place }
-  }
-}
-
-// A task's place among those that wait on others, or none if it isn't one.
-pub spec fn Queue.waiter_ticket(self, id: TaskId) -> Int? {
-  task = try @roster.lines.tasks.get(id)
-  if task.state is :waiting_on(_) { task.ticket } else { none }
-}
-
-// Whether each task that was waiting has kept its place, and any that has begun to is behind them.
-pub spec fn Queue.keeps_waiters_in_order(self, before: Queue) -> Bool {
-  every id: TaskId {
-    if @waiter_ticket(id) is some(ticket) {
-      if before.waiter_ticket(id) is some(earlier) {
-        ticket == earlier
-      } else {
-        ticket >= before.next_ticket
-      }
-    }
-  }
-}
-
-// Whether a task waits on another, and a boost that came now would find that wait lasting.
-pub spec fn Queue.has_lasting_wait(self, id: TaskId) -> Bool {
-  @waiter_ticket(id) is some(ticket) and ticket < @first_new_ticket
-}
-
-// Whether the lasting waits are just those that already were, or were going on when a boost came.
-pub spec fn Queue.ages_waits(self, before: Queue) -> Bool {
-  every id: TaskId {
-    if @waiter_ticket(id) is not none {
-      @has_lasting_wait(id)
-        == (before.has_lasting_wait(id)
-          or (before.waiter_ticket(id) is not none and @boosts_by(@now) != @boosts_by(before.now)))
-    }
-  }
-}
-
-// The number of tasks that are ready at a level, counting loans.
-pub spec fn Queue.ready_count_at(self, level: Int) -> Int {
-  lines.ready_count_at(@roster.lines.tasks, level)
-}
-
-// What that count would be just after a boost.
-pub spec fn Queue.boosted_count_at(self, level: Int) -> Int {
-  opaque
-  @roster.lines.tasks.entry_list().count(entry => @is_boosted_to(entry.key, entry.value, level))
-}
-
-// Whether a boost would leave a task ready at this level.
-spec fn Queue.is_boosted_to(self, id: TaskId, task: Task, level: Int) -> Bool {
-  task.state is :ready and level == if @boost_picks(id) { 0 } else { task.level }
-}
-
-// The total that `waits` reports for a level.
-pub spec fn Queue.micros_waited(self, level: Int) -> Int {
-  @roster.lines.micros_waited(level, @now)
-}
-
-// Whether each level's total has grown by just the time that tasks have spent ready there. They
-// stay at their levels until a boost comes, and those that it picks are at the top after it.
-pub spec fn Queue.counts_ready_time(self, before: Queue) -> Bool {
-  boost = min(@now.micros(), before.last_boost_micros() + @policy.boost_period.micros())
-  every level: Int {
-    @micros_waited(level)
-      == before.micros_waited(level)
-        + before.ready_count_at(level) * (boost - before.now.micros())
-        + before.boosted_count_at(level) * (@now.micros() - boost)
-  }
-}

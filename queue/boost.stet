@@ -1,0 +1,219 @@
+// The clock, and the boosts that it brings.
+part of mlfq
+
+// Boosts come at each multiple of the period.
+fn Queue.last_boost(self) -> Duration { @now - @now % @policy.boost_period }
+
+// The clock stops at a boost, so that waits move to the top level at the right time. If several
+// boosts fall due, the first lifts every task that the others would, and leaves them nothing to do.
+fn Queue.move_clock(edit self, to: Duration) {
+  proved require to >= @now
+
+  claim @now == to and @keeps_turn(old self) and identical(@policy, old @policy)
+  claim @follows_boosts(old self) and @counts_ready_time(old self)
+  claim if @run is some(run) { @is_due_place(old self, run.place) }
+  claim @next_ticket == old @next_ticket
+  claim @first_new_ticket
+    == if @boosts_by(@now) == @boosts_by(old @now) { old @first_new_ticket } else { @next_ticket }
+
+  if to - @last_boost() >= @policy.boost_period { @boost(@last_boost() + @policy.boost_period) }
+  proof lines.waits_grow(old @roster.lines, old @now, @now)
+  proof lines.waits_grow(@roster.lines, @now, to)
+  @now = to
+}
+
+// Tasks keep their tickets, so the one that's been ready longest is next.
+fn Queue.boost(edit self, at: Duration) {
+  proved require at >= @now
+
+  claim @now == at and @keeps_turn(old self) and @is_boosted(old self)
+  claim @first_new_ticket == @next_ticket
+  claim if @run is some(run) {
+    @used_by(run.task) == 0s and (old self).is_behind_picks(run.place)
+  }
+
+  claim every level: Int {
+    @micros_waited(level) == (old @roster.lines).micros_waited(level, at)
+  }
+
+  claim every level: Int { @ready_count_at(level) == (old self).boosted_count_at(level) } by {
+    counts_follow_boost(self, old self, level)
+  }
+
+  // It raises no more ready tasks than the limit, counting loans.
+  claim if @policy.boost_limit is some(limit) { @moved_count(old self) <= limit } by {
+    moves_few(self, old self)
+  }
+
+  prove @run is none or @next_ticket > 0
+
+  // The tasks that it picks get the next turns, so the running one can't come back ahead of them.
+  lifted = match @policy.boost_limit {
+    some(limit) => {
+      picks = @roster.lines.longest_ready(limit)
+      if edit @run is some(run) { run.place = place_behind(@roster, picks, run.place) }
+      find_lifted(edit @marks, @roster, @run, picks, limit, @first_new_ticket)
+    }
+    none => {
+      if edit @run is some(run) { run.place = @next_ticket - 1 }
+      @used.keys()
+    }
+  }
+
+  prove if @run is some(run) { (old self).is_behind_picks(run.place) }
+  proof if @policy.boost_limit is some(limit) and @run is some(run) {
+    lifts.follows_holder((old self).next_boost(limit), @roster.lines.tasks, run.task)
+  }
+
+  prove every id in lifted { @roster.lines.tasks.has(id) and (old self).boost_lifts(id) }
+  prove every id, used in @used { used <= 0s or lifted.has(id) == (old self).boost_lifts(id) }
+  prove if @lender() is some(lender) and @policy.limits_boosts() {
+    lifted.has(lender) == (old self).boost_lifts(lender)
+  }
+
+  raise(edit @roster, lifted, at)
+
+  // Emptying the map an entry at a time could double the cost of a boost that has no limit.
+  if @policy.limits_boosts() { forget(edit @used, lifted) } else { @used = Map() }
+
+  prove every id: TaskId {
+    (@used.get(id) else 0s)
+      == if (old self).boost_lifts(id) { 0s } else { (old @used).get(id) else 0s }
+  }
+
+  prove every id: TaskId {
+    if @roster.get(id) is some(task) {
+      (old @roster).get(id) is some(before)
+        and task.state == before.state
+        and task.ticket == before.ticket
+        and task.own_level == if (old self).boost_lifts(id) { 0 } else { before.own_level }
+    }
+  }
+
+  prove @policy.boost_limit is none or @marks.is_complete(@roster.lines.tasks, @used)
+
+  // A lender that's lifted is let off altogether.
+  if edit @run is some(run) and run.lender is some(lender) {
+    if @policy.boost_limit is none or lifted.has(lender) { run.lender = none }
+  }
+
+  @now = at
+  @first_new_ticket = @next_ticket
+  prove every id: TaskId {
+    if not (old self).boost_lifts(id) { @roster.get(id)?.level == (old @roster).get(id)?.level }
+  } by {
+    if @policy.boost_limit is some(limit) {
+      lifts.level_stands(
+        (old self).next_boost(limit),
+        @roster.lines.tasks,
+        old @roster.lines.tasks,
+        id,
+        0,
+        old @roster.chain_limit.count,
+      )
+    }
+  }
+
+  prove @is_boosted(old self)
+}
+
+// Returns this place, or the one just behind the last of these tasks if that's later.
+fn place_behind(roster: Roster, ids: [TaskId], place: Size) -> Size {
+  proved require every id in ids { roster.get(id) is some(task) and task.ticket < 1 << 56 }
+
+  claim result >= place and every id in ids { roster.lines.tasks[id].ticket < result }
+  claim result == place or any id in ids { result == roster.lines.tasks[id].ticket + 1 }
+
+  var behind = place
+  for id in ids { behind = max(behind, roster.lines.tasks[id].ticket + 1) }
+  behind
+}
+
+// Returns the tasks that a boost with a limit lifts, and unmarks them. It may leave out those that
+// have used no time, except for the lender.
+fn find_lifted(
+  edit marked: Marks,
+  roster: Roster,
+  run: Run?,
+  picks: [TaskId],
+  limit: BoostLimit,
+  first_new_ticket: Size,
+) -> List<TaskId> {
+  proved require every id: TaskId {
+    picks.has(id) == places.is_among_first(roster.lines.tasks, limit, id)
+  }
+
+  proved require marked.fits(roster.lines.tasks)
+  proved require if run is some(turn) { roster.get(turn.task)?.state == :running }
+
+  spec tasks = roster.lines.tasks
+  spec boost = Boost { limit, running: run?.task, first_new_ticket }
+
+  claim marked.fits(tasks)
+  claim every id in result { tasks.has(id) and boost.lifts(tasks, id) }
+  claim every id: TaskId {
+    if (old marked).covers(tasks, id) or run?.lender == id {
+      if boost.lifts(tasks, id) { result.has(id) } else { marked.covers(tasks, id) }
+    }
+  }
+
+  if run?.lender is some(lender) and roster.get(lender) is not none {
+    marked.add(roster.lines.tasks, lender)
+  }
+
+  spec before = marked
+  with_others = marked.collect(picks)
+  prove every id: TaskId {
+    with_others.has(id)
+      == (before.covers(tasks, id)
+        and boost.lifts(tasks, id)
+        and not boost.ends_at_running(tasks, id))
+  } by {
+    marks.lead_to_lifted(before, boost, tasks, picks, with_others, id, roster.chain_limit.count)
+  }
+
+  prove marked.fits(tasks)
+  running = run?.task else return with_others
+
+  // A lasting wait would otherwise get a new allowance to lend for as long as the job kept running.
+  spec rest = marked
+  with_running = marked.collect([running], first_new_ticket)
+  prove every id: TaskId {
+    with_running.has(id)
+      == (rest.covers(tasks, id) and boost.lifts(tasks, id) and boost.ends_at_running(tasks, id))
+  } by {
+    marks.lead_to_new_waiters(
+      rest, boost, tasks, running, with_running, id, roster.chain_limit.count,
+    )
+  }
+
+  prove every id: TaskId {
+    if rest.covers(tasks, id) { with_running.has(id) or marked.covers(tasks, id) }
+  }
+
+  marked.rejoin(roster.lines.tasks, with_running)
+  with_others + with_running
+}
+
+// Puts these tasks at the top level.
+fn raise(edit roster: Roster, ids: [TaskId], now: Duration) {
+  proved require every id in ids { roster.lines.tasks.has(id) }
+
+  claim roster.lines.keeps_waits(old roster.lines, now)
+  claim has_raised(roster, old roster, ids)
+
+  for done, id in ids {
+    invariant has_raised(roster, old roster, ids[..done])
+
+    task = roster.lines.tasks[id]
+    roster.put(id, task.state, 0, task.ticket, now)
+  }
+}
+
+fn forget(edit used: Map<TaskId, Duration>, ids: [TaskId]) {
+  claim every id: TaskId {
+    used.get(id) == if ids.has(id) { none } else { (old used).get(id) }
+  }
+
+  for id in ids { used.swap_remove(id) }
+}
