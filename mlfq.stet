@@ -91,7 +91,7 @@ pub type Queue {
   used: Map<TaskId, Duration> = Map(),
   // What's left of the slice of each ready task whose last turn was cut short.
   slices_left: Map<TaskId, Span> = Map(),
-  marks: Marks = Marks(),  // There are none unless boosts have a limit.
+  marks: Marks,
   internal readonly run: Run? = none,
   next_id: Size = 0,
   // These go up in twos, to leave a place just behind each.
@@ -130,7 +130,9 @@ pub type Queue {
   }
   // No task has used more time than has passed, so a sum is never clamped.
   claim every _, used in @used { used.micros() <= @most_used_at(@now) }
-  claim @policy.boost_limit is none or @marks.is_complete(@roster.lines.tasks, @used)
+  // A boost with a limit can find each task that it has to lift.
+  claim @marks.are_kept == (@policy.boost_limit is not none)
+  claim @marks.is_complete(@roster.lines.tasks, @used)
   // No task jumps the line, or loses its place in it. The two that can give one back say when.
   claim every method except [report, enter] { @keeps_order(old self) }
   // Nor among the waiters, so the one with the lowest ticket is the one whose wait began first.
@@ -167,7 +169,8 @@ pub fn Queue.new(take policy: Policy = Policy {}) -> Queue {
   claim every id: TaskId { result.status(id) is none }
   claim every level: Int { result.micros_waited(level) == 0 }
 
-  Queue { roster: Roster.new(policy.level_count()), policy }
+  marks = Marks(are_kept: policy.boost_limit is not none)
+  Queue { roster: Roster.new(policy.level_count()), marks, policy }
 }
 
 // Returns the number of tasks, in any state.

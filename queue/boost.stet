@@ -143,7 +143,7 @@ fn find_lifted(
     picks.has(id) == places.is_among_first(roster.lines.tasks, limit, id)
   }
 
-  proved require marked.fits(roster.lines.tasks)
+  proved require marked.are_kept and marked.fits(roster.lines.tasks)
   proved require if run is some(turn) { roster.get(turn.task)?.state == :running }
 
   spec tasks = roster.lines.tasks
@@ -162,14 +162,18 @@ fn find_lifted(
   }
 
   spec before = marked
-  with_others = marked.collect(picks)
+  ends = picks + marked.take_blocked()
+  spec all_ends = ends
+  with_others = marked.collect(ends)
   prove every id: TaskId {
     with_others.has(id)
       == (before.covers(tasks, id)
         and boost.lifts(tasks, id)
         and not boost.ends_at_running(tasks, id))
   } by {
-    marks.lead_to_lifted(before, boost, tasks, picks, with_others, id, roster.chain_limit.count)
+    marks.lead_from_picked_or_blocked(
+      before, boost, tasks, all_ends, with_others, id, roster.chain_limit.count,
+    )
   }
 
   prove marked.fits(tasks)
@@ -182,9 +186,7 @@ fn find_lifted(
     with_running.has(id)
       == (rest.covers(tasks, id) and boost.lifts(tasks, id) and boost.ends_at_running(tasks, id))
   } by {
-    marks.lead_to_new_waiters(
-      rest, boost, tasks, running, with_running, id, roster.chain_limit.count,
-    )
+    marks.lead_from_running(rest, boost, tasks, running, with_running, id, roster.chain_limit.count)
   }
 
   prove every id: TaskId {

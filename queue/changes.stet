@@ -24,23 +24,14 @@ fn Queue.enter(edit self, id: TaskId, state: State, place: Size? = none) {
   }
 
   own_level = @policy.standing(@used_by(id)).level
-  if @policy.limits_boosts() { @marks.remove(@roster.lines.tasks, @used, id) }
+  @marks.remove(@roster.lines.tasks, @used, id)
   @roster.put(id, state, own_level, place else @next_ticket, @now)
-  proof if @policy.limits_boosts() {
-    marks.still_fit(@marks, @roster.lines.tasks, old @roster.lines.tasks, id)
-  }
-
-  // Only this task's mark can be missing now.
-  prove every other, used in @used {
-    if @policy.limits_boosts() and other != id and used > 0s {
-      @marks.covers(@roster.lines.tasks, other)
-    }
-  }
-
-  if @policy.limits_boosts() and @marks.is_needed(@used, id) { @marks.add(@roster.lines.tasks, id) }
+  proof marks.still_fit(@marks, @roster.lines.tasks, old @roster.lines.tasks, id)
+  @marks.update(@roster.lines.tasks, @used, id)
   @next_ticket = Size.of(@next_ticket + 2) else panic("the queue has run out of tickets")
 }
 
+// Adds to a task's time, which may sink it.
 fn Queue.charge(edit self, id: TaskId, length: Duration) {
   proved require @run is none and @roster.get(id) is not none and length >= 0s
   proved require @used_by(id).micros() + length.micros() <= @most_used_at(@now)
@@ -58,17 +49,10 @@ fn Queue.charge(edit self, id: TaskId, length: Duration) {
     other == id or @roster.get(other)?.own_level == (old @roster).get(other)?.own_level
   }
 
-  // No state has changed, so only this task's mark can be missing.
-  prove not @policy.limits_boosts() or @marks.fits(@roster.lines.tasks)
-  prove every other, time in @used {
-    if @policy.limits_boosts() and other != id and time > 0s {
-      @marks.covers(@roster.lines.tasks, other)
-    }
-  }
-
-  if @policy.limits_boosts() and used > 0s { @marks.add(@roster.lines.tasks, id) }
+  @marks.update(@roster.lines.tasks, @used, id)
 }
 
+// Wakes a task's waiters, and then takes it out of the queue.
 fn Queue.remove(edit self, id: TaskId) {
   proved require @run?.task != id
 
@@ -113,14 +97,12 @@ fn Queue.remove(edit self, id: TaskId) {
   }
 
   spec with_task = @roster.lines.tasks
-  if @policy.limits_boosts() { @marks.remove(@roster.lines.tasks, @used, id) }
+  @marks.remove(@roster.lines.tasks, @used, id)
   @roster.remove(id, @now)
 
   // It had no waiters left, so no mark leads to it.
-  proof if @policy.limits_boosts() {
-    marks.still_fit(@marks, @roster.lines.tasks, with_task, id)
-    prove not @marks.has_waiter(id)
-  }
+  proof marks.still_fit(@marks, @roster.lines.tasks, with_task, id)
+  prove not @marks.has_marked_waiter(id)
 
   @used.swap_remove(id)
   @slices_left.swap_remove(id)

@@ -7,6 +7,9 @@
 //
 // A task's marked waiters are in the order in which their waits began, so a boost can skip all of
 // the lasting ones in a step.
+//
+// The queue calls `remove` before a task changes its state or leaves, and `update` once its state
+// or time has changed. A boost with no limit needs no marks, so for its queue those do nothing.
 import sorted { SortedMap }
 import ./chains { ends_within, holder_of }
 import ./lifts { Boost }
@@ -14,17 +17,62 @@ import ./lines { Task, TaskId }
 import ./roster { holders_exist }
 
 pub type Marks {
+  pub readonly are_kept: Bool,
   blocked: Set<TaskId> = Set(),
   // The keys are (holder, the waiter's ticket, waiter).
   waiters: SortedMap<(TaskId, Int, TaskId), ()> = SortedMap.new(),
 }
   claim @waiters.is_valid()
+  claim @are_kept or (@blocked.is_empty() and @waiters.entries().is_empty())
 
-pub fn Marks.new() -> Marks { Marks {} }
+pub fn Marks.new(are_kept: Bool) -> Marks { Marks { are_kept } }
+
+// Unmarks a task that's about to change its state or leave, which may leave a gap at that task.
+//
+// The waiters ahead of it keep their marks until they're lifted, or else each short wait on a long
+// chain would walk all of it. A blocked holder doesn't, since a crowd of those would slow a boost.
+pub fn Marks.remove(edit self, tasks: Map<TaskId, Task>, used: Map<TaskId, Duration>, id: TaskId) {
+  proved require @fits(tasks)
+
+  claim @are_right(tasks) and not @is_marked(id)
+  claim every other: TaskId { other == id or not @is_gap(tasks, other) }
+  claim every other, time in used {
+    if other != id and time > 0s and (old self).covers(tasks, other) { @covers(tasks, other) }
+  }
+
+  if not @are_kept { return }
+  match tasks.get(id)?.state {
+    some(:blocked) => @blocked.swap_remove(id)
+    some(:waiting_on(holder)) => {
+      _ = @waiters.remove((holder, tasks[id].ticket, id))
+      if not @is_needed(used, holder) { @blocked.swap_remove(holder) }
+    }
+    else => {}
+  }
+}
+
+// Marks a task whose state or time has just changed, if it now needs that.
+pub fn Marks.update(edit self, tasks: Map<TaskId, Task>, used: Map<TaskId, Duration>, id: TaskId) {
+  proved require tasks.has(id) and holders_exist(tasks) and @are_right(tasks)
+  proved require every other: TaskId { other == id or not @is_gap(tasks, other) }
+  proved require every other, time in used { other == id or time <= 0s or @covers(tasks, other) }
+
+  claim @is_complete(tasks, used)
+
+  if not @are_kept or tasks[id].state is :ready | :running { return }
+  if @is_needed(used, id) { @add(tasks, id) }
+}
+
+// Whether a task has to be marked while it's blocked or waiting.
+fn Marks.is_needed(self, used: Map<TaskId, Duration>, id: TaskId) -> Bool {
+  claim result == ((used.get(id) else 0s) > 0s or @has_marked_waiter(id))
+
+  (used.get(id) else 0s) > 0s or @finds_marked_waiter(id)
+}
 
 // Marks a task, and its chain as far as the first task that's marked already.
 pub fn Marks.add(edit self, tasks: Map<TaskId, Task>, id: TaskId) {
-  proved require tasks.has(id) and holders_exist(tasks)
+  proved require @are_kept and tasks.has(id) and holders_exist(tasks)
 
   claim if (old self).are_right(tasks) { @are_right(tasks) }
   claim every other: TaskId {
@@ -59,56 +107,31 @@ pub fn Marks.add(edit self, tasks: Map<TaskId, Task>, id: TaskId) {
   if tasks[at].state is :blocked { @blocked.add(at) }
 }
 
-// Unmarks a task that's about to be woken or canceled.
-//
-// The waiters ahead of it keep their marks until they're lifted, or else each short wait on a long
-// chain would walk all of it. A blocked holder doesn't, since a crowd of those would slow a boost.
-pub fn Marks.remove(edit self, tasks: Map<TaskId, Task>, used: Map<TaskId, Duration>, id: TaskId) {
-  proved require @fits(tasks)
-
-  claim @fits_but_for(tasks, id) and not @is_marked(id)
-  claim every other, time in used {
-    if other != id and time > 0s and (old self).covers(tasks, other) { @covers(tasks, other) }
-  }
-
-  match tasks.get(id)?.state {
-    some(:blocked) => @blocked.swap_remove(id)
-    some(:waiting_on(holder)) => {
-      _ = @waiters.remove((holder, tasks[id].ticket, id))
-      if not @is_needed(used, holder) { @blocked.swap_remove(holder) }
-    }
-    else => {}
-  }
-}
-
-// Whether a task has to be marked while it's blocked or waiting.
-pub fn Marks.is_needed(self, used: Map<TaskId, Duration>, id: TaskId) -> Bool {
-  claim result == ((used.get(id) else 0s) > 0s or @has_waiter(id))
-
-  (used.get(id) else 0s) > 0s or @has_marked_waiter(id)
-}
-
-// Returns these tasks, and each marked one whose chain ends at one of them or at a blocked task.
-// None of them is marked afterward. It doesn't follow a wait whose ticket is before `first_ticket`.
-pub fn Marks.collect(edit self, ends: [TaskId], first_ticket: Size = 0) -> List<TaskId> {
-  claim (old self).leads_to_just(ends, first_ticket, result)
+// Returns the blocked tasks that are marked, and unmarks them. Their waiters keep their marks.
+pub fn Marks.take_blocked(edit self) -> List<TaskId> {
+  claim every id: TaskId { result.has(id) == (old @blocked).has(id) }
   claim @blocked.is_empty()
+
+  ids = @blocked.keys()
+  @blocked = Set()
+  ids
+}
+
+// Returns these tasks, and each marked waiter whose chain leads to one of them, and unmarks those
+// waiters. It doesn't follow a wait whose ticket is before `first_ticket`.
+pub fn Marks.collect(edit self, take ends: List<TaskId>, first_ticket: Size = 0) -> List<TaskId> {
+  claim (old self).leads_to_just(ends, first_ticket, result)
   claim every link: (TaskId, Int, TaskId) {
     @waiters.has(link)
       == ((old @waiters).has(link) and not (result.has(link.0) and link.1 >= first_ticket))
   }
 
-  var found = ends + @blocked.keys()
-  @blocked = Set()
-  var done = 0
+  var found = ends, done = 0
   while done < found.size {
     invariant 0 <= done <= found.size
-    invariant every id: TaskId {
-      if ends.has(id) or (old @blocked).has(id) { found.has(id) }
-    }
-
+    invariant every id in old ends { found.has(id) }
     invariant every id in found {
-      ends.has(id) or (old @blocked).has(id) or (old self).waits_on_any(id, found, first_ticket)
+      (old ends).has(id) or (old self).waits_on_any(id, found, first_ticket)
     }
 
     invariant every link: (TaskId, Int, TaskId) {
@@ -121,7 +144,7 @@ pub fn Marks.collect(edit self, ends: [TaskId], first_ticket: Size = 0) -> List<
 
     decreases (@waiters.size, found.size - done)
 
-    if @first_waiter(found[done], first_ticket) is some((ticket, waiter)) {
+    if @first_marked_waiter(found[done], first_ticket) is some((ticket, waiter)) {
       _ = @waiters.remove((found[done], ticket, waiter))
       found.push(waiter)
     } else {
@@ -136,7 +159,7 @@ pub fn Marks.collect(edit self, ends: [TaskId], first_ticket: Size = 0) -> List<
 // can find those.
 pub fn Marks.rejoin(edit self, tasks: Map<TaskId, Task>, ids: [TaskId]) {
   proved require holders_exist(tasks) and every id in ids { tasks.has(id) }
-  proved require @are_right(tasks)
+  proved require @are_kept and @are_right(tasks)
   proved require every id: TaskId { not @is_gap(tasks, id) or ids.has(id) }
 
   claim @fits(tasks)
@@ -147,18 +170,18 @@ pub fn Marks.rejoin(edit self, tasks: Map<TaskId, Task>, ids: [TaskId]) {
       if @is_gap(tasks, other) { ids.has(other) and not ids[..done].has(other) }
     }
 
-    if @has_marked_waiter(id) { @add(tasks, id) }
+    if @finds_marked_waiter(id) { @add(tasks, id) }
   }
 }
 
-fn Marks.has_marked_waiter(self, holder: TaskId) -> Bool {
-  claim result == @has_waiter(holder)
+fn Marks.finds_marked_waiter(self, holder: TaskId) -> Bool {
+  claim result == @has_marked_waiter(holder)
 
-  @first_waiter(holder, Int.min_value()) is not none
+  @first_marked_waiter(holder, Int.min_value()) is not none
 }
 
 // Returns the ticket and id of a marked task that waits on this one, with `first_ticket` or later.
-fn Marks.first_waiter(self, holder: TaskId, first_ticket: Int) -> (Int, TaskId)? {
+fn Marks.first_marked_waiter(self, holder: TaskId, first_ticket: Int) -> (Int, TaskId)? {
   claim if result is some((ticket, waiter)) {
     ticket >= first_ticket and @waiters.has((holder, ticket, waiter))
   }
@@ -172,9 +195,11 @@ fn Marks.first_waiter(self, holder: TaskId, first_ticket: Int) -> (Int, TaskId)?
   if found == holder { (ticket, waiter) } else { none }
 }
 
-// Whether a task is marked, or is in a state that has no marks.
+// ## Terms for the claims
+
+// Whether a task is marked, or couldn't be, because of its state or because no marks are kept.
 pub spec fn Marks.covers(self, tasks: Map<TaskId, Task>, id: TaskId) -> Bool {
-  match tasks.get(id)?.state {
+  not @are_kept or match tasks.get(id)?.state {
     some(:blocked) => @blocked.has(id)
     some(:waiting_on(holder)) => @waiters.has((holder, tasks[id].ticket, id))
     else => true
@@ -185,24 +210,18 @@ pub spec fn Marks.is_marked(self, id: TaskId) -> Bool {
   @blocked.has(id) or any entry in @waiters.entries() { entry.key.2 == id }
 }
 
-pub spec fn Marks.has_no_blocked(self) -> Bool { @blocked.is_empty() }
-
-pub spec fn Marks.has_waiter(self, id: TaskId) -> Bool {
+pub spec fn Marks.has_marked_waiter(self, id: TaskId) -> Bool {
   any entry in @waiters.entries() { entry.key.0 == id }
 }
 
 // Whether the marks are right, and run on to the end of each chain.
-pub spec fn Marks.fits(self, tasks: Map<TaskId, Task>) -> Bool { @fits_but_for(tasks, none) }
-
-// The same, though one task's mark may be missing.
-pub spec fn Marks.fits_but_for(self, tasks: Map<TaskId, Task>, gap: TaskId?) -> Bool {
-  @are_right(tasks)
-    and every entry in @waiters.entries() { gap == entry.key.0 or @covers(tasks, entry.key.0) }
+pub spec fn Marks.fits(self, tasks: Map<TaskId, Task>) -> Bool {
+  @are_right(tasks) and every id: TaskId { not @is_gap(tasks, id) }
 }
 
 // Whether a task has a marked waiter, but lacks a mark of its own.
 pub spec fn Marks.is_gap(self, tasks: Map<TaskId, Task>, id: TaskId) -> Bool {
-  @has_waiter(id) and not @covers(tasks, id)
+  @has_marked_waiter(id) and not @covers(tasks, id)
 }
 
 // Whether each mark is right for its task's state and ticket.
@@ -219,18 +238,14 @@ pub spec fn Marks.is_complete(self, tasks: Map<TaskId, Task>, used: Map<TaskId, 
   @fits(tasks) and every id, time in used { time <= 0s or @covers(tasks, id) }
 }
 
-// Whether `found` has just these ends, the marked blocked tasks, and the marked waiters of its
-// tasks that have `first_ticket` or later.
+// Whether `found` has just these ends, and the marked waiters of its tasks that have `first_ticket`
+// or later.
 pub spec fn Marks.leads_to_just(self, ends: [TaskId], first_ticket: Int, found: [TaskId]) -> Bool {
-  (every id: TaskId {
-    if ends.has(id) or @blocked.has(id) { found.has(id) }
-  })
+  (every id in ends { found.has(id) })
     and (every entry in @waiters.entries() {
       if found.has(entry.key.0) and entry.key.1 >= first_ticket { found.has(entry.key.2) }
     })
-    and every id in found {
-      ends.has(id) or @blocked.has(id) or @waits_on_any(id, found, first_ticket)
-    }
+    and every id in found { ends.has(id) or @waits_on_any(id, found, first_ticket) }
 }
 
 spec fn Marks.waits_on_any(self, id: TaskId, holders: [TaskId], first_ticket: Int) -> Bool {
@@ -239,6 +254,8 @@ spec fn Marks.waits_on_any(self, id: TaskId, holders: [TaskId], first_ticket: In
   }
 }
 
+// ## Lemmas
+
 // A task that has no mark can change its state.
 pub proof fn still_fit(
   marks: Marks,
@@ -246,20 +263,22 @@ pub proof fn still_fit(
   before: Map<TaskId, Task>,
   id: TaskId,
 ) {
-  require marks.fits_but_for(before, id), not marks.is_marked(id)
+  require marks.are_right(before), not marks.is_marked(id)
+  require every other: TaskId { other == id or not marks.is_gap(before, other) }
   require every other: TaskId {
     other == id
       or (after.get(other)?.state == before.get(other)?.state
         and after.get(other)?.ticket == before.get(other)?.ticket)
   }
 
-  claim marks.fits_but_for(after, id)
-  claim marks.has_waiter(id) or marks.fits(after)
+  claim marks.are_right(after)
+  claim every other: TaskId { other == id or not marks.is_gap(after, other) }
+  claim marks.has_marked_waiter(id) or marks.fits(after)
 }
 
-// From the picked tasks, the marks lead to just the covered tasks that are lifted, apart from the
-// running one's chains.
-pub proof fn lead_to_lifted(
+// From the picked tasks and the marked blocked ones, the marks lead to just the covered tasks that
+// are lifted and whose chains don't end at the running task.
+pub proof fn lead_from_picked_or_blocked(
   marks: Marks,
   boost: Boost,
   tasks: Map<TaskId, Task>,
@@ -268,9 +287,11 @@ pub proof fn lead_to_lifted(
   id: TaskId,
   links: Int,
 ) {
-  require marks.fits(tasks), marks.leads_to_just(ends, 0, found), ends_within(tasks, id, links)
+  require marks.are_kept, marks.fits(tasks), ends_within(tasks, id, links)
+  require marks.leads_to_just(ends, 0, found)
   require every end: TaskId {
-    ends.has(end) == (boost.lifts_end(tasks, end) and tasks.get(end)?.state == :ready)
+    ends.has(end)
+      == (boost.lifts_end(tasks, end) and marks.covers(tasks, end) and boost.running != end)
   }
 
   require if boost.running is some(running) { tasks.get(running)?.state == :running }
@@ -282,12 +303,12 @@ pub proof fn lead_to_lifted(
   lifts.follows_holder(boost, tasks, id)  // A boost follows waits just as the marks do.
   if boost.running is some(running) { chains.reaches_by_holder(tasks, id, running) }
   if holder_of(tasks, id) is some(holder) {
-    lead_to_lifted(marks, boost, tasks, ends, found, holder, links - 1)
+    lead_from_picked_or_blocked(marks, boost, tasks, ends, found, holder, links - 1)
   }
 }
 
-// From the running task, the new waits' marks lead to just the rest of them.
-pub proof fn lead_to_new_waiters(
+// From the running task, the new waits' marks lead to just those whose chains do.
+pub proof fn lead_from_running(
   marks: Marks,
   boost: Boost,
   tasks: Map<TaskId, Task>,
@@ -297,7 +318,7 @@ pub proof fn lead_to_new_waiters(
   links: Int,
 ) {
   require boost.running == running, tasks.get(running)?.state == :running
-  require marks.fits(tasks), marks.has_no_blocked(), ends_within(tasks, id, links)
+  require marks.are_kept, marks.fits(tasks), ends_within(tasks, id, links)
   require marks.leads_to_just([running], boost.first_new_ticket, found)
   decreases max(links, 0)
 
@@ -307,6 +328,6 @@ pub proof fn lead_to_new_waiters(
   lifts.follows_holder(boost, tasks, id)
   chains.reaches_by_holder(tasks, id, running)
   if holder_of(tasks, id) is some(holder) {
-    lead_to_new_waiters(marks, boost, tasks, running, found, holder, links - 1)
+    lead_from_running(marks, boost, tasks, running, found, holder, links - 1)
   }
 }
