@@ -22,20 +22,14 @@ fn Queue.move_clock(edit self, to: Duration) {
   @now = to
 }
 
-// Tasks keep their tickets, so the one that's been ready longest is next.
+// Moves the clock to a boost, and lifts tasks to the top level with their time forgotten. They keep
+// their tickets, so the ready tasks that it picks get the next turns. The running task can't come
+// back ahead of those, and its lender is let off if it's lifted.
 fn Queue.boost(edit self, at: Duration) {
   proved require at >= @now
 
-  claim @now == at and @keeps_turn(old self) and @is_boosted(old self)
+  claim @is_just_after_boost(old self, at)
   claim @first_new_ticket == @next_ticket
-  claim if @run is some(run) {
-    @used_by(run.task) == 0s and (old self).is_behind_picks(run.place)
-  }
-
-  claim every level: Int {
-    @micros_waited(level) == (old @roster.lines).micros_waited(level, at)
-  }
-
   claim every level: Int { @ready_count_at(level) == (old self).boosted_count_at(level) } by {
     counts_follow_boost(self, old self, level)
   }
@@ -45,36 +39,56 @@ fn Queue.boost(edit self, at: Duration) {
     moves_few(self, old self)
   }
 
-  prove @run is none or @next_ticket > 0
+  match @policy.boost_limit {
+    none => @lift_all(at)
+    some(limit) => @lift_within(limit, at)
+  }
 
-  // The tasks that it picks get the next turns, so the running one can't come back ahead of them.
-  lifted = match @policy.boost_limit {
-    some(limit) => {
-      picks = @roster.lines.longest_ready(limit)
-      if edit @run is some(run) { run.place = place_behind(@roster, picks, run.place) }
-      find_lifted(edit @marks, @roster, @run, picks, limit, @first_new_ticket)
-    }
-    none => {
-      if edit @run is some(run) { run.place = @next_ticket - 1 }
-      @used.keys()
-    }
+  @first_new_ticket = @next_ticket
+}
+
+// A boost with no limit picks every ready task, and lifts every task.
+fn Queue.lift_all(edit self, at: Duration) {
+  proved require at >= @now and @policy.boost_limit is none
+
+  claim @is_just_after_boost(old self, at)
+
+  if edit @run is some(run) {
+    run.place = @next_ticket - 1
+    run.lender = none
   }
 
   prove if @run is some(run) { (old self).is_behind_picks(run.place) }
-  proof if @policy.boost_limit is some(limit) and @run is some(run) {
-    lifts.follows_holder((old self).next_boost(limit), @roster.lines.tasks, run.task)
-  }
+  raise(edit @roster, @used.keys(), at)
+  @used = Map()  // Emptying it an entry at a time could double the cost.
+  @now = at
+  prove @is_boosted(old self)
+}
 
+// A boost with a limit picks the tasks that have been ready longest. It lifts those, the running
+// task, the blocked ones and their waiters, apart from the running task's lasting waiters.
+fn Queue.lift_within(edit self, limit: BoostLimit, at: Duration) {
+  proved require at >= @now and @policy.boost_limit == limit
+
+  claim @is_just_after_boost(old self, at)
+
+  spec boost = @next_boost(limit)
+  picks = @roster.lines.longest_ready(limit)
+  lifted = find_lifted(edit @marks, @roster, @run, picks, limit, @first_new_ticket)
+  proof if @run is some(run) { lifts.follows_holder(boost, @roster.lines.tasks, run.task) }
   prove every id in lifted { @roster.lines.tasks.has(id) and (old self).boost_lifts(id) }
   prove every id, used in @used { used <= 0s or lifted.has(id) == (old self).boost_lifts(id) }
-  prove if @lender() is some(lender) and @policy.limits_boosts() {
-    lifted.has(lender) == (old self).boost_lifts(lender)
+  prove if @lender() is some(lender) { lifted.has(lender) == (old self).boost_lifts(lender) }
+
+  if edit @run is some(run) {
+    run.place = place_behind(@roster, picks, run.place)
+    if run.lender is some(lender) and lifted.has(lender) { run.lender = none }
   }
 
+  prove if @run is some(run) { (old self).is_behind_picks(run.place) }
   raise(edit @roster, lifted, at)
-
-  // Emptying the map an entry at a time could double the cost of a boost that has no limit.
-  if @policy.limits_boosts() { forget(edit @used, lifted) } else { @used = Map() }
+  forget(edit @used, lifted)
+  @now = at
 
   prove every id: TaskId {
     (@used.get(id) else 0s)
@@ -90,28 +104,18 @@ fn Queue.boost(edit self, at: Duration) {
     }
   }
 
-  prove @policy.boost_limit is none or @marks.is_complete(@roster.lines.tasks, @used)
-
-  // A lender that's lifted is let off altogether.
-  if edit @run is some(run) and run.lender is some(lender) {
-    if @policy.boost_limit is none or lifted.has(lender) { run.lender = none }
-  }
-
-  @now = at
-  @first_new_ticket = @next_ticket
+  prove @marks.is_complete(@roster.lines.tasks, @used)
   prove every id: TaskId {
     if not (old self).boost_lifts(id) { @roster.get(id)?.level == (old @roster).get(id)?.level }
   } by {
-    if @policy.boost_limit is some(limit) {
-      lifts.level_stands(
-        (old self).next_boost(limit),
-        @roster.lines.tasks,
-        old @roster.lines.tasks,
-        id,
-        0,
-        old @roster.chain_limit.count,
-      )
-    }
+    lifts.level_stands(
+      boost,
+      @roster.lines.tasks,
+      old @roster.lines.tasks,
+      id,
+      0,
+      old @roster.chain_limit.count,
+    )
   }
 
   prove @is_boosted(old self)
@@ -157,10 +161,12 @@ fn find_lifted(
     }
   }
 
+  // The lender has to be found if it's lifted, even if it has used no time.
   if run?.lender is some(lender) and roster.get(lender) is not none {
     marked.add(roster.lines.tasks, lender)
   }
 
+  // The chains that end at a picked or blocked task are lifted whole.
   spec before = marked
   ends = picks + marked.take_blocked()
   spec all_ends = ends
@@ -179,7 +185,8 @@ fn find_lifted(
   prove marked.fits(tasks)
   running = run?.task else return with_others
 
-  // A lasting wait would otherwise get a new allowance to lend for as long as the job kept running.
+  // Those that end at the running task are lifted only as far as a lasting wait, which would
+  // otherwise get a new allowance to lend for as long as the job kept running.
   spec rest = marked
   with_running = marked.collect([running], first_new_ticket)
   prove every id: TaskId {
@@ -212,6 +219,7 @@ fn raise(edit roster: Roster, ids: [TaskId], now: Duration) {
   }
 }
 
+// Forgets the time that these tasks have used.
 fn forget(edit used: Map<TaskId, Duration>, ids: [TaskId]) {
   claim every id: TaskId {
     used.get(id) == if ids.has(id) { none } else { (old used).get(id) }

@@ -81,6 +81,20 @@ pub spec fn Queue.is_boosted(self, before: Queue) -> Bool {
   }
 }
 
+// Whether the clock has stopped at a boost, and that has had just its effects on the tasks, the
+// turn that's out and the waiting times.
+spec fn Queue.is_just_after_boost(self, before: Queue, at: Duration) -> Bool {
+  @now == at
+    and @keeps_turn(before)
+    and @is_boosted(before)
+    and (if @run is some(run) {
+      @used_by(run.task) == 0s and before.is_behind_picks(run.place)
+    })
+    and every level: Int {
+      @micros_waited(level) == before.roster.lines.micros_waited(level, at)
+    }
+}
+
 // Whether these tasks' own levels are now the top one, and nothing else has changed but loans.
 spec fn has_raised(after: Roster, before: Roster, ids: [TaskId]) -> Bool {
   every id: TaskId {

@@ -25,6 +25,7 @@ pub data Policy {
 
 pub fn Policy.level_count(self) -> Int { @upper_levels.size + 1 }
 
+// This is for callers. The queue itself only ever looks at `boost_limit`.
 pub fn Policy.limits_boosts(self) -> Bool { @boost_limit is not none }
 
 // Returns the length of a full turn at a level.

@@ -28,3 +28,8 @@ test "allowances may add up to more than a Duration holds" {
   level = Level { slice: 1ms, allowance: forever }
   expect Policy { upper_levels: [level, level, level] }.standing(forever).level == 1
 }
+
+test "a policy says whether it limits boosts" {
+  expect Policy { boost_limit: 1 }.limits_boosts()
+  expect not Policy {}.limits_boosts()
+}
