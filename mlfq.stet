@@ -17,9 +17,10 @@ import ./src/chains
 import ./src/lifts { Boost }
 import ./src/lines { Task }
 import ./src/marks { Marks }
-import ./src/places
+import ./src/order
 import ./src/policy
 import ./src/roster { Roster }
+import ./src/tickets { Ticket, Tickets }
 import ./src/waits
 
 pub type Policy = policy.Policy
@@ -78,15 +79,15 @@ internal data Run {
   level: Size,  // The one at which the turn began.
   slice: Duration,
   started: Duration,
-  // The ticket that the task gets back if the turn is cut short. A boost moves it behind its picks.
-  place: Size,
+  // The task gets this back if the turn is cut short. A boost moves it behind its picks.
+  ticket: Ticket,
   is_woken: Bool = false,
 }
 
 pub type Queue {
   pub readonly policy: Policy,
   pub readonly now: Duration = 0s,   // The time since the queue was made, as it's been told.
-  internal readonly roster: Roster,  // The laws in proved.stet read this and the run.
+  internal readonly roster: Roster,  // The laws in proved.stet read the internal fields.
   // Only the tasks charged since they were last lifted are here, so a boost needn't visit the rest.
   used: Map<TaskId, Duration> = Map(),
   // What's left of the slice of each ready task whose last turn was cut short.
@@ -94,10 +95,7 @@ pub type Queue {
   marks: Marks,
   internal readonly run: Run? = none,
   next_id: Size = 0,
-  // These go up in twos, to leave a place just behind each.
-  internal readonly next_ticket: Size = 0,
-  // What next_ticket was at the last boost, so the waits that have earlier tickets are lasting.
-  first_new_ticket: Size = 0,
+  internal readonly tickets: Tickets = Tickets(),
 }
   // A task's own level follows from the total time that it has used.
   claim every id, task in @roster.lines.tasks {
@@ -109,8 +107,8 @@ pub type Queue {
   }
   claim every id, used in @used { used >= 0s and @roster.lines.tasks.has(id) }
   claim every id, _ in @roster.lines.tasks { Int(id) < @next_id }
-  claim every _, task in @roster.lines.tasks { task.ticket + 1 < @next_ticket }
-  claim if @run is some(run) { run.place < @next_ticket }
+  claim every _, task in @roster.lines.tasks { @tickets.has_room_behind(task.ticket) }
+  claim if @run is some(run) { run.ticket < @tickets.next }
   claim every id, _ in @slices_left { @ticket(id) is not none }
   claim if @run is some(run) {
     @roster.get(run.task)?.state == :running and 0s <= run.started <= @now
@@ -138,7 +136,6 @@ pub type Queue {
   // Nor among the waiters, so the one with the lowest ticket is the one whose wait began first.
   claim every method { @keeps_waiters_in_order(old self) }
   // A wait is lasting from the first boost that it sees, and not before.
-  claim @first_new_ticket <= @next_ticket
   claim every pub method { @ages_waits(old self) }
   // All the time that a task spends ready is reported once, at the level where it was spent.
   claim every pub method { @counts_ready_time(old self) }
@@ -153,7 +150,7 @@ pub type Queue {
       and @run?.started == old @run?.started
   }
   claim every pub method except [next, report, advance] {
-    @lender() == (old self).lender() and @run?.place == old @run?.place
+    @lender() == (old self).lender() and @run?.ticket == old @run?.ticket
   }
   claim every pub method except [next, report, wake] { @run?.is_woken == old @run?.is_woken }
   // What's left of a slice stands for as long as its task is ready.
@@ -271,7 +268,7 @@ pub fn Queue.next(edit self) -> Turn? fails Refusal {
       and run.level == turn.level
       and run.slice == turn.slice
       and run.started == @now
-      and run.place == (old self).ticket(turn.task)
+      and run.ticket == (old self).ticket(turn.task)
       and not run.is_woken
   }
 
@@ -285,7 +282,7 @@ pub fn Queue.next(edit self) -> Turn? fails Refusal {
 
   if @run is not none { fail :turn_in_progress }
   id = try @roster.lines.first_ready()
-  Task { level, ticket: place, .. } = @roster.lines.tasks[id]
+  Task { level, ticket, .. } = @roster.lines.tasks[id]
   payer = @roster.source_of_level(id)
   standing = @policy.standing(@used_by(payer))
 
@@ -294,7 +291,7 @@ pub fn Queue.next(edit self) -> Turn? fails Refusal {
   slice = min(standing.slice, @slices_left.swap_remove(id) else standing.slice)
   lender: TaskId? = if payer == id { none } else { payer }
   @enter(id, :running)
-  @run = Run { task: id, lender, level, slice, started: @now, place }
+  @run = Run { task: id, lender, level, slice, started: @now, ticket }
   Turn { task: id, level, slice }
 }
 
@@ -395,8 +392,8 @@ pub fn Queue.report(edit self, length: Duration, outcome: Outcome) fails Refusal
   claim if succeeds and old @run is some(run) {
     if (old self).is_cut_short(length, outcome) {
       @keeps_order_but_for(old self, run.task)
-        and @ticket(run.task) is some(place)
-        and @is_due_place(old self, place)
+        and @ticket(run.task) is some(ticket)
+        and @is_due_ticket(old self, ticket)
         and @slice_left(run.task) == run.slice - length
     } else {
       @keeps_order(old self) and @slice_left(run.task) is none
@@ -433,9 +430,9 @@ pub fn Queue.report(edit self, length: Duration, outcome: Outcome) fails Refusal
   prove (@boosts_by(@now) != @boosts_by(run.started))
     == (@last_boost_micros() > run.started.micros())
 
-  // A boost may just have let the lender off, or moved the task's place.
-  Run { lender, place, .. } = @run.take() else never
-  prove @is_due_place(old self, place)
+  // A boost may just have let the lender off, or moved the task's ticket.
+  Run { lender, ticket, .. } = @run.take() else never
+  prove @is_due_ticket(old self, ticket)
 
   // A boost forgets the part of the run that came before it, just as if that was a run of its own.
   @charge(run.task, min(length, max(0s, ended - @last_boost())))
@@ -464,7 +461,7 @@ pub fn Queue.report(edit self, length: Duration, outcome: Outcome) fails Refusal
   prove @keeps_order(old self) and @keeps_waiters_in_order(old self)
   prove identical(@slices_left, old @slices_left)
   if is_cut_short {
-    @enter(run.task, :ready, place)
+    @enter(run.task, :ready, ticket)
     @slices_left[run.task] = run.slice - length
   } else if state is some(next) {
     @enter(run.task, next)
@@ -500,7 +497,7 @@ pub fn Queue.advance(edit self, elapsed: Duration) fails Refusal {
 
   claim if succeeds { @now == old @now + elapsed } else { identical(self, old self) }
   claim @follows_boosts(old self)
-  claim if @run is some(run) { @is_due_place(old self, run.place) }
+  claim if @run is some(run) { @is_due_ticket(old self, run.ticket) }
 
   @move_clock(time_after(@now, elapsed))
 }

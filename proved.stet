@@ -3,7 +3,8 @@
 import ./mlfq { Outcome, Queue, Run, TaskId, Turn }
 import ./src/chains
 import ./src/lifts
-import ./src/places
+import ./src/order
+import ./src/tickets { Ticket }
 
 // However two tasks' runs were split, the one that has used more time is never at a higher level.
 pub proof fn more_time_never_ranks_higher(queue: Queue, a: TaskId, b: TaskId) {
@@ -270,7 +271,7 @@ fn make_call(edit queue: Queue, call: Call) -> Turn? {
   claim if old queue.run is some(run) and queue.run is none {
     call is :report(length, _)
       and length >= 0s
-      and if queue.ticket(run.task) is some(place) and place < old queue.next_ticket {
+      and if queue.ticket(run.task) is some(ticket) and ticket < old queue.tickets.next {
         queue.slice_left(run.task) == run.slice - length
       }
   }
@@ -299,7 +300,7 @@ fn make_call(edit queue: Queue, call: Call) -> Turn? {
 
   // A task that has used no time can't be outranked, so it leaves the line when its turn begins.
   claim if result?.task is some(chosen) and (old queue).status(chosen)?.used == 0s {
-    place_of(queue, chosen) is none
+    ticket_of(queue, chosen) is none
   }
 
   // A turn fits in its payer's allowance, and is paid for when it ends.
@@ -367,19 +368,19 @@ spec fn turn_spans_boost(queue: Queue) -> Bool {
   queue.run is some(run) and queue.boosts_by(run.started) != queue.boosts_by(queue.now)
 }
 
-// A ready task's place in line, or the one that the running task would get back. That has none if
+// A ready task's ticket, or the one that the running task would get back. That has none if
 // nothing can outrank it.
-spec fn place_of(queue: Queue, id: TaskId) -> Int? {
+spec fn ticket_of(queue: Queue, id: TaskId) -> Ticket? {
   if queue.run is some(run) and run.task == id {
-    if run.level == 0 and queue.status(id)?.used == 0s { none } else { run.place }
+    if run.level == 0 and queue.status(id)?.used == 0s { none } else { run.ticket }
   } else {
     queue.ticket(id)
   }
 }
 
-// Whether the second task is ready, and the first has an earlier place or may get one back.
+// Whether the second task is ready, and the first has an earlier ticket or may get one back.
 spec fn is_in_front(queue: Queue, first: TaskId, second: TaskId) -> Bool {
-  place_of(queue, first) is some(earlier)
+  ticket_of(queue, first) is some(earlier)
     and queue.ticket(second) is some(later)
     and (earlier, first) < (later, second)
 }
@@ -407,7 +408,7 @@ proof fn moves_up(after: Queue, before: Queue, id: TaskId, left: TaskId) {
     count_in_front(after, id) < count_in_front(before, id)
   }
 
-  places.counts_no_more(
+  order.counts_no_more(
     after.roster.lines.tasks,
     before.roster.lines.tasks,
     (other, _) => is_in_front(after, other, id),
@@ -508,7 +509,7 @@ pub fn sees_boost_and_turn(edit queue: Queue, id: TaskId, calls: [Call]) -> Bool
     }
 
     spec before = queue
-    spec front = if is_boosted { front } else { places.front(queue.roster.lines.tasks, id) }
+    spec front = if is_boosted { front } else { order.front(queue.roster.lines.tasks, id) }
     began = queue.now
     turn = make_call(edit queue, call)
     if queue.status(id)?.state != :ready { return false }
@@ -613,7 +614,7 @@ pub fn micros_from_one_place(edit queue: Queue, calls: [Call]) -> (Duration, Int
       queue.slice_left(first.task) is some(left) and total + left.micros() <= first.slice.micros()
     }
 
-    (was_running, back) = (queue.run?.task == first.task, queue.next_ticket)
+    (was_running, back) = (queue.run?.task == first.task, queue.tickets.next)
     if make_call(edit queue, call) is some(turn) and turn.task == first.task { slice = turn.slice }
     task = queue.roster.get(first.task)
     if was_running and queue.run is none and call is :report(length, _) {

@@ -11,10 +11,14 @@ fn Queue.move_clock(edit self, to: Duration) {
 
   claim @now == to and @keeps_turn(old self) and identical(@policy, old @policy)
   claim @follows_boosts(old self) and @counts_ready_time(old self)
-  claim if @run is some(run) { @is_due_place(old self, run.place) }
-  claim @next_ticket == old @next_ticket
-  claim @first_new_ticket
-    == if @boosts_by(@now) == @boosts_by(old @now) { old @first_new_ticket } else { @next_ticket }
+  claim if @run is some(run) { @is_due_ticket(old self, run.ticket) }
+  claim @tickets.next == old @tickets.next
+  claim @tickets.first_since_boost
+    == if @boosts_by(@now) == @boosts_by(old @now) {
+      old @tickets.first_since_boost
+    } else {
+      @tickets.next
+    }
 
   if to - @last_boost() >= @policy.boost_period { @boost(@last_boost() + @policy.boost_period) }
   proof lines.waits_grow(old @roster.lines, old @now, @now)
@@ -29,7 +33,7 @@ fn Queue.boost(edit self, at: Duration) {
   proved require at >= @now
 
   claim @is_just_after_boost(old self, at)
-  claim @first_new_ticket == @next_ticket
+  claim @tickets.first_since_boost == @tickets.next
   claim every level: Int { @ready_count_at(level) == (old self).boosted_count_at(level) } by {
     counts_follow_boost(self, old self, level)
   }
@@ -44,7 +48,7 @@ fn Queue.boost(edit self, at: Duration) {
     some(limit) => @lift_within(limit, at)
   }
 
-  @first_new_ticket = @next_ticket
+  @tickets.note_boost()
 }
 
 // A boost with no limit picks every ready task, and lifts every task.
@@ -54,11 +58,11 @@ fn Queue.lift_all(edit self, at: Duration) {
   claim @is_just_after_boost(old self, at)
 
   if edit @run is some(run) {
-    run.place = @next_ticket - 1
+    run.ticket = @tickets.behind_all()
     run.lender = none
   }
 
-  prove if @run is some(run) { (old self).is_behind_picks(run.place) }
+  prove if @run is some(run) { (old self).is_behind_picks(run.ticket) }
   raise(edit @roster, @used.keys(), at)
   @used = Map()  // Emptying it an entry at a time could double the cost.
   @now = at
@@ -74,18 +78,18 @@ fn Queue.lift_within(edit self, limit: BoostLimit, at: Duration) {
 
   spec boost = @next_boost(limit)
   picks = @roster.lines.longest_ready(limit)
-  lifted = find_lifted(edit @marks, @roster, @run, picks, limit, @first_new_ticket)
+  lifted = find_lifted(edit @marks, @roster, @run, picks, limit, @tickets.first_since_boost)
   proof if @run is some(run) { lifts.follows_holder(boost, @roster.lines.tasks, run.task) }
   prove every id in lifted { @roster.lines.tasks.has(id) and (old self).boost_lifts(id) }
   prove every id, used in @used { used <= 0s or lifted.has(id) == (old self).boost_lifts(id) }
   prove if @lender() is some(lender) { lifted.has(lender) == (old self).boost_lifts(lender) }
 
   if edit @run is some(run) {
-    run.place = place_behind(@roster, picks, run.place)
+    run.ticket = ticket_behind(@tickets, @roster, picks, run.ticket)
     if run.lender is some(lender) and lifted.has(lender) { run.lender = none }
   }
 
-  prove if @run is some(run) { (old self).is_behind_picks(run.place) }
+  prove if @run is some(run) { (old self).is_behind_picks(run.ticket) }
   raise(edit @roster, lifted, at)
   forget(edit @used, lifted)
   @now = at
@@ -121,15 +125,21 @@ fn Queue.lift_within(edit self, limit: BoostLimit, at: Duration) {
   prove @is_boosted(old self)
 }
 
-// Returns this place, or the one just behind the last of these tasks if that's later.
-fn place_behind(roster: Roster, ids: [TaskId], place: Size) -> Size {
-  proved require every id in ids { roster.get(id) is some(task) and task.ticket < 1 << 56 }
+// Returns this ticket, or the one just behind the last of these tasks' if that's later.
+fn ticket_behind(tickets: Tickets, roster: Roster, ids: [TaskId], ticket: Ticket) -> Ticket {
+  proved require every id in ids {
+    roster.get(id) is some(task) and tickets.has_room_behind(task.ticket)
+  }
 
-  claim result >= place and every id in ids { roster.lines.tasks[id].ticket < result }
-  claim result == place or any id in ids { result == roster.lines.tasks[id].ticket + 1 }
+  claim result >= ticket and every id in ids { roster.lines.tasks[id].ticket < result }
+  claim result == ticket
+    or any id in ids { result == tickets.just_behind(roster.lines.tasks[id].ticket) }
 
-  var behind = place
-  for id in ids { behind = max(behind, roster.lines.tasks[id].ticket + 1) }
+  var behind = ticket
+  for id in ids {
+    behind = max(behind, tickets.just_behind(roster.lines.tasks[id].ticket))
+  }
+
   behind
 }
 
@@ -141,17 +151,17 @@ fn find_lifted(
   run: Run?,
   picks: [TaskId],
   limit: BoostLimit,
-  first_new_ticket: Size,
+  first_since_boost: Ticket,
 ) -> List<TaskId> {
   proved require every id: TaskId {
-    picks.has(id) == places.is_among_first(roster.lines.tasks, limit, id)
+    picks.has(id) == order.is_among_first(roster.lines.tasks, limit, id)
   }
 
   proved require marked.are_kept and marked.fits(roster.lines.tasks)
   proved require if run is some(turn) { roster.get(turn.task)?.state == :running }
 
   spec tasks = roster.lines.tasks
-  spec boost = Boost { limit, running: run?.task, first_new_ticket }
+  spec boost = Boost { limit, running: run?.task, first_since_boost }
 
   claim marked.fits(tasks)
   claim every id in result { tasks.has(id) and boost.lifts(tasks, id) }
@@ -188,7 +198,7 @@ fn find_lifted(
   // Those that end at the running task are lifted only as far as a lasting wait, which would
   // otherwise get a new allowance to lend for as long as the job kept running.
   spec rest = marked
-  with_running = marked.collect([running], first_new_ticket)
+  with_running = marked.collect([running], first_since_boost)
   prove every id: TaskId {
     with_running.has(id)
       == (rest.covers(tasks, id) and boost.lifts(tasks, id) and boost.ends_at_running(tasks, id))

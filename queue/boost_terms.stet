@@ -33,7 +33,7 @@ pub spec fn Queue.boost_lifts(self, id: TaskId) -> Bool {
 }
 
 internal spec fn Queue.next_boost(self, limit: Int) -> Boost {
-  Boost { limit, running: @run?.task, first_new_ticket: @first_new_ticket }
+  Boost { limit, running: @run?.task, first_since_boost: @tickets.first_since_boost }
 }
 
 // Whether a boost has fallen due, and this is a task that it had to lift.
@@ -43,7 +43,7 @@ pub spec fn Queue.has_lifted(self, before: Queue, id: TaskId) -> Bool {
 
 // Whether a task waits on another, and a boost that came now would find that wait lasting.
 pub spec fn Queue.has_lasting_wait(self, id: TaskId) -> Bool {
-  @waiter_ticket(id) is some(ticket) and ticket < @first_new_ticket
+  @waiter_ticket(id) is some(ticket) and ticket < @tickets.first_since_boost
 }
 
 // Whether the lasting waits are just those that already were, or were going on when a boost came.
@@ -88,7 +88,7 @@ spec fn Queue.is_just_after_boost(self, before: Queue, at: Duration) -> Bool {
     and @keeps_turn(before)
     and @is_boosted(before)
     and (if @run is some(run) {
-      @used_by(run.task) == 0s and before.is_behind_picks(run.place)
+      @used_by(run.task) == 0s and before.is_behind_picks(run.ticket)
     })
     and every level: Int {
       @micros_waited(level) == before.roster.lines.micros_waited(level, at)
@@ -109,27 +109,27 @@ spec fn has_raised(after: Roster, before: Roster, ids: [TaskId]) -> Bool {
 // Whether the same turn is out, whoever pays for it and wherever its task would go back to.
 spec fn Queue.keeps_turn(self, before: Queue) -> Bool {
   if before.run is some(run) {
-    @run == Run { ..run, lender: @lender(), place: @run?.place else 0 }
+    @run == Run { ..run, lender: @lender(), ticket: @run?.ticket else run.ticket }
   } else {
     @run is none
   }
 }
 
-// Whether this is the place that the running task had, unless a boost has moved that.
-pub spec fn Queue.is_due_place(self, before: Queue, place: Int) -> Bool {
+// Whether this is the ticket that the running task had, unless a boost has moved that.
+internal spec fn Queue.is_due_ticket(self, before: Queue, ticket: Ticket) -> Bool {
   if @boosts_by(@now) == @boosts_by(before.now) {
-    before.run?.place == place
+    before.run?.ticket == ticket
   } else {
-    before.is_behind_picks(place)
+    before.is_behind_picks(ticket)
   }
 }
 
-// Whether a place is behind each task that a boost would pick, and no earlier than the running
+// Whether a ticket is behind each task that a boost would pick, and no earlier than the running
 // task's, but ahead of any task that becomes ready later.
-pub spec fn Queue.is_behind_picks(self, place: Int) -> Bool {
+internal spec fn Queue.is_behind_picks(self, ticket: Ticket) -> Bool {
   opaque
-  @run is some(run) and run.place <= place < @next_ticket and every id: TaskId {
-    if @ticket(id) is some(ticket) and @boost_picks(id) { ticket < place }
+  @run is some(run) and run.ticket <= ticket < @tickets.next and every id: TaskId {
+    if @ticket(id) is some(picked) and @boost_picks(id) { picked < ticket }
   }
 }
 
@@ -173,14 +173,14 @@ proof fn counts_follow_boost(after: Queue, before: Queue, level: Int) {
   claim after.ready_count_at(level) == before.boosted_count_at(level)
 
   lifts_picked(before)
-  places.counts_no_more(
+  order.counts_no_more(
     after.roster.lines.tasks,
     before.roster.lines.tasks,
     (_, task) => task.state is :ready and task.level == level,
     (id, task) => before.is_boosted_to(id, task, level),
   )
 
-  places.counts_no_more(
+  order.counts_no_more(
     before.roster.lines.tasks,
     after.roster.lines.tasks,
     (id, task) => before.is_boosted_to(id, task, level),
@@ -195,6 +195,6 @@ proof fn moves_few(after: Queue, before: Queue) {
 
   lifts_picked(before)
   if before.policy.boost_limit is some(limit) {
-    places.first_are_few(before.roster.lines.tasks, limit, id => after.has_moved(before, id))
+    order.first_are_few(before.roster.lines.tasks, limit, id => after.has_moved(before, id))
   }
 }

@@ -2,18 +2,18 @@
 part of mlfq
 
 // Puts a task in a state, at the level that it has earned or been lent. It goes to the back, unless
-// it's given a place.
-fn Queue.enter(edit self, id: TaskId, state: State, place: Size? = none) {
+// it gets an old ticket back.
+fn Queue.enter(edit self, id: TaskId, state: State, old_ticket: Ticket? = none) {
   proved require if state is :waiting_on(holder) { @roster.get(holder) is not none }
   proved require if state is :waiting_on(holder) { not @leads_to(holder, id) }
   proved require state is not :ready or @ticket(id) is none
   proved require state is not :waiting_on(_) or @waiter_ticket(id) is none
   proved require Int(id) < @next_id and @run?.task != id
   proved require not @slices_left.has(id)
-  proved require if place is some(ticket) { state is :ready and ticket < @next_ticket }
+  proved require if old_ticket is some(ticket) { state is :ready and ticket < @tickets.next }
 
-  claim if place is none { @keeps_order(old self) } else { @keeps_order_but_for(old self, id) }
-  claim place is none or @ticket(id) == place
+  claim if old_ticket is none { @keeps_order(old self) } else { @keeps_order_but_for(old self, id) }
+  claim old_ticket is none or @ticket(id) == old_ticket
   claim @roster.lines.keeps_waits(old @roster.lines, @now)
   claim identical(@used, old @used) and identical(@slices_left, old @slices_left)
   claim @now == old @now and @run == old @run and identical(@policy, old @policy)
@@ -23,12 +23,12 @@ fn Queue.enter(edit self, id: TaskId, state: State, place: Size? = none) {
     other == id or @roster.get(other)?.state == (old @roster).get(other)?.state
   }
 
+  new_ticket = @tickets.draw()  // Even if it isn't used, it leaves room behind the old one.
   own_level = @policy.standing(@used_by(id)).level
   @marks.remove(@roster.lines.tasks, @used, id)
-  @roster.put(id, state, own_level, place else @next_ticket, @now)
+  @roster.put(id, state, own_level, old_ticket else new_ticket, @now)
   proof marks.still_fit(@marks, @roster.lines.tasks, old @roster.lines.tasks, id)
   @marks.update(@roster.lines.tasks, @used, id)
-  @next_ticket = Size.of(@next_ticket + 2) else panic("the queue has run out of tickets")
 }
 
 // Adds to a task's time, which may sink it.

@@ -36,20 +36,20 @@ pub spec fn Queue.owes_level_to(self, id: TaskId, source: TaskId) -> Bool {
   chains.owes_level_to(@roster.lines.tasks, id, source)
 }
 
-// A task's place among those that wait on others, or none if it isn't one.
-pub spec fn Queue.waiter_ticket(self, id: TaskId) -> Int? {
+// The ticket of a task that waits on another, or none if it doesn't.
+internal spec fn Queue.waiter_ticket(self, id: TaskId) -> Ticket? {
   task = try @roster.lines.tasks.get(id)
   if task.state is :waiting_on(_) { task.ticket } else { none }
 }
 
-// Whether each task that was waiting has kept its place, and any that has begun to is behind them.
+// Whether each task that was waiting has kept its ticket, and any that has begun to is behind them.
 pub spec fn Queue.keeps_waiters_in_order(self, before: Queue) -> Bool {
   every id: TaskId {
     if @waiter_ticket(id) is some(ticket) {
       if before.waiter_ticket(id) is some(earlier) {
         ticket == earlier
       } else {
-        ticket >= before.next_ticket
+        ticket >= before.tickets.next
       }
     }
   }
@@ -57,33 +57,33 @@ pub spec fn Queue.keeps_waiters_in_order(self, before: Queue) -> Bool {
 
 // ## The line for a turn
 
-// A ready task's place in line, or none if it isn't ready.
-pub spec fn Queue.ticket(self, id: TaskId) -> Int? {
+// A ready task's ticket, or none if it isn't ready.
+internal spec fn Queue.ticket(self, id: TaskId) -> Ticket? {
   task = try @roster.lines.tasks.get(id)
   if task.state is :ready { task.ticket } else { none }
 }
 
-// Whether both tasks are ready, and the first has the earlier place.
+// Whether both tasks are ready, and the first has the earlier ticket.
 pub spec fn Queue.has_waited_longer(self, first: TaskId, second: TaskId) -> Bool {
-  places.is_ahead(@roster.lines.tasks, first, second)
+  order.is_ahead(@roster.lines.tasks, first, second)
 }
 
 // The number of tasks that have been ready for longer than this one.
 pub spec fn Queue.count_ahead(self, id: TaskId) -> Int {
-  places.count_ahead(@roster.lines.tasks, id)
+  order.count_ahead(@roster.lines.tasks, id)
 }
 
-// Whether each task that was ready has kept its place, and any that has become so is behind them.
+// Whether each task that was ready has kept its ticket, and any that has become so is behind them.
 pub spec fn Queue.keeps_order(self, before: Queue) -> Bool { @keeps_order_but_for(before, none) }
 
-// The same, though one task may have become ready at an earlier place.
+// The same, though one task may have become ready with an earlier ticket.
 pub spec fn Queue.keeps_order_but_for(self, before: Queue, returned: TaskId?) -> Bool {
-  @next_ticket >= before.next_ticket and every id: TaskId {
+  @tickets.next >= before.tickets.next and every id: TaskId {
     if @ticket(id) is some(ticket) {
       if before.ticket(id) is some(earlier) {
         ticket == earlier
       } else {
-        ticket >= before.next_ticket or returned == id
+        ticket >= before.tickets.next or returned == id
       }
     }
   }
@@ -100,7 +100,7 @@ pub spec fn Queue.outranks_turn(self, id: TaskId) -> Bool {
     and (task.level < run.level or task.level < running.level)
 }
 
-// Whether this report would give the running task its place back.
+// Whether this report would give the running task its ticket back.
 pub spec fn Queue.is_cut_short(self, length: Duration, outcome: Outcome) -> Bool {
   opaque
   outcome is :interrupted

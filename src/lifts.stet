@@ -1,13 +1,14 @@
 // What the claims say about the tasks that a boost with a limit lifts. Nothing here is built.
 import ./chains { all_end_within, ends_within, holder_of, reaches }
 import ./lines { Task, TaskId }
-import ./places { is_among_first }
+import ./order { is_among_first }
 import ./roster { is_settled }
+import ./tickets { Ticket }
 
 pub spec data Boost {
   limit: Int,
   running: TaskId?,
-  first_new_ticket: Int,  // The waits that have earlier tickets are lasting.
+  first_since_boost: Ticket,  // The waits that have earlier tickets are lasting.
 }
 
 pub spec fn Boost.ends_at_running(self, tasks: Map<TaskId, Task>, id: TaskId) -> Bool {
@@ -18,7 +19,7 @@ pub spec fn Boost.ends_at_running(self, tasks: Map<TaskId, Task>, id: TaskId) ->
 pub spec fn Boost.stops_at(self, tasks: Map<TaskId, Task>, id: TaskId) -> Bool {
   tasks.get(id) is some(task)
     and task.state is :waiting_on(_)
-    and task.ticket < @first_new_ticket
+    and task.ticket < @first_since_boost
     and @ends_at_running(tasks, id)
 }
 

@@ -1,27 +1,49 @@
 // The table of tasks, and the lines in which they stand: one for a turn, and one behind each task
 // that others wait on. It also measures how long tasks stand in the first.
 import sorted { Entry, SortedMap }
-import ./places { count_ahead, is_ahead, is_among_first }
+import ./order { count_ahead, is_ahead, is_among_first }
+import ./tickets { Ticket, first_ticket }
 import ./waits { Waits, record }
 
 // A queue numbers its tasks from 0, and never uses a number twice.
 pub type TaskId = distinct Int
+
+// A search of sorted keys starts from this, since it sorts before any other id.
+pub const lowest_id = TaskId(Int.min_value())
 
 pub type State = ready | running | blocked | waiting_on(TaskId)
 
 pub data Task {
   state: State,
   own_level: Size,
-  level: Size,   // Counting loans.
-  ticket: Size,  // Within a level, the lowest ticket goes first.
+  level: Size,  // Counting loans.
+  ticket: Ticket,
+}
+
+// The lines sort by their keys' fields, from first to last.
+data ReadyKey { level: Size, ticket: Ticket, task: TaskId }
+data WaiterKey { holder: TaskId, level: Size, ticket: Ticket, task: TaskId }
+
+// The order in which tasks became ready, whatever their levels.
+data Arrival { ticket: Ticket, task: TaskId }
+
+ReadyKey is Ordered
+WaiterKey is Ordered
+Arrival is Ordered
+
+fn Task.ready_key(self, id: TaskId) -> ReadyKey {
+  ReadyKey { level: @level, ticket: @ticket, task: id }
+}
+
+fn Task.waiter_key(self, id: TaskId, holder: TaskId) -> WaiterKey {
+  WaiterKey { holder, level: @level, ticket: @ticket, task: id }
 }
 
 pub type Lines {
   pub readonly tasks: Map<TaskId, Task> = Map(),
-  // From (level, ticket, task) to the time when the task's wait at that level began.
-  ready: SortedMap<(Int, Int, TaskId), Duration> = SortedMap.new(),
-  // The keys are (holder, level, ticket, waiter).
-  waiters: SortedMap<(TaskId, Int, Int, TaskId), ()> = SortedMap.new(),
+  // Each value is the time when the task's wait at that level began.
+  ready: SortedMap<ReadyKey, Duration> = SortedMap.new(),
+  waiters: SortedMap<WaiterKey, ()> = SortedMap.new(),
   ended_waits: List<Waits>,  // For each level.
 }
   claim @ready.is_valid() and @waiters.is_valid()
@@ -29,27 +51,27 @@ pub type Lines {
 
   // Each task is in the line that its state calls for.
   claim every id, task in @tasks {
-    if task.state is :ready { @ready.has((task.level, task.ticket, id)) }
+    if task.state is :ready { @ready.has(task.ready_key(id)) }
   }
   claim every id, task in @tasks {
-    if task.state is :waiting_on(holder) { @waiters.has((holder, task.level, task.ticket, id)) }
+    if task.state is :waiting_on(holder) { @waiters.has(task.waiter_key(id, holder)) }
   }
 
   // The lines have nothing else.
   claim every entry in @ready.entries() {
-    @tasks.get(entry.key.2) is some(task)
+    @tasks.get(entry.key.task) is some(task)
       and task.state is :ready
-      and task.level == entry.key.0
-      and task.ticket == entry.key.1
+      and task.level == entry.key.level
+      and task.ticket == entry.key.ticket
   }
   claim every entry in @waiters.entries() {
-    @tasks.get(entry.key.3) is some(task)
-      and task.state == :waiting_on(entry.key.0)
-      and task.level == entry.key.1
-      and task.ticket == entry.key.2
+    @tasks.get(entry.key.task) is some(task)
+      and task.state == :waiting_on(entry.key.holder)
+      and task.level == entry.key.level
+      and task.ticket == entry.key.ticket
   }
   claim every level: Int {
-    @ready.entries().count(entry => entry.key.0 == level) == ready_count_at(@tasks, level)
+    @ready.entries().count(entry => entry.key.level == level) == ready_count_at(@tasks, level)
   }
 
 pub fn Lines.new(level_count: Size) -> Lines {
@@ -66,7 +88,7 @@ pub fn Lines.put(edit self, id: TaskId, task: Task, now: Duration) {
   claim every other: TaskId { other == id or @tasks.get(other) == (old @tasks).get(other) }
   claim @keeps_waits(old self, now)
 
-  // A task that keeps its place in line goes on with the same wait.
+  // A task that keeps its state, level and ticket goes on with the same wait.
   if edit @tasks.get(id) is some(before)
       and before == Task { ..task, own_level: before.own_level } {
     before.own_level = task.own_level
@@ -76,8 +98,8 @@ pub fn Lines.put(edit self, id: TaskId, task: Task, now: Duration) {
   @remove(id, now, gets_turn: task.state is :running)
   @tasks[id] = task
   match task.state {
-    :ready => _ = @ready.put((task.level, task.ticket, id), now)
-    :waiting_on(holder) => _ = @waiters.put((holder, task.level, task.ticket, id), ())
+    :ready => _ = @ready.put(task.ready_key(id), now)
+    :waiting_on(holder) => _ = @waiters.put(task.waiter_key(id, holder), ())
     :running | :blocked => {}
   }
 }
@@ -90,12 +112,12 @@ pub fn Lines.remove(edit self, id: TaskId, now: Duration, gets_turn: Bool = fals
   task = @tasks.swap_remove(id) else return
   match task.state {
     :ready => {
-      since = @ready.remove((task.level, task.ticket, id)) else never
+      since = @ready.remove(task.ready_key(id)) else never
 
       // A task that only passed through a level didn't wait there, and mustn't lower its mean.
       if gets_turn or now > since { record(edit @ended_waits[task.level], now - since) }
     }
-    :waiting_on(holder) => _ = @waiters.remove((holder, task.level, task.ticket, id))
+    :waiting_on(holder) => _ = @waiters.remove(task.waiter_key(id, holder))
     :running | :blocked => {}
   }
 }
@@ -113,7 +135,7 @@ pub fn Lines.waits(self, now: Duration) -> List<Waits> {
       waits.total_micros + micros_in_line(_rest.entries(), level, now) == @micros_waited(level, now)
     }
 
-    if now > entry.value { record(edit levels[entry.key.0], now - entry.value) }
+    if now > entry.value { record(edit levels[entry.key.level], now - entry.value) }
   }
 
   levels
@@ -130,7 +152,7 @@ pub fn Lines.first_ready(self) -> TaskId? {
     if result is some(id) and @tasks[id].level == task.level { not is_ahead(@tasks, other, id) }
   }
 
-  (try @ready.first()).key.2
+  (try @ready.first()).key.task
 }
 
 // The same, among the tasks that wait on this one.
@@ -145,10 +167,10 @@ pub fn Lines.first_waiter(self, holder: TaskId) -> TaskId? {
     }
   }
 
-  // Level -1 comes before any real one.
-  var rest = @waiters.iter().at_least((holder, -1, 0, TaskId(0)))
-  (found, _, _, waiter) = (try rest.next()).key
-  if found == holder { waiter } else { none }
+  front = WaiterKey { holder, level: 0, ticket: first_ticket, task: lowest_id }
+  var rest = @waiters.iter().at_least(front)
+  found = (try rest.next()).key
+  if found.holder == holder { found.task } else { none }
 }
 
 // Returns the task that's just behind this one, among those that wait on its holder.
@@ -162,9 +184,9 @@ pub fn Lines.next_waiter(self, id: TaskId) -> TaskId? {
 
   task = try @tasks.get(id)
   :waiting_on(holder) = task.state else return none
-  var rest = @waiters.iter().greater_than((holder, task.level, task.ticket, id))
-  (found, _, _, waiter) = (try rest.next()).key
-  if found == holder { waiter } else { none }
+  var rest = @waiters.iter().greater_than(task.waiter_key(id, holder))
+  found = (try rest.next()).key
+  if found.holder == holder { found.task } else { none }
 }
 
 // Returns this many of the tasks that have been ready longest, whatever their levels, or all of
@@ -173,48 +195,52 @@ pub fn Lines.longest_ready(self, most: Int) -> List<TaskId> {
   claim every id: TaskId { result.has(id) == is_among_first(@tasks, most, id) }
 
   var found = List<TaskId>()
-  var last = (-1, TaskId(0))  // Ticket -1 comes before any real one.
+  var last: Arrival? = none
   while found.size < most and @next_ready(last) is some(next) {
     invariant every id: TaskId {
       found.has(id)
-        == (@tasks.get(id) is some(task) and task.state is :ready and (task.ticket, id) <= last)
+        == (@tasks.get(id) is some(task)
+          and task.state is :ready
+          and not task.comes_after(id, last))
     }
 
     invariant every id, task in @tasks {
-      if task.state is :ready and last < (task.ticket, id) { count_ahead(@tasks, id) >= found.size }
+      if task.state is :ready and task.comes_after(id, last) {
+        count_ahead(@tasks, id) >= found.size
+      }
     }
 
     decreases most - found.size
 
-    proof places.counts_list(@tasks, next.1, found)
+    proof order.counts_list(@tasks, next.task, found)
     prove every id: TaskId {
-      if is_ahead(@tasks, next.1, id) { count_ahead(@tasks, id) > found.size }
+      if is_ahead(@tasks, next.task, id) { count_ahead(@tasks, id) > found.size }
     } by {
-      places.has_fewer_ahead(@tasks, next.1, id)
+      order.has_fewer_ahead(@tasks, next.task, id)
     }
 
-    found.push(next.1)
+    found.push(next.task)
     last = next
   }
 
   found
 }
 
-// Returns the least (ticket, task) of a ready task that's greater than this one. Each level's line
+// Returns the ready task that arrived next after `last`, or first if that's none. Each level's line
 // is in that order, so this visits just one task in each.
-fn Lines.next_ready(self, last: (Int, TaskId)) -> (Int, TaskId)? {
-  claim if result is some(next) { last < next and @is_ready_with(next.0, next.1) }
+fn Lines.next_ready(self, last: Arrival?) -> Arrival? {
+  claim if result is some(next) { @is_ready_after(next, last) }
   claim every id, task in @tasks {
-    if task.state is :ready and last < (task.ticket, id) {
-      result is some(next) and next <= (task.ticket, id)
+    if task.state is :ready and task.comes_after(id, last) {
+      result is some(next) and next <= Arrival { ticket: task.ticket, task: id }
     }
   }
 
-  var least: (Int, TaskId)? = none
+  var least: Arrival? = none
   for level in 0..@ended_waits.size {
     invariant every id, task in @tasks {
-      if task.state is :ready and task.level < level and last < (task.ticket, id) {
-        least is some(next) and next <= (task.ticket, id)
+      if task.state is :ready and task.level < level and task.comes_after(id, last) {
+        least is some(next) and next <= Arrival { ticket: task.ticket, task: id }
       }
     }
 
@@ -227,21 +253,34 @@ fn Lines.next_ready(self, last: (Int, TaskId)) -> (Int, TaskId)? {
 }
 
 // The same, at one level.
-fn Lines.next_ready_at(self, level: Int, last: (Int, TaskId)) -> (Int, TaskId)? {
-  claim if result is some(next) { last < next and @is_ready_with(next.0, next.1) }
+fn Lines.next_ready_at(self, level: Size, last: Arrival?) -> Arrival? {
+  claim if result is some(next) { @is_ready_after(next, last) }
   claim every id, task in @tasks {
-    if task.state is :ready and task.level == level and last < (task.ticket, id) {
-      result is some(next) and next <= (task.ticket, id)
+    if task.state is :ready and task.level == level and task.comes_after(id, last) {
+      result is some(next) and next <= Arrival { ticket: task.ticket, task: id }
     }
   }
 
-  var rest = @ready.iter().greater_than((level, last.0, last.1))
-  (found, ticket, id) = (try rest.next()).key
-  if found == level { (ticket, id) } else { none }
+  var rest = match last {
+    none => @ready.iter().at_least(ReadyKey { level, ticket: first_ticket, task: lowest_id })
+    some(Arrival { ticket, task }) => @ready.iter().greater_than(ReadyKey { level, ticket, task })
+  }
+
+  found = (try rest.next()).key
+  if found.level == level { Arrival { ticket: found.ticket, task: found.task } } else { none }
 }
 
-spec fn Lines.is_ready_with(self, ticket: Int, id: TaskId) -> Bool {
-  @tasks.get(id) is some(task) and task.state is :ready and task.ticket == ticket
+// Whether a task arrived after `last`, as they all did if that's none.
+spec fn Task.comes_after(self, id: TaskId, last: Arrival?) -> Bool {
+  if last is some(earlier) { earlier < Arrival { ticket: @ticket, task: id } } else { true }
+}
+
+// Whether this is a ready task's arrival, and a later one than `last`.
+spec fn Lines.is_ready_after(self, arrival: Arrival, last: Arrival?) -> Bool {
+  @tasks.get(arrival.task) is some(task)
+    and task.state is :ready
+    and task.ticket == arrival.ticket
+    and task.comes_after(arrival.task, last)
 }
 
 // Whether two tasks wait on the same one, and the first isn't ahead of the second in its line.
@@ -265,12 +304,8 @@ pub spec fn Lines.micros_waited(self, level: Int, now: Duration) -> Int {
   (@ended_waits.get(level)?.total_micros else 0) + micros_in_line(@ready.entries(), level, now)
 }
 
-spec fn micros_in_line(
-  line: [Entry<(Int, Int, TaskId), Duration>],
-  level: Int,
-  now: Duration,
-) -> Int {
-  line.sum(entry => if entry.key.0 == level { now.micros() - entry.value.micros() } else { 0 })
+spec fn micros_in_line(line: [Entry<ReadyKey, Duration>], level: Int, now: Duration) -> Int {
+  line.sum(entry => if entry.key.level == level { now.micros() - entry.value.micros() } else { 0 })
 }
 
 // Whether every wait that's going on began between 0s and this time.
@@ -306,15 +341,10 @@ pub proof fn waits_grow(lines: Lines, from: Duration, to: Duration) {
   }
 }
 
-proof fn line_grows(
-  line: [Entry<(Int, Int, TaskId), Duration>],
-  level: Int,
-  from: Duration,
-  to: Duration,
-) {
+proof fn line_grows(line: [Entry<ReadyKey, Duration>], level: Int, from: Duration, to: Duration) {
   claim micros_in_line(line, level, to)
     == micros_in_line(line, level, from)
-      + line.count(entry => entry.key.0 == level) * (to.micros() - from.micros())
+      + line.count(entry => entry.key.level == level) * (to.micros() - from.micros())
 
   if line.size > 0 { line_grows(line[..line.size - 1], level, from, to) }
 }

@@ -7,7 +7,7 @@ test "the tasks that have been ready longest are found, whatever their levels" (
     id = TaskId(tasks.size - ticket)
     level = Int(number) % 4
     state: State = if is_ready { :ready } else { :blocked }
-    lines.put(id, Task { state, own_level: level, level, ticket }, 0s)
+    lines.put(id, Task { state, own_level: level, level, ticket: Ticket(ticket) }, 0s)
     if is_ready { ready.push(id) }
   }
 

@@ -15,12 +15,17 @@ import ./chains { ends_within, holder_of }
 import ./lifts { Boost }
 import ./lines { Task, TaskId }
 import ./roster { holders_exist }
+import ./tickets { Ticket }
+
+// The mark on a wait. These sort by holder, and then by the waiter's ticket.
+data Mark { holder: TaskId, ticket: Ticket, waiter: TaskId }
+
+Mark is Ordered
 
 pub type Marks {
   pub readonly are_kept: Bool,
   blocked: Set<TaskId> = Set(),
-  // The keys are (holder, the waiter's ticket, waiter).
-  waiters: SortedMap<(TaskId, Int, TaskId), ()> = SortedMap.new(),
+  waiters: SortedMap<Mark, ()> = SortedMap.new(),
 }
   claim @waiters.is_valid()
   claim @are_kept or (@blocked.is_empty() and @waiters.entries().is_empty())
@@ -44,7 +49,7 @@ pub fn Marks.remove(edit self, tasks: Map<TaskId, Task>, used: Map<TaskId, Durat
   match tasks.get(id)?.state {
     some(:blocked) => @blocked.swap_remove(id)
     some(:waiting_on(holder)) => {
-      _ = @waiters.remove((holder, tasks[id].ticket, id))
+      _ = @waiters.remove(Mark { holder, ticket: tasks[id].ticket, waiter: id })
       if not @is_needed(used, holder) { @blocked.swap_remove(holder) }
     }
     else => {}
@@ -99,7 +104,10 @@ pub fn Marks.add(edit self, tasks: Map<TaskId, Task>, id: TaskId) {
     invariant every other: TaskId { unmarked.has(other) or @covers(tasks, other) }
     decreases unmarked.size()
 
-    if @waiters.put((holder, tasks[at].ticket, at), ()) is not none { return }
+    if @waiters.put(Mark { holder, ticket: tasks[at].ticket, waiter: at }, ()) is not none {
+      return
+    }
+
     spec unmarked = unmarked.without(at)
     at = holder
   }
@@ -118,12 +126,16 @@ pub fn Marks.take_blocked(edit self) -> List<TaskId> {
 }
 
 // Returns these tasks, and each marked waiter whose chain leads to one of them, and unmarks those
-// waiters. It doesn't follow a wait whose ticket is before `first_ticket`.
-pub fn Marks.collect(edit self, take ends: List<TaskId>, first_ticket: Size = 0) -> List<TaskId> {
-  claim (old self).leads_to_just(ends, first_ticket, result)
-  claim every link: (TaskId, Int, TaskId) {
-    @waiters.has(link)
-      == ((old @waiters).has(link) and not (result.has(link.0) and link.1 >= first_ticket))
+// waiters. It doesn't follow a wait whose ticket is before `since`.
+pub fn Marks.collect(
+  edit self,
+  take ends: List<TaskId>,
+  since: Ticket = tickets.first_ticket,
+) -> List<TaskId> {
+  claim (old self).leads_to_just(ends, since, result)
+  claim every mark: Mark {
+    @waiters.has(mark)
+      == ((old @waiters).has(mark) and not (result.has(mark.holder) and mark.ticket >= since))
   }
 
   var found = ends, done = 0
@@ -131,22 +143,22 @@ pub fn Marks.collect(edit self, take ends: List<TaskId>, first_ticket: Size = 0)
     invariant 0 <= done <= found.size
     invariant every id in old ends { found.has(id) }
     invariant every id in found {
-      (old ends).has(id) or (old self).waits_on_any(id, found, first_ticket)
+      (old ends).has(id) or (old self).waits_on_any(id, found, since)
     }
 
-    invariant every link: (TaskId, Int, TaskId) {
-      if @waiters.has(link) {
-        (old @waiters).has(link) and not (found[..done].has(link.0) and link.1 >= first_ticket)
-      } else if (old @waiters).has(link) {
-        found.has(link.0) and link.1 >= first_ticket and found.has(link.2)
+    invariant every mark: Mark {
+      if @waiters.has(mark) {
+        (old @waiters).has(mark) and not (found[..done].has(mark.holder) and mark.ticket >= since)
+      } else if (old @waiters).has(mark) {
+        found.has(mark.holder) and mark.ticket >= since and found.has(mark.waiter)
       }
     }
 
     decreases (@waiters.size, found.size - done)
 
-    if @first_marked_waiter(found[done], first_ticket) is some((ticket, waiter)) {
-      _ = @waiters.remove((found[done], ticket, waiter))
-      found.push(waiter)
+    if @first_mark(found[done], since) is some(mark) {
+      _ = @waiters.remove(mark)
+      found.push(mark.waiter)
     } else {
       done += 1
     }
@@ -177,22 +189,22 @@ pub fn Marks.rejoin(edit self, tasks: Map<TaskId, Task>, ids: [TaskId]) {
 fn Marks.finds_marked_waiter(self, holder: TaskId) -> Bool {
   claim result == @has_marked_waiter(holder)
 
-  @first_marked_waiter(holder, Int.min_value()) is not none
+  @first_mark(holder, tickets.first_ticket) is not none
 }
 
-// Returns the ticket and id of a marked task that waits on this one, with `first_ticket` or later.
-fn Marks.first_marked_waiter(self, holder: TaskId, first_ticket: Int) -> (Int, TaskId)? {
-  claim if result is some((ticket, waiter)) {
-    ticket >= first_ticket and @waiters.has((holder, ticket, waiter))
+// Returns the first mark of a wait on this task whose ticket is `since` or later.
+fn Marks.first_mark(self, holder: TaskId, since: Ticket) -> Mark? {
+  claim if result is some(mark) {
+    mark.holder == holder and mark.ticket >= since and @waiters.has(mark)
   }
 
   claim every entry in @waiters.entries() {
-    entry.key.0 != holder or entry.key.1 < first_ticket or result is not none
+    entry.key.holder != holder or entry.key.ticket < since or result is not none
   }
 
-  var rest = @waiters.iter().at_least((holder, first_ticket, TaskId(Int.min_value())))
-  (found, ticket, waiter) = (try rest.next()).key
-  if found == holder { (ticket, waiter) } else { none }
+  var rest = @waiters.iter().at_least(Mark { holder, ticket: since, waiter: lines.lowest_id })
+  mark = (try rest.next()).key
+  if mark.holder == holder { mark } else { none }
 }
 
 // ## Terms for the claims
@@ -201,17 +213,17 @@ fn Marks.first_marked_waiter(self, holder: TaskId, first_ticket: Int) -> (Int, T
 pub spec fn Marks.covers(self, tasks: Map<TaskId, Task>, id: TaskId) -> Bool {
   not @are_kept or match tasks.get(id)?.state {
     some(:blocked) => @blocked.has(id)
-    some(:waiting_on(holder)) => @waiters.has((holder, tasks[id].ticket, id))
+    some(:waiting_on(holder)) => @waiters.has(Mark { holder, ticket: tasks[id].ticket, waiter: id })
     else => true
   }
 }
 
 pub spec fn Marks.is_marked(self, id: TaskId) -> Bool {
-  @blocked.has(id) or any entry in @waiters.entries() { entry.key.2 == id }
+  @blocked.has(id) or any entry in @waiters.entries() { entry.key.waiter == id }
 }
 
 pub spec fn Marks.has_marked_waiter(self, id: TaskId) -> Bool {
-  any entry in @waiters.entries() { entry.key.0 == id }
+  any entry in @waiters.entries() { entry.key.holder == id }
 }
 
 // Whether the marks are right, and run on to the end of each chain.
@@ -228,7 +240,8 @@ pub spec fn Marks.is_gap(self, tasks: Map<TaskId, Task>, id: TaskId) -> Bool {
 pub spec fn Marks.are_right(self, tasks: Map<TaskId, Task>) -> Bool {
   (every id in @blocked { tasks.get(id)?.state == :blocked })
     and every entry in @waiters.entries() {
-      holder_of(tasks, entry.key.2) == entry.key.0 and tasks.get(entry.key.2)?.ticket == entry.key.1
+      holder_of(tasks, entry.key.waiter) == entry.key.holder
+        and tasks.get(entry.key.waiter)?.ticket == entry.key.ticket
     }
 }
 
@@ -238,19 +251,19 @@ pub spec fn Marks.is_complete(self, tasks: Map<TaskId, Task>, used: Map<TaskId, 
   @fits(tasks) and every id, time in used { time <= 0s or @covers(tasks, id) }
 }
 
-// Whether `found` has just these ends, and the marked waiters of its tasks that have `first_ticket`
-// or later.
-pub spec fn Marks.leads_to_just(self, ends: [TaskId], first_ticket: Int, found: [TaskId]) -> Bool {
+// Whether `found` has just these ends, and the marked waiters of its tasks whose tickets are
+// `since` or later.
+pub spec fn Marks.leads_to_just(self, ends: [TaskId], since: Ticket, found: [TaskId]) -> Bool {
   (every id in ends { found.has(id) })
     and (every entry in @waiters.entries() {
-      if found.has(entry.key.0) and entry.key.1 >= first_ticket { found.has(entry.key.2) }
+      if found.has(entry.key.holder) and entry.key.ticket >= since { found.has(entry.key.waiter) }
     })
-    and every id in found { ends.has(id) or @waits_on_any(id, found, first_ticket) }
+    and every id in found { ends.has(id) or @waits_on_any(id, found, since) }
 }
 
-spec fn Marks.waits_on_any(self, id: TaskId, holders: [TaskId], first_ticket: Int) -> Bool {
+spec fn Marks.waits_on_any(self, id: TaskId, holders: [TaskId], since: Ticket) -> Bool {
   any entry in @waiters.entries() {
-    holders.has(entry.key.0) and entry.key.1 >= first_ticket and entry.key.2 == id
+    holders.has(entry.key.holder) and entry.key.ticket >= since and entry.key.waiter == id
   }
 }
 
@@ -288,7 +301,7 @@ pub proof fn lead_from_picked_or_blocked(
   links: Int,
 ) {
   require marks.are_kept, marks.fits(tasks), ends_within(tasks, id, links)
-  require marks.leads_to_just(ends, 0, found)
+  require marks.leads_to_just(ends, tickets.first_ticket, found)
   require every end: TaskId {
     ends.has(end)
       == (boost.lifts_end(tasks, end) and marks.covers(tasks, end) and boost.running != end)
@@ -319,7 +332,7 @@ pub proof fn lead_from_running(
 ) {
   require boost.running == running, tasks.get(running)?.state == :running
   require marks.are_kept, marks.fits(tasks), ends_within(tasks, id, links)
-  require marks.leads_to_just([running], boost.first_new_ticket, found)
+  require marks.leads_to_just([running], boost.first_since_boost, found)
   decreases max(links, 0)
 
   claim found.has(id)

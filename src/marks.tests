@@ -4,7 +4,7 @@ import ./lines { State }
 fn tasks_in(states: [State]) -> Map<TaskId, Task> {
   var tasks = Map<TaskId, Task>()
   for at, state in states {
-    tasks[TaskId(at)] = Task { state, own_level: 0, level: 0, ticket: at }
+    tasks[TaskId(at)] = Task { state, own_level: 0, level: 0, ticket: Ticket(at) }
   }
 
   tasks
@@ -55,7 +55,7 @@ test "a collection that skips the earlier waits leaves a way to them, and no oth
   tasks = tasks_in([:running, on(0), on(4), on(1), on(0), on(0), on(2)])
   var marks = Marks(are_kept: true)
   for id in [3, 5, 6] { marks.add(tasks, TaskId(id)) }
-  found = marks.collect([TaskId(0)], first_ticket: 3)
+  found = marks.collect([TaskId(0)], since: 3)
   expect found == [TaskId(0), TaskId(4), TaskId(5)]
   marks.rejoin(tasks, found)
   expect collected(edit marks, [0]) == [0, 1, 2, 3, 4, 6]

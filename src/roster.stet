@@ -1,6 +1,7 @@
 // Keeps each task at the highest of its own level and the levels of those that wait on it.
 import ./chains { Links, all_end_within, holder_of, reaches }
 import ./lines { Lines, State, Task, TaskId }
+import ./tickets { Ticket }
 
 pub type Roster {
   pub readonly lines: Lines,
@@ -25,7 +26,7 @@ pub fn Roster.put(
   id: TaskId,
   state: State,
   own_level: Size,
-  ticket: Size,
+  ticket: Ticket,
   now: Duration,
 ) {
   proved require own_level < @lines.level_count()
