@@ -339,14 +339,14 @@ pub fn Queue.report(edit self, length: Duration, outcome: Outcome) fails Refusal
       and @now.micros() == max((old @now).micros(), run.started.micros() + length.micros())
   }
 
-  // Unless a boost comes during the run, all of it is added to the task's time, however it ended.
-  // If one does, the task's time is the part of the run that came after the last boost.
+  // If a boost comes during the run, the task's time is the part of the run after the last boost.
+  // Otherwise all of the run is added to the task's time, however it ended.
   claim if succeeds and old @run is some(run) and @status(run.task) is some(task) {
-    if @boosts_by(@now) == @boosts_by(run.started) {
+    if @has_boosted_since(run.started) {
+      task.used.micros() == max(0, run.started.micros() + length.micros() - @last_boost_micros())
+    } else {
       (old self).status(run.task) is some(before)
         and task.used.micros() == before.used.micros() + length.micros()
-    } else {
-      task.used.micros() == max(0, run.started.micros() + length.micros() - @last_boost_micros())
     }
   }
 
@@ -427,8 +427,7 @@ pub fn Queue.report(edit self, length: Duration, outcome: Outcome) fails Refusal
   @move_clock(max(@now, ended))
 
   // A boost has come during the turn just if the last one is later than the turn's start.
-  prove (@boosts_by(@now) != @boosts_by(run.started))
-    == (@last_boost_micros() > run.started.micros())
+  prove @has_boosted_since(run.started) == (@last_boost_micros() > run.started.micros())
 
   // A boost may just have let the lender off, or moved the task's ticket.
   Run { lender, ticket, .. } = @run.take() else never
@@ -438,7 +437,7 @@ pub fn Queue.report(edit self, length: Duration, outcome: Outcome) fails Refusal
   @charge(run.task, min(length, max(0s, ended - @last_boost())))
 
   // With no boost, that was the whole length. Saying so here saves the prover a long search.
-  prove if @boosts_by(@now) == @boosts_by(run.started) {
+  prove if not @has_boosted_since(run.started) {
     @used_by(run.task).micros() == (old self).used_by(run.task).micros() + length.micros()
   }
 

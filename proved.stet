@@ -101,7 +101,7 @@ pub fn every_turn_is_paid_for(edit queue: Queue, length: Duration, outcome: Outc
     any payer: TaskId {
       (old queue).leads_to(payer, turn.task)
         and can_afford(old queue, payer, turn)
-        and if queue.boosts_by(queue.now) == queue.boosts_by(old queue.now) {
+        and if not queue.has_boosted_since(old queue.now) {
           has_paid(queue, old queue, payer, length.micros())
         }
     }
@@ -248,7 +248,7 @@ fn make_call(edit queue: Queue, call: Call) -> Turn? {
   // The task that was running can't come back in front of one that a boost has picked.
   claim every id: TaskId {
     if old queue.run is some(run)
-        and queue.boosts_by(queue.now) != queue.boosts_by(old queue.now)
+        and queue.has_boosted_since(old queue.now)
         and (old queue).boost_picks(id) {
       not is_in_front(queue, run.task, id)
     }
@@ -279,8 +279,7 @@ fn make_call(edit queue: Queue, call: Call) -> Turn? {
   // A ready task is only charged for a turn that it was already due to pay for.
   claim every id: TaskId {
     if (old queue).ticket(id) is not none and queue.status(id) is some(task) {
-      if queue.boosts_by(queue.now) != queue.boosts_by(old queue.now)
-          and (old queue).boost_picks(id) {
+      if queue.has_boosted_since(old queue.now) and (old queue).boost_picks(id) {
         task.used == 0s and queue.lender() != id
       } else if (old queue).lender() != id {
         task.used == (old queue).status(id)?.used and queue.lender() != id
@@ -317,8 +316,7 @@ fn make_call(edit queue: Queue, call: Call) -> Turn? {
     run.task == before.task
       and run.slice == before.slice
       and run.started == before.started
-      and (run.lender == before.lender
-        or queue.boosts_by(queue.now) != queue.boosts_by(old queue.now))
+      and (run.lender == before.lender or queue.has_boosted_since(old queue.now))
   }
 
   claim if old queue.run is none and result is none { queue.run is none }
@@ -326,7 +324,7 @@ fn make_call(edit queue: Queue, call: Call) -> Turn? {
   claim every id: TaskId {
     if (old queue).status(id) is not none
         and not turn_spans_boost(old queue)
-        and queue.boosts_by(queue.now) == queue.boosts_by(old queue.now) {
+        and not queue.has_boosted_since(old queue.now) {
       has_paid(queue, old queue, id, bill_for(id, call, old queue.run, queue.run).micros())
     }
   }
@@ -354,6 +352,12 @@ fn make_call(edit queue: Queue, call: Call) -> Turn? {
   none
 }
 
+fn boost_has_come(queue: Queue, since: Duration) -> Bool {
+  claim result == queue.has_boosted_since(since)
+
+  queue.now / queue.policy.boost_period != since / queue.policy.boost_period
+}
+
 // Whether a task has used no less time than it had, if it's still there.
 spec fn has_kept_time(after: Queue, before: Queue, id: TaskId) -> Bool {
   opaque
@@ -365,7 +369,7 @@ spec fn has_kept_time(after: Queue, before: Queue, id: TaskId) -> Bool {
 
 // Whether a turn is out, and a boost has come since it began.
 spec fn turn_spans_boost(queue: Queue) -> Bool {
-  queue.run is some(run) and queue.boosts_by(run.started) != queue.boosts_by(queue.now)
+  queue.run is some(run) and queue.has_boosted_since(run.started)
 }
 
 // A ready task's ticket, or the one that the running task would get back. That has none if
@@ -429,7 +433,7 @@ pub fn overtakers(edit queue: Queue, id: TaskId, first: Call, calls: [Call]) -> 
   claim every other in result { result.count_of(other) == 1 }
 
   if not would_pick(queue, id) { return [] }
-  (began, period) = (queue.now, queue.policy.boost_period)
+  began = queue.now
   prove every other: TaskId {
     not queue.has_waited_longer(other, id) or queue.boost_picks(other)
   } by {
@@ -437,9 +441,9 @@ pub fn overtakers(edit queue: Queue, id: TaskId, first: Call, calls: [Call]) -> 
   }
 
   _ = make_call(edit queue, first)
-  if queue.now / period == began / period or queue.status(id)?.state != :ready { return [] }
+  if not boost_has_come(queue, began) or queue.status(id)?.state != :ready { return [] }
 
-  prove queue.boosts_by(queue.now) != queue.boosts_by(began)
+  prove queue.has_boosted_since(began)
   prove has_lost_no_ground(queue, old queue, id)
   prove if old queue.run is some(run) { not is_in_front(queue, run.task, id) }
   prove every other: TaskId {
@@ -497,7 +501,6 @@ pub fn sees_boost_and_turn(edit queue: Queue, id: TaskId, calls: [Call]) -> Bool
   claim if result { count_in_front(queue, id) < count_in_front(old queue, id) }
 
   if queue.status(id)?.state != :ready { return false }
-  period = queue.policy.boost_period
   var is_boosted = false
   spec var front = id  // The first task that the boost picked.
   for call in calls {
@@ -526,22 +529,18 @@ pub fn sees_boost_and_turn(edit queue: Queue, id: TaskId, calls: [Call]) -> Bool
 
     if is_boosted and turn is not none { return true }
     prove if not is_boosted { front == id or is_in_front(before, front, id) }
-    prove if not is_boosted
-        and queue.now / period != began / period
-        and queue.ticket(front) is not none {
+    prove if not is_boosted and queue.has_boosted_since(began) and queue.ticket(front) is not none {
       goes_next(queue, front)
     } by {
-      prove before.boost_picks(front) and queue.boosts_by(queue.now) != queue.boosts_by(began)
+      prove before.boost_picks(front) and queue.has_boosted_since(began)
       prove stays_at_top(queue, front) and has_lost_no_ground(queue, before, front)
     }
 
-    prove if not is_boosted
-        and queue.now / period != began / period
-        and queue.ticket(front) is none {
+    prove if not is_boosted and queue.has_boosted_since(began) and queue.ticket(front) is none {
       count_in_front(queue, id) < count_in_front(before, id)
     }
 
-    if queue.now / period != began / period { is_boosted = true }
+    if boost_has_come(queue, began) { is_boosted = true }
   }
 
   false
@@ -574,16 +573,16 @@ pub fn call_with_lasting_wait(
   }
 
   if queue.status(waiter)?.state is not some(:waiting_on(_)) { return none }
-  (began, period) = (queue.now, queue.policy.boost_period)
+  began = queue.now
   for call in calls {
     invariant identical(queue.policy, old queue.policy) and queue.waiter_ticket(waiter) is not none
-    invariant queue.has_lasting_wait(waiter) or queue.boosts_by(queue.now) == queue.boosts_by(began)
+    invariant queue.has_lasting_wait(waiter) or not queue.has_boosted_since(began)
 
     _ = make_call(edit queue, call)
     if queue.status(waiter)?.state is not some(:waiting_on(_)) { return none }
   }
 
-  if queue.now / period == began / period { return none }
+  if not boost_has_come(queue, began) { return none }
   prove queue.has_lasting_wait(waiter)
   prove every id: TaskId {
     if queue.run is some(run) and queue.leads_to(id, waiter) and queue.leads_to(waiter, run.task) {
@@ -635,21 +634,18 @@ pub fn micros_billed(edit queue: Queue, id: TaskId, calls: [Call]) -> Int {
   require queue.run is none
 
   // However those runs were split and ended, the task has paid their sum, and for nothing else.
-  claim if queue.boosts_by(queue.now) == queue.boosts_by(old queue.now) {
-    has_paid(queue, old queue, id, result)
-  }
+  claim if not queue.has_boosted_since(old queue.now) { has_paid(queue, old queue, id, result) }
 
-  period = queue.policy.boost_period
-  first_period = queue.now / period
+  began = queue.now
   var total = 0
   for call in calls {
-    invariant identical(queue.policy, old queue.policy) and queue.now / period == first_period
+    invariant identical(queue.policy, old queue.policy) and not queue.has_boosted_since(began)
     invariant not turn_spans_boost(queue)
 
     if queue.status(id) is none { return total }
     before = queue.run
     _ = make_call(edit queue, call)
-    if queue.now / period != first_period { return total }
+    if boost_has_come(queue, began) { return total }
     total += bill_for(id, call, before, queue.run).micros()
   }
 
@@ -671,8 +667,7 @@ pub fn micros_spent_at(edit queue: Queue, id: TaskId, level: Size, calls: [Call]
 
   claim result <= (old queue).policy.upper_levels[level].allowance.micros()
 
-  period = queue.policy.boost_period
-  first_period = queue.now / period
+  began = queue.now
   spec start = queue.policy.time_to_reach(level)
   spec end = queue.policy.time_to_reach(level + 1)
 
@@ -681,7 +676,7 @@ pub fn micros_spent_at(edit queue: Queue, id: TaskId, level: Size, calls: [Call]
   var total = 0
   var slice: Duration? = none  // Of the turn that's out, if it's one of those.
   for call in calls {
-    invariant identical(queue.policy, old queue.policy) and queue.now / period == first_period
+    invariant identical(queue.policy, old queue.policy) and not queue.has_boosted_since(began)
     invariant not turn_spans_boost(queue)
     invariant if total > 0 and queue.status(id) is some(task) {
       start + total <= task.used.micros()
@@ -697,7 +692,7 @@ pub fn micros_spent_at(edit queue: Queue, id: TaskId, level: Size, calls: [Call]
     before = queue.run
     spec earlier = queue
     turn = make_call(edit queue, call)
-    if queue.now / period != first_period { return total }
+    if boost_has_come(queue, began) { return total }
     prove has_paid(queue, earlier, id, bill_for(id, call, before, queue.run).micros())
     prove if turn is some(begun)
         and begun.level == level

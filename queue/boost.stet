@@ -14,11 +14,7 @@ fn Queue.move_clock(edit self, to: Duration) {
   claim if @run is some(run) { @is_due_ticket(old self, run.ticket) }
   claim @tickets.next == old @tickets.next
   claim @tickets.first_since_boost
-    == if @boosts_by(@now) == @boosts_by(old @now) {
-      old @tickets.first_since_boost
-    } else {
-      @tickets.next
-    }
+    == if @has_boosted_since(old @now) { @tickets.next } else { old @tickets.first_since_boost }
 
   if to - @last_boost() >= @policy.boost_period { @boost(@last_boost() + @policy.boost_period) }
   proof lines.waits_grow(old @roster.lines, old @now, @now)

@@ -8,7 +8,12 @@ pub spec fn Queue.boosts_by(self, time: Duration) -> Int {
   time.micros() / @policy.boost_period.micros()
 }
 
-// The time of the latest of those boosts, or 0 before the first.
+// Whether a boost has come after this time.
+pub spec fn Queue.has_boosted_since(self, time: Duration) -> Bool {
+  @boosts_by(@now) != @boosts_by(time)
+}
+
+// The time of the latest boost, or 0 before the first.
 pub spec fn Queue.last_boost_micros(self) -> Int {
   @boosts_by(@now) * @policy.boost_period.micros()
 }
@@ -38,7 +43,7 @@ internal spec fn Queue.next_boost(self, limit: Int) -> Boost {
 
 // Whether a boost has fallen due, and this is a task that it had to lift.
 pub spec fn Queue.has_lifted(self, before: Queue, id: TaskId) -> Bool {
-  @boosts_by(@now) != @boosts_by(before.now) and before.boost_lifts(id)
+  @has_boosted_since(before.now) and before.boost_lifts(id)
 }
 
 // Whether a task waits on another, and a boost that came now would find that wait lasting.
@@ -52,7 +57,7 @@ pub spec fn Queue.ages_waits(self, before: Queue) -> Bool {
     if @waiter_ticket(id) is not none {
       @has_lasting_wait(id)
         == (before.has_lasting_wait(id)
-          or (before.waiter_ticket(id) is not none and @boosts_by(@now) != @boosts_by(before.now)))
+          or (before.waiter_ticket(id) is not none and @has_boosted_since(before.now)))
     }
   }
 }
@@ -61,10 +66,10 @@ pub spec fn Queue.ages_waits(self, before: Queue) -> Bool {
 
 // Whether those tasks have been lifted and let off any loan, and nothing else has happened to any.
 pub spec fn Queue.follows_boosts(self, before: Queue) -> Bool {
-  if @boosts_by(@now) == @boosts_by(before.now) {
-    @lender() == before.lender() and every id: TaskId { @status(id) == before.status(id) }
-  } else {
+  if @has_boosted_since(before.now) {
     @is_boosted(before)
+  } else {
+    @lender() == before.lender() and every id: TaskId { @status(id) == before.status(id) }
   }
 }
 
@@ -117,10 +122,10 @@ spec fn Queue.keeps_turn(self, before: Queue) -> Bool {
 
 // Whether this is the ticket that the running task had, unless a boost has moved that.
 internal spec fn Queue.is_due_ticket(self, before: Queue, ticket: Ticket) -> Bool {
-  if @boosts_by(@now) == @boosts_by(before.now) {
-    before.run?.ticket == ticket
-  } else {
+  if @has_boosted_since(before.now) {
     before.is_behind_picks(ticket)
+  } else {
+    before.run?.ticket == ticket
   }
 }
 
