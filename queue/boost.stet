@@ -74,18 +74,22 @@ fn Queue.lift_within(edit self, limit: BoostLimit, at: Duration) {
 
   spec boost = @next_boost(limit)
   picks = @roster.lines.longest_ready(limit)
+  if edit @run is some(run) {
+    run.ticket = ticket_behind(@tickets, @roster, picks, run.ticket)
+  }
+
+  prove if @run is some(run) { (old self).is_behind_picks(run.ticket) }
+
   lifted = find_lifted(edit @marks, @roster, @run, picks, limit, @tickets.first_since_boost)
   proof if @run is some(run) { lifts.follows_holder(boost, @roster.lines.tasks, run.task) }
   prove every id in lifted { @roster.lines.tasks.has(id) and (old self).boost_lifts(id) }
   prove every id, used in @used { used <= 0s or lifted.has(id) == (old self).boost_lifts(id) }
   prove if @lender() is some(lender) { lifted.has(lender) == (old self).boost_lifts(lender) }
 
-  if edit @run is some(run) {
-    run.ticket = ticket_behind(@tickets, @roster, picks, run.ticket)
-    if run.lender is some(lender) and lifted.has(lender) { run.lender = none }
+  if edit @run is some(run) and run.lender is some(lender) and lifted.has(lender) {
+    run.lender = none
   }
 
-  prove if @run is some(run) { (old self).is_behind_picks(run.ticket) }
   raise(edit @roster, lifted, at)
   forget(edit @used, lifted)
   @now = at
@@ -145,7 +149,7 @@ fn find_lifted(
   edit marked: Marks,
   roster: Roster,
   run: Run?,
-  picks: [TaskId],
+  take picks: List<TaskId>,
   limit: BoostLimit,
   first_since_boost: Ticket,
 ) -> List<TaskId> {
