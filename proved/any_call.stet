@@ -89,6 +89,15 @@ fn make_call(edit queue: Queue, call: Call) -> Turn? {
   // No task comes in front of one that stays ready.
   claim every id: TaskId {
     (old queue).ticket(id) is none or has_lost_no_ground(queue, old queue, id)
+  } by {
+    // Taking the running task separately saves the prover a long search.
+    prove every other: TaskId {
+      if (old queue).ticket(id) is not none and is_in_front(queue, other, id) {
+        is_in_front(old queue, other, id)
+      }
+    } by {
+      cases old queue.run?.task == other
+    }
   }
 
   // The task that was running can't come back in front of one that a boost has picked.

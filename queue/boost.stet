@@ -62,7 +62,13 @@ fn Queue.lift_all(edit self, at: Duration) {
   raise(edit @roster, @used.keys(), at)
   @used = Map()  // Emptying it an entry at a time could double the cost.
   @now = at
-  prove @is_boosted(old self)
+
+  // Every task is at the top now. Saying so here saves the prover a long search.
+  prove @policy.is_level_for(0, 0)
+  prove every id: TaskId {
+    @roster.get(id)?.state == (old @roster).get(id)?.state
+      and if @roster.get(id) is some(task) { task.own_level == 0 }
+  }
 }
 
 // A boost with a limit picks the tasks that have been ready longest. It lifts those, the running
@@ -106,6 +112,12 @@ fn Queue.lift_within(edit self, limit: BoostLimit, at: Duration) {
         and task.ticket == before.ticket
         and task.own_level == if (old self).boost_lifts(id) { 0 } else { before.own_level }
     }
+  }
+
+  // The levels still follow from the times. Saying so here saves the prover a long search.
+  prove every id, task in @roster.lines.tasks {
+    task.own_level < @policy.level_count()
+      and @policy.is_level_for((@used.get(id) else 0s).micros(), task.own_level)
   }
 
   prove @marks.is_complete(@roster.lines.tasks, @used)
