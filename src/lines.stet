@@ -204,6 +204,7 @@ pub fn Lines.longest_ready(self, most: Int) -> List<TaskId> {
           and not task.comes_after(id, last))
     }
 
+    // Every other ready task has all of those ahead of it.
     invariant every id, task in @tasks {
       if task.state is :ready and task.comes_after(id, last) {
         count_ahead(@tasks, id) >= found.size

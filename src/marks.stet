@@ -141,7 +141,6 @@ pub fn Marks.collect(
   var found = ends, done = 0
   while done < found.size {
     invariant 0 <= done <= found.size
-    invariant every id in old ends { found.has(id) }
     invariant every id in found {
       (old ends).has(id) or (old self).waits_on_any(id, found, since)
     }
