@@ -16,11 +16,10 @@
 13. A boost takes no longer for a crowd of waiters that it passes over, except that it may take a step, once, for a new wait that it lifts ahead of one of them.
 
 ## Other rules
-- Time beyond an allowance counts against the next level's, so one long run can drop a task several levels.
 - A policy's slices needn't grow from one level to the next, though the default's do.
 - A run is taken to begin when its turn does. Its report moves the clock to the turn's start plus its length, unless `advance` has already taken it further.
 - The clock refuses to pass 2^60 microseconds, which is about 36,000 years.
-- A boost that comes during a report sees the tasks as they were before that report's charges and outcome. It doesn't make the turn count as outranked.
+- A boost that comes during a report sees the tasks as they were before that report's charges and outcome, and so before any wait that it begins. It doesn't make the turn count as outranked.
 - Neither a boost nor a loan forgets what was left of a slice that was cut short.
 - A lender that a boost lets off stays let off, even if a later boost in the same turn passes it over.
 - A lender still pays if a task between it and the borrower is woken or canceled during the turn.
