@@ -169,7 +169,7 @@ So wait in line, unless the waiters are few and the urgent ones have to go first
 - **A loan visits each task whose level it changes,** when it starts or ends. Finding and charging a lender takes a logarithmic step for each link between it and the borrower. So a chain with a lender at its far end takes quadratic time to finish, which is over 10s for 20,000 tasks.
 - **A boost with no limit visits the tasks that were charged since the last one.**
 - **A boost with a limit takes a logarithmic step at each level for each task that it picks.** Then it takes one for each task whose time it forgets, and for each link that it lifts ahead of the lender or of a waiter that had used time. It doesn't visit the tasks that it passes over, or other blocked ones that have used no time. Beside 500,000 of either, a boost with a limit of 2 takes microseconds.
-- **Those links can add up.** A link still costs one boost a step if that waiter has since gone or is passed over, which is about 0.5s for 500,000 of them. And with a limit, a new wait takes a step for each link ahead of it that no other wait has come by since that link was lifted. So a backlog of jobs that each wait on the one before is walked in every period, and takes quadratic time.
+- **Those links can add up.** A link still costs one boost a step if that waiter has since gone or is passed over, which is about 0.5s for 500,000 of them. And so that a limited boost can find it, a new wait marks the chain ahead of it, which takes a step for each link that hasn't been marked since it was last lifted. So with a limit, a backlog of jobs that each wait on the one before is walked in every period, and takes quadratic time.
 
 ## Limits
 - **The queue trusts the runner's times.** A run of 0s sinks nobody and brings no boost closer, so tasks that always report 0s can starve the levels below. Measure a run as the difference of two clock readings, and don't round that down.
@@ -178,7 +178,7 @@ So wait in line, unless the waiters are few and the urgent ones have to go first
 - **Tasks can't wait on each other in a circle,** even if a wake would have broken it.
 
 ## What's proved
-These hold for every policy and every sequence of calls. Each says where to find it. A name that begins with `Queue` has it among its claims, in mlfq.stet or queue/, and any other is a law in proved.stet, under the same heading.
+These hold for every policy and every sequence of calls. Each says where to find it. A name that begins with `Queue` has it among its claims, in mlfq.stet or queue/, and any other is a law in proved.stet, which follows this order.
 
 ### Time and levels
 - **Splitting a run never avoids demotion.** Each run is added in full to the task's time, whether it yields, blocks, waits or is interrupted. If a boost comes during the run, the task's time is just the part after the boost (`Queue.report`).
@@ -210,8 +210,8 @@ These hold for every policy and every sequence of calls. Each says where to find
 - **A report charges no task but the one that ran and its one lender** (`Queue.report`).
 
 ### Every call
-These are claims of `Queue` and of each call, in mlfq.stet.
-- **No task is lost.** It stays until it finishes or is canceled, and never waits on a task that's gone. Its id is never given out again.
+These are claims of `Queue` and of each call, in mlfq.stet, unless they name a law.
+- **No task is lost.** It stays until it finishes or is canceled, and never waits on a task that's gone (`every_waiter_lends`). Its id is never given out again.
 - **A call changes the state of just the task that it's about,** and of that task's waiters if it goes.
 - **A call is refused just for the reasons under "Calls",** with the `Refusal` that says which, and then changes nothing.
 - **All the time that a task spends ready is reported once,** in the `total_micros` of the level where it was spent.
