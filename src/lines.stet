@@ -22,7 +22,7 @@ pub data Task {
 
 // The lines sort by their keys' fields, from first to last.
 data ReadyKey { level: Size, ticket: Ticket, task: TaskId }
-data WaiterKey { holder: TaskId, level: Size, ticket: Ticket, task: TaskId }
+data WaiterKey { holder: TaskId, level: Int, ticket: Ticket, task: TaskId }
 
 // The order in which tasks became ready, whatever their levels.
 data Arrival { ticket: Ticket, task: TaskId }
@@ -167,7 +167,8 @@ pub fn Lines.first_waiter(self, holder: TaskId) -> TaskId? {
     }
   }
 
-  front = WaiterKey { holder, level: 0, ticket: first_ticket, task: lowest_id }
+  // Level -1 comes before any real one, which saves comparing the tickets.
+  front = WaiterKey { holder, level: -1, ticket: first_ticket, task: lowest_id }
   var rest = @waiters.iter().at_least(front)
   found = (try rest.next()).key
   if found.holder == holder { found.task } else { none }
