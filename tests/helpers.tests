@@ -1,4 +1,3 @@
-import arrays
 import mlfq { BoostLimit, Outcome, Policy, Queue, TaskId, Turn }
 
 // Takes the next turn, which has to be this task's, and reports it.
@@ -18,7 +17,8 @@ pub fn add_and_run(edit queue: Queue, length: Duration, outcome: Outcome) -> ign
 
 // Adds jobs, and has each yield after 100ms, which sinks it to the default policy's bottom level.
 pub fn sink_jobs<count>(edit queue: Queue) -> [TaskId; count] {
-  jobs = arrays.map([0; count], _ => queue.add())
+  var jobs = [TaskId(0); count]
+  for edit job in jobs { job = queue.add() }
   for job in jobs { run(edit queue, job, 100ms, :yielded) }
   jobs
 }
